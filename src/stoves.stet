@@ -1,0 +1,146 @@
+// Works out how many credits the stoves earn in a calendar year, as they age.
+import json { Json }
+import time { Date, Year }
+import ./formula { Formula, FormulaError }
+import ./fraction { Fraction }
+
+pub type Credits = Int where 0 <= it
+pub type Name = Text where not it.is_blank(), "can't be blank"
+pub type Usage = Fraction where is_share(it), "must be from 0 to 1"
+
+// Stoves that were installed on one day. Its parameters override the project's.
+pub data Batch {
+  id: Name,
+  installed: Date,
+  stoves: Int where it >= 0,
+  parameters: Map<Text, Fraction> = Map(),
+}
+
+// `formula` gives the tonnes that one installed stove saves in a whole year. It can use the
+// parameters, `usage`, `age` and `year`. A stove earns nothing once it's `life_years` old.
+pub data Stoves {
+  formula: Text,
+  parameters: Map<Text, Fraction> = Map(),
+  life_years: Int where it >= 1,
+  batches: List<Batch>,
+}
+
+// The share of stoves still in use at each age. The first is for a stove's first year.
+pub data Survey { name: Name, usage_by_age: List<Usage> }
+
+pub Stoves is Json
+pub Survey is Json
+
+pub type StovesError =
+  | bad_formula(FormulaError)
+  | usage_ignored
+  | reserved_name(Text)
+  | repeated_batch(Text)
+  | no_usage(batch: Text, year: Year, age: Int)
+  | no_savings(batch: Text, year: Year, reason: FormulaError)
+  | too_many_credits(Year)
+
+pub StovesError is Shown {
+  fn text(self) -> Text {
+    match self {
+      :bad_formula(reason) => "the formula can't be read: {reason}"
+      :usage_ignored => "the formula doesn't mention usage, so no survey could change it"
+      :reserved_name(name) => "a parameter can't be called {name}"
+      :repeated_batch(id) => "batch {id} is listed twice"
+      :no_usage(batch, year, age) =>
+        "the survey has no usage for age {age}, which batch {batch} is in {year}"
+      :no_savings(batch, year, reason) => "the formula fails for batch {batch} in {year}: {reason}"
+      :too_many_credits(year) => "the credits for {year} are too many to count"
+    }
+  }
+}
+
+fn is_share(value: Fraction) -> Bool {
+  not value.is_below(Fraction.whole(0)) and not Fraction.whole(1).is_below(value)
+}
+
+// Returns the whole credits that the survey supports in each of the years.
+pub fn Stoves.earnings(self, survey: Survey, years: [Year]) -> Map<Year, Credits> {
+  formula = Formula.parse(@formula) catch reason { fail StovesError.bad_formula(reason) }
+  if not formula.mentions("usage") { fail StovesError.usage_ignored }
+
+  check_names(@parameters)
+  var ids = Set<Text>()
+  for batch in @batches {
+    if not ids.add(batch.id) { fail StovesError.repeated_batch(batch.id) }
+    check_names(batch.parameters)
+  }
+
+  var earned = Map<Year, Credits>()
+  for year in years {
+    var tonnes = Fraction.whole(0)
+    for batch in @batches {
+      tonnes = tonnes.plus(@tonnes_saved(formula, survey, batch, year))
+    }
+
+    earned[year] = whole_credits(tonnes) else fail StovesError.too_many_credits(year)
+  }
+
+  earned
+}
+
+fn check_names(parameters: Map<Text, Fraction>) {
+  for name, _ in parameters {
+    if name is "usage" | "age" | "year" { fail StovesError.reserved_name(name) }
+  }
+}
+
+// A part of a tonne earns nothing, and nor does a year that emitted more than it saved.
+fn whole_credits(tonnes: Fraction) -> Credits? {
+  if tonnes.is_below(Fraction.whole(0)) { return 0 }
+  Credits(try tonnes.floor())
+}
+
+fn Stoves.tonnes_saved(
+  self,
+  formula: Formula,
+  survey: Survey,
+  batch: Batch,
+  year: Year,
+) -> Fraction {
+  var per_stove = Fraction.whole(0)
+  for spell in spells(batch.installed, year) {
+    if spell.age >= @life_years { continue }
+
+    // To guess at a missing age would void or promise credits on no evidence.
+    usage =
+      survey.usage_by_age.get(spell.age) else fail StovesError.no_usage(batch.id, year, spell.age)
+
+    var values = copy @parameters
+    for name, value in batch.parameters { values[name] = value }
+    values["usage"] = usage
+    values["age"] = Fraction.whole(spell.age)
+    values["year"] = Fraction.whole(year)
+    yearly = formula.evaluate(values) catch reason {
+      fail StovesError.no_savings(batch.id, year, reason)
+    }
+
+    per_stove = per_stove.plus(yearly.times(Fraction.ratio(spell.days, days_in(year))))
+  }
+
+  per_stove.times(Fraction.whole(batch.stoves))
+}
+
+// The days of one calendar year that a stove spends at one age.
+data Spell { age: Int, days: Int }
+
+// A stove turns a year older on each anniversary, which splits the calendar year in two.
+fn spells(installed: Date, year: Year) -> List<Spell> {
+  claim every spell in result { spell.age >= 0 and spell.days > 0 }
+
+  age = year - installed.year
+  anniversary = installed.plus_months(12 * age) else panic("the anniversary is in `year`")
+  days_before = anniversary.day_of_year() - 1
+  halves = [
+    Spell { age: age - 1, days: days_before },
+    Spell { age, days: days_in(year) - days_before },
+  ]
+  halves.filter(spell => spell.age >= 0 and spell.days > 0)
+}
+
+fn days_in(year: Year) -> Int { Date { year, month: 12, day: 31 }.day_of_year() }
