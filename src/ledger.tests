@@ -1,0 +1,27 @@
+import ./samples { issue, ledger_of, sale }
+
+test "each sale takes the next serial numbers of its year" {
+  ledger = ledger_of(
+    [issue(2021, 10, reserve: 2), issue(2022, 5)],
+    [sale("a", 2021, 3), sale("b", 2022, 5), sale("c", 2021, 5)],
+  )
+  expect ledger.lots.map(lot => (lot.account, lot.year, lot.first, lot.last))
+    == [(0, 2021, 1, 3), (1, 2022, 1, 5), (2, 2021, 4, 8)]
+}
+
+test "an issue or a sale that can't be is refused" {
+  var ledger = ledger_of([issue(2021, 10, reserve: 2)], [sale("a", 2021, 3)])
+  expect ledger.record(:issue(issue(2021, 1))) fails :already_issued(2021)
+  expect ledger.record(:sell(sale("a", 2021, 1))) fails :repeated_sale("a")
+  expect ledger.record(:sell(sale("b", 2022, 1))) fails :not_issued(2022)
+  expect ledger.record(:sell(sale("b", 2021, 6))) fails :out_of_stock(2021, 5)
+  expect ledger.journal.size == 2
+}
+
+test "totals that would overflow are refused" {
+  var ledger = ledger_of([issue(2021, Int.max_value())], [])
+  expect ledger.record(:issue(issue(2022, 1))) fails :too_large
+  expect ledger.record(:sell(sale("a", 2021, Int.max_value()))) fails :too_large
+  ledger.record(:sell(sale("b", 2021, Int.max_value() / 250)))
+  expect ledger.record(:sell(sale("c", 2021, 1))) fails :too_large
+}
