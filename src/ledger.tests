@@ -25,3 +25,24 @@ test "totals that would overflow are refused" {
   ledger.record(:sell(sale("b", 2021, Int.max_value() / 250)))
   expect ledger.record(:sell(sale("c", 2021, 1))) fails :too_large
 }
+
+test "canceled stock can't be sold or canceled again" {
+  var ledger = ledger_of([issue(2021, 10, reserve: 2)], [sale("a", 2021, 3)])
+  ledger.record(:cancel(2021, :unsold, 4))
+  ledger.record(:cancel(2021, :reserve, 2))
+  expect ledger.vintages.get(2021)?.standing() == 4
+  expect ledger.record(:sell(sale("b", 2021, 2))) fails :out_of_stock(2021, 1)
+  expect ledger.record(:cancel(2021, :reserve, 1)) fails :out_of_stock(2021, 0)
+  expect ledger.record(:cancel(2022, :reserve, 1)) fails :not_issued(2022)
+}
+
+test "a void credit is owed to its buyer, and its serial number isn't used again" {
+  var ledger = ledger_of([issue(2021, 10)], [sale("a", 2021, 3)])
+  ledger.record(:void(0, 2))
+  expect ledger.accounts[0].owed == 2
+  expect ledger.record(:void(0, 2)) fails :not_held
+  expect ledger.record(:void(1, 1)) fails :not_held
+
+  ledger.record(:sell(sale("b", 2021, 1)))
+  expect ledger.lots[1].first == 4
+}
