@@ -33,6 +33,10 @@ pub type Entry =
   | sell(Sale)
   | cancel(year: Year, stock: Stock, credits: Count)
   | void(lot: Size, credits: Count)
+  | replace(account: Size, year: Year, stock: Stock, credits: Count)
+  | promise(account: Size, year: Year, credits: Count)
+  | release(account: Size, year: Year, credits: Count)  // takes back a promise
+  | refund(account: Size, credits: Count)
 
 pub Entry is Json
 
@@ -50,10 +54,24 @@ pub data Vintage {
 
 // A run of one year's serial numbers that went to one sale, whose position is `account`.
 // The last `voided` of them were overissued. They stay in the lot, so nobody else can get them.
-pub data Lot { account: Size, year: Year, first: Count, last: Count, voided: Credits = 0 }
-  where first <= last and voided <= last - first + 1
+pub data Lot {
+  account: Size,
+  year: Year,
+  first: Count,
+  last: Count,
+  origin: Origin,
+  voided: Credits = 0,
+} where first <= last and voided <= last - first + 1
 
-pub data Account { sale: Sale, owed: Credits = 0 }
+pub type Origin = purchase | replacement(Stock)
+
+// A sale, and what became of the credits that its lots are short of.
+pub data Account {
+  sale: Sale,
+  promised: Map<Year, Credits> = Map(),
+  refunded: Credits = 0,
+  owed: Credits = 0,
+}
 
 pub type Ledger {
   pub readonly vintages: Map<Year, Vintage> = Map(),
@@ -91,10 +109,38 @@ pub type Ledger {
   // Every credit that a buyer paid for is accounted for once.
   claim every lot in @lots { lot.account < @accounts.size }
   claim every index, account in @accounts {
-    valid_for_account(@lots, index) + account.owed == account.sale.credits
+    valid_for_account(@lots, index)
+        + account.promised.values().sum()
+        + account.refunded
+        + account.owed
+      == account.sale.credits
+  }
+  // Every credit that was voided is covered once, or is owed.
+  claim every index, account in @accounts {
+    @lots.sum(lot => if lot.account == index { lot.voided } else { 0 })
+      == replaced_for_account(@lots, index)
+        + account.promised.values().sum()
+        + account.refunded
+        + account.owed
+  }
+  // A buyer gets the year that was bought, or a replacement from a year that the contract accepts.
+  claim every lot in @lots {
+    match lot.origin {
+      :purchase => lot.year == @accounts[lot.account].sale.year
+      :replacement(_) => @accounts[lot.account].sale.accepts.has(lot.year)
+    }
+  }
+  claim every account in @accounts {
+    every year, _ in account.promised { account.sale.accepts.has(year) }
+  }
+  // A buyer who chose to wait isn't refunded instead.
+  claim every account in @accounts {
+    if account.sale.if_not_replaced is :wait { account.refunded == 0 }
   }
   // A serial number never changes hands, and a void one never comes back.
   claim every method { keeps_lots(old @lots, @lots) }
+  // A contract never changes, and a refund is never taken back.
+  claim every method { keeps_accounts(old @accounts, @accounts) }
 
 pub spec fn valid_in_year(lots: [Lot], year: Int) -> Int {
   lots.sum(lot => if lot.year == year { lot.last - lot.first + 1 - lot.voided } else { 0 })
@@ -102,6 +148,20 @@ pub spec fn valid_in_year(lots: [Lot], year: Int) -> Int {
 
 spec fn valid_for_account(lots: [Lot], account: Int) -> Int {
   lots.sum(lot => if lot.account == account { lot.last - lot.first + 1 - lot.voided } else { 0 })
+}
+
+spec fn replaced_for_account(lots: [Lot], account: Int) -> Int {
+  lots.sum(lot => if lot.account == account and lot.origin is :replacement(_) {
+    lot.last - lot.first + 1
+  } else {
+    0
+  })
+}
+
+spec fn keeps_accounts(was: [Account], now: [Account]) -> Bool {
+  was.size <= now.size and every i in 0..was.size {
+    now[i].sale == was[i].sale and now[i].refunded >= was[i].refunded
+  }
 }
 
 spec fn keeps_lots(was: [Lot], now: [Lot]) -> Bool {
@@ -121,6 +181,10 @@ pub type Refusal =
   | out_of_stock(year: Year, left: Credits)
   | too_large
   | not_held
+  | not_owed
+  | not_promised
+  | not_accepted(Year)
+  | not_refundable
 
 pub Refusal is Shown {
   fn text(self) -> Text {
@@ -131,6 +195,10 @@ pub Refusal is Shown {
       :out_of_stock(year, left) => "{year} has only {left.with_noun("credit", "credits")} left"
       :too_large => "the project's totals would be too large to count"
       :not_held => "the buyer doesn't hold that many credits"
+      :not_owed => "the buyer isn't owed that many credits"
+      :not_promised => "the buyer wasn't promised that many credits"
+      :not_accepted(year) => "the contract doesn't accept credits of {year}"
+      :not_refundable => "the contract waits for credits, and takes no refund"
     }
   }
 }
@@ -158,6 +226,14 @@ fn Vintage.remove_stock(edit self, stock: Stock, credits: Count) {
   }
 }
 
+// Takes credits out of stock for a buyer, and returns their first and last serial numbers.
+fn Vintage.assign(edit self, stock: Stock, credits: Count) -> (Count, Count) {
+  @remove_stock(stock, credits)
+  first = @assigned + 1
+  @assigned += credits
+  (first, @assigned)
+}
+
 pub fn Ledger.new() -> Ledger { Ledger {} }
 
 pub fn Ledger.record(edit self, entry: Entry) {
@@ -168,6 +244,10 @@ pub fn Ledger.record(edit self, entry: Entry) {
     :sell(sale) => @sell(sale)
     :cancel(year, stock, credits) => @cancel(year, stock, credits)
     :void(lot, credits) => @void(lot, credits)
+    :replace(account, year, stock, credits) => @replace(account, year, stock, credits)
+    :promise(account, year, credits) => @promise(account, year, credits)
+    :release(account, year, credits) => @release(account, year, credits)
+    :refund(account, credits) => @refund(account, credits)
   }
 
   @journal.push(entry)
@@ -188,12 +268,8 @@ fn Ledger.sell(edit self, sale: Sale) {
   paid = sale.price.mul_div(sale.credits, 1, :down) else fail Refusal.too_large
   total_paid = @total_paid.checked_add(paid) else fail Refusal.too_large
   edit vintage = @vintages.get(sale.year) else fail Refusal.not_issued(sale.year)
-  vintage.remove_stock(:unsold, sale.credits)
-
-  first = vintage.assigned + 1
-  vintage.assigned += sale.credits
-  last = vintage.assigned
-  @lots.push(Lot { account: @accounts.size, year: sale.year, first, last })
+  (first, last) = vintage.assign(:unsold, sale.credits)
+  @lots.push(Lot { account: @accounts.size, year: sale.year, first, last, origin: :purchase })
   @accounts.push(Account { sale })
   @sale_ids.add(sale.id)
   @total_paid = total_paid
@@ -217,4 +293,44 @@ fn Ledger.void(edit self, index: Size, credits: Count) {
   lot.voided += credits
   vintage.voided += credits
   @accounts[lot.account].owed += credits
+}
+
+fn Ledger.replace(edit self, index: Size, year: Year, stock: Stock, credits: Count) {
+  edit account = @accounts.get(index) else fail Refusal.not_owed
+  account.check_replaceable(year, credits)
+  edit vintage = @vintages.get(year) else fail Refusal.not_issued(year)
+  (first, last) = vintage.assign(stock, credits)
+  account.owed -= credits
+  @lots.push(Lot { account: index, year, first, last, origin: :replacement(stock) })
+}
+
+fn Ledger.promise(edit self, index: Size, year: Year, credits: Count) {
+  if @vintages.has(year) { fail Refusal.already_issued(year) }
+  edit account = @accounts.get(index) else fail Refusal.not_owed
+  account.check_replaceable(year, credits)
+  account.owed -= credits
+  account.promised[year] = account.promised_from(year) + credits
+}
+
+fn Account.check_replaceable(self, year: Year, credits: Count) {
+  if @owed < credits { fail Refusal.not_owed }
+  if not @sale.accepts.has(year) { fail Refusal.not_accepted(year) }
+}
+
+pub fn Account.promised_from(self, year: Year) -> Credits { @promised.get(year) else 0 }
+
+fn Ledger.release(edit self, index: Size, year: Year, credits: Count) {
+  edit account = @accounts.get(index) else fail Refusal.not_promised
+  promised = account.promised_from(year)
+  if promised < credits { fail Refusal.not_promised }
+  account.promised[year] = promised - credits
+  account.owed += credits
+}
+
+fn Ledger.refund(edit self, index: Size, credits: Count) {
+  edit account = @accounts.get(index) else fail Refusal.not_owed
+  if account.owed < credits { fail Refusal.not_owed }
+  if account.sale.if_not_replaced is :wait { fail Refusal.not_refundable }
+  account.owed -= credits
+  account.refunded += credits
 }

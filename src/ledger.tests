@@ -46,3 +46,43 @@ test "a void credit is owed to its buyer, and its serial number isn't used again
   ledger.record(:sell(sale("b", 2021, 1)))
   expect ledger.lots[1].first == 4
 }
+
+// Sale a is owed 3 credits, and accepts 2022 and 2024.
+fn ledger_with_debt(fallback: Fallback) -> Ledger {
+  var ledger = ledger_of(
+    [issue(2021, 10), issue(2022, 5, reserve: 2)],
+    [sale("a", 2021, 4, [2022, 2024], fallback), sale("b", 2022, 3)],
+  )
+  ledger.record(:void(0, 3))
+  ledger
+}
+
+test "a void credit is covered once, in any of three ways" {
+  var ledger = ledger_with_debt(:refund)
+  ledger.record(:replace(0, 2022, :reserve, 1))
+  ledger.record(:promise(0, 2024, 1))
+  ledger.record(:refund(0, 1))
+  expect ledger.lots[2]
+    == Lot { account: 0, year: 2022, first: 4, last: 4, origin: :replacement(:reserve) }
+
+  again = each(Entry.replace(0, 2022, :reserve, 1), :promise(0, 2024, 1), :refund(0, 1))
+  expect ledger.record(again) fails :not_owed
+}
+
+test "cover has to suit the contract, and to exist" {
+  var ledger = ledger_with_debt(:wait)
+  expect ledger.record(:replace(0, 2021, :unsold, 1)) fails :not_accepted(2021)
+  expect ledger.record(:promise(0, 2025, 1)) fails :not_accepted(2025)
+  expect ledger.record(:refund(0, 1)) fails :not_refundable
+  expect ledger.record(:replace(0, 2022, :reserve, 3)) fails :out_of_stock(2022, 2)
+  expect ledger.record(:replace(0, 2024, :unsold, 1)) fails :not_issued(2024)
+  expect ledger.record(:promise(0, 2022, 1)) fails :already_issued(2022)
+}
+
+test "a promise that's taken back is owed again" {
+  var ledger = ledger_with_debt(:wait)
+  ledger.record(:promise(0, 2024, 3))
+  ledger.record(:release(0, 2024, 2))
+  expect (ledger.accounts[0].promised_from(2024), ledger.accounts[0].owed) == (1, 2)
+  expect ledger.record(:release(0, 2024, 2)) fails :not_promised
+}
