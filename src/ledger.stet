@@ -164,7 +164,7 @@ spec fn keeps_accounts(was: [Account], now: [Account]) -> Bool {
   }
 }
 
-spec fn keeps_lots(was: [Lot], now: [Lot]) -> Bool {
+pub spec fn keeps_lots(was: [Lot], now: [Lot]) -> Bool {
   was.size <= now.size and every i in 0..was.size {
     now[i].account == was[i].account
       and now[i].year == was[i].year
@@ -236,8 +236,28 @@ fn Vintage.assign(edit self, stock: Stock, credits: Count) -> (Count, Count) {
 
 pub fn Ledger.new() -> Ledger { Ledger {} }
 
+// How many of a year's credits still count, which is none before it's issued.
+pub fn Ledger.standing(self, year: Year) -> Int {
+  if @vintages.get(year) is some(vintage) { vintage.standing() } else { 0 }
+}
+
+// Only an issue makes credits, and only canceling or voiding takes them away.
+pub spec fn change_in_standing(entry: Entry, lots: [Lot], year: Int) -> Int {
+  match entry {
+    :issue(issue) if issue.year == year => issue.credits
+    :cancel(canceled, _, credits) if canceled == year => -credits
+    :void(lot, credits) if lots.get(lot)?.year == year => -credits
+    else => 0
+  }
+}
+
 pub fn Ledger.record(edit self, entry: Entry) {
   claim if fails { identical(self, old self) }
+  claim if succeeds {
+    every year: Year {
+      @standing(year) == (old self).standing(year) + change_in_standing(entry, old @lots, year)
+    }
+  }
 
   match entry {
     :issue(issue) => @issue(issue)
