@@ -1,11 +1,28 @@
 // Decides which credits to withdraw and how to cover them, and enters that in the ledger.
 import time { Year }
-import ./ledger { Entry, Ledger, change_in_standing, keeps_lots }
+import ./ledger { Entry, Ledger, Stock, change_in_standing, keeps_lots }
+import ./matching { Need, Supply }
 import ./stoves { Credits }
+
+// Withdraws every credit that `supported` no longer backs, and covers the buyers as far as it can.
+// `forecast` has the credits that are expected from years that aren't issued yet.
+pub fn settle(edit ledger: Ledger, supported: Map<Year, Credits>, forecast: Map<Year, Credits>) {
+  require supported.all((year, _) => ledger.vintages.has(year))
+  require forecast.all((year, _) => not ledger.vintages.has(year))
+
+  // No year keeps more credits than it supports, or loses more than it must.
+  claim every year, credits in supported {
+    ledger.standing(year) == min((old ledger).standing(year), credits)
+  }
+
+  for year, credits in supported { withdraw_excess(edit ledger, year, credits) }
+  cover_debts(edit ledger, forecast)
+  refund_debts(edit ledger)
+}
 
 // Brings an issued year down to the credits that it supports. The project's own stock goes first,
 // so that a buyer's credits are voided only when none of that year's are left to cancel.
-pub fn withdraw_excess(edit ledger: Ledger, year: Year, supported: Credits) {
+fn withdraw_excess(edit ledger: Ledger, year: Year, supported: Credits) {
   claim ledger.standing(year) == min((old ledger).standing(year), supported)
   claim every other: Year {
     if other != year { ledger.standing(other) == (old ledger).standing(other) }
@@ -38,6 +55,61 @@ fn void_in_proportion(edit ledger: Ledger, year: Year, credits: Credits) {
     }
 
     if share > 0 { post(edit ledger, :void(lot, share)) }
+  }
+}
+
+// Credits that could cover a debt. Those of a future year are in no stock yet.
+data Source { year: Year, stock: Stock?, credits: Credits }
+
+// Lists what's free to use, in the order to use it: unsold stock, the reserve and then future
+// issues, each from its earliest year.
+fn sources(ledger: Ledger, forecast: Map<Year, Credits>) -> List<Source> {
+  var found = List<Source>()
+  vintages = ledger.vintages.values().sorted_by(vintage => vintage.issue.year)
+  for stock in [Stock.unsold, :reserve] {
+    for vintage in vintages {
+      found.push(Source { year: vintage.issue.year, stock, credits: vintage.in_stock(stock) })
+    }
+  }
+
+  for year in forecast.keys().sorted() {
+    expected = forecast.get(year) else panic("it's one of the keys")
+    found.push(Source { year, stock: none, credits: expected - promises_from(ledger, year).sum() })
+  }
+
+  found.filter(source => source.credits > 0)
+}
+
+// What each account has been promised from a year.
+fn promises_from(ledger: Ledger, year: Year) -> List<Int> {
+  ledger.accounts.map(account => Int(account.promised_from(year)))
+}
+
+fn cover_debts(edit ledger: Ledger, forecast: Map<Year, Credits>) {
+  claim every year: Year { ledger.standing(year) == (old ledger).standing(year) }
+
+  free = sources(ledger, forecast)
+  supplies = free.map(source => Supply { year: source.year, credits: source.credits })
+  needs =
+    ledger.accounts.map(account => Need { accepts: account.sale.accepts, credits: account.owed })
+  for made in matching.allocate(supplies, needs) {
+    source = free[made.supply]
+    if source.stock is some(stock) {
+      post(edit ledger, :replace(made.need, source.year, stock, made.credits))
+    } else {
+      post(edit ledger, :promise(made.need, source.year, made.credits))
+    }
+  }
+}
+
+fn refund_debts(edit ledger: Ledger) {
+  claim every year: Year { ledger.standing(year) == (old ledger).standing(year) }
+
+  for index in 0..ledger.accounts.size {
+    account = ledger.accounts[index]
+    if account.owed > 0 and account.sale.if_not_replaced is :refund {
+      post(edit ledger, :refund(index, account.owed))
+    }
   }
 }
 

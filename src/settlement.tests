@@ -34,3 +34,40 @@ test "a second survey withdraws only the further excess" {
   for supported in [7, 7, 9, 5] { withdraw_excess(edit ledger, 2021, supported) }
   expect voided(ledger) == [5]
 }
+
+fn by_year(pairs: [(Year, Credits)]) -> Map<Year, Credits> { Map.of_pairs(pairs) }
+
+fn entries_since(ledger: Ledger, start: Size) -> List<Entry> { copy ledger.journal[start..] }
+
+test "a shortfall is covered from unsold stock, the reserve, future issues and then a refund" {
+  var ledger = ledger_of(
+    [issue(2023, 3, reserve: 1), issue(2022, 7, reserve: 4), issue(2021, 30), issue(2020, 50)],
+    [sale("a", 2021, 30, [2026, 2025, 2023, 2022])],
+  )
+  settle(edit ledger, by_year([(2021, 0)]), by_year([(2026, 6), (2025, 5), (2024, 99)]))
+  expect entries_since(ledger, 5) == [
+    :void(0, 30),
+    :replace(0, 2022, :unsold, 3),
+    :replace(0, 2023, :unsold, 2),
+    :replace(0, 2022, :reserve, 4),
+    :replace(0, 2023, :reserve, 1),
+    :promise(0, 2025, 5),
+    :promise(0, 2026, 6),
+    :refund(0, 9),
+  ]
+}
+
+test "stock that the survey doesn't support is never a replacement" {
+  var ledger = ledger_of([issue(2021, 10), issue(2022, 10)], [sale("a", 2021, 10, [2022], :wait)])
+  settle(edit ledger, by_year([(2021, 0), (2022, 4)]), Map())
+  expect ledger.lots[1].size() == 4
+  expect (ledger.accounts[0].owed, ledger.accounts[0].refunded) == (6, 0)
+}
+
+test "a replacement that turns out to be overissued is covered in its turn" {
+  var ledger = ledger_of([issue(2021, 10), issue(2022, 10)], [sale("a", 2021, 10, [2022])])
+  settle(edit ledger, by_year([(2021, 4), (2022, 10)]), Map())
+  start = ledger.journal.size
+  settle(edit ledger, by_year([(2021, 4), (2022, 5)]), Map())
+  expect entries_since(ledger, start) == [:cancel(2022, :unsold, 4), :void(1, 1), :refund(0, 1)]
+}
