@@ -16,8 +16,35 @@ pub fn settle(edit ledger: Ledger, supported: Map<Year, Credits>, forecast: Map<
   }
 
   for year, credits in supported { withdraw_excess(edit ledger, year, credits) }
+  trim_promises(edit ledger, forecast)
   cover_debts(edit ledger, forecast)
   refund_debts(edit ledger)
+}
+
+// Turns the promises for a year that has just been issued into serial numbers. If the issue is too
+// small, the buyers share it in proportion, and are owed the rest.
+pub fn keep_promises(edit ledger: Ledger, year: Year) {
+  require ledger.vintages.has(year)
+
+  promised = promises_from(ledger, year)
+  vintage = ledger.vintages.get(year) else panic("the year is issued")
+  var unsold = Int(vintage.unsold)
+  shares = shares_of(min(promised.sum(), vintage.unsold + vintage.reserve), promised)
+  for account, share in shares {
+    from_unsold = min(share, unsold)
+    unsold -= from_unsold
+    if promised[account] > 0 {
+      post(edit ledger, :release(account, year, promised[account]))
+    }
+
+    if from_unsold > 0 {
+      post(edit ledger, :replace(account, year, :unsold, from_unsold))
+    }
+
+    if share > from_unsold {
+      post(edit ledger, :replace(account, year, :reserve, share - from_unsold))
+    }
+  }
 }
 
 // Brings an issued year down to the credits that it supports. The project's own stock goes first,
@@ -55,6 +82,22 @@ fn void_in_proportion(edit ledger: Ledger, year: Year, credits: Credits) {
     }
 
     if share > 0 { post(edit ledger, :void(lot, share)) }
+  }
+}
+
+// An earlier promise stands as long as its year's forecast can meet it. If that has fallen, or the
+// year is no longer expected, the buyers lose in proportion.
+fn trim_promises(edit ledger: Ledger, forecast: Map<Year, Credits>) {
+  claim every year: Year { ledger.standing(year) == (old ledger).standing(year) }
+
+  years = Set.of(ledger.accounts.flat_map(account => account.promised.keys()))
+  for year in years {
+    promised = promises_from(ledger, year)
+    excess = promised.sum() - (forecast.get(year) else 0)
+    if excess <= 0 { continue }
+    for account, share in shares_of(excess, promised) {
+      if share > 0 { post(edit ledger, :release(account, year, share)) }
+    }
   }
 }
 
@@ -122,6 +165,7 @@ fn shares_of(credits: Credits, weights: [Int]) -> List<Int> {
     result[i] >= 0 and if weights[i] == 0 { result[i] == 0 }
   }
 
+  if credits == 0 { return List.filled(weights.size, 0) }
   shares = Whole(credits).split_by_weights(weights) else panic("someone holds the credits")
   shares.map(share => share.units)
 }
