@@ -1,7 +1,9 @@
 // Builders that several modules' tests share.
-import time { Year }
+import time { Date, Year }
+import ./fraction { Fraction }
 import ./ledger { Count, Entry, Fallback, Issue, Ledger, Sale }
-import ./stoves { Credits, Name }
+import ./project { Project }
+import ./stoves { Batch, Credits, Name, Stoves, Survey, Usage }
 
 pub fn issue(year: Year, credits: Credits, reserve: Credits = 0) -> Issue {
   Issue { year, credits, reserve }
@@ -31,4 +33,24 @@ pub fn ledger_of(issues: [Issue], sales: [Sale]) -> Ledger {
   for issued in issues { ledger.record(Entry.issue(issued)) }
   for sold in sales { ledger.record(Entry.sell(sold)) }
   ledger
+}
+
+// Its stoves date from the start of 2021, and earn one credit a year for each percent of usage.
+pub fn project_of(issues: [Issue], sales: [Sale], future_years: [Year] = []) -> Project {
+  batch = Batch { id: "only", installed: Date { year: 2021, month: 1, day: 1 }, stoves: 100 }
+  Project {
+    name: "Test",
+    currency: "USD",
+    stoves: Stoves { formula: "usage", life_years: 5, batches: [batch] },
+    issues: copy issues,
+    future_years: copy future_years,
+    sales: copy sales,
+  }
+}
+
+pub fn survey(percents: [Int]) -> Survey {
+  Survey {
+    name: "test",
+    usage_by_age: percents.map(percent => Usage(Fraction.ratio(percent, 100))),
+  }
 }

@@ -1,12 +1,7 @@
+import ./samples { survey }
+
 fn batch(installed: Str, stoves: Size) -> Batch {
   Batch { id: "from {installed}", installed: Date.read(installed) else panic("a date"), stoves }
-}
-
-fn survey(percents: [Int]) -> Survey {
-  Survey {
-    name: "test",
-    usage_by_age: percents.map(percent => Usage(Fraction.ratio(percent, 100))),
-  }
 }
 
 fn stoves(formula: Str, batches: [Batch]) -> Stoves {

@@ -1,0 +1,92 @@
+// The library's entry point: `Project.revise` applies a survey to a project and its ledger.
+import json { Json }
+import time { Year }
+import ./ledger { Issue, Ledger, Refusal, Sale }
+import ./settlement
+import ./stoves { Credits, Name, Stoves, Survey }
+
+// `sales` are in the order that they were made. `future_years` aren't issued yet, and their
+// credits may be promised as replacements.
+pub data Project {
+  name: Name,
+  currency: Name,
+  stoves: Stoves,
+  issues: List<Issue>,
+  future_years: List<Year> = [],
+  sales: List<Sale>,
+}
+
+pub Project is Json
+
+// The settled ledger, with the credits that the survey gives each issued and each future year.
+pub data Revision { ledger: Ledger, supported: Map<Year, Credits>, forecast: Map<Year, Credits> }
+
+pub type ProjectError =
+  | bad_issue(year: Year, reason: Refusal)
+  | bad_sale(id: Text, reason: Refusal)
+  | changed_issue(Year)
+  | changed_sale(Text)
+  | not_future(Year)
+
+pub ProjectError is Shown {
+  fn text(self) -> Text {
+    match self {
+      :bad_issue(year, reason) => "the issue for {year} is refused: {reason}"
+      :bad_sale(id, reason) => "sale {id} is refused: {reason}"
+      :changed_issue(year) => "the ledger's issue for {year} is missing or changed in the project"
+      :changed_sale(id) => "the ledger's sale {id} is missing or changed in the project"
+      :not_future(year) => "{year} is issued, so it can't be a future year"
+    }
+  }
+}
+
+// `earlier` is the ledger that the last revision left, or `Ledger.new()` for the first. Issues and
+// sales that it doesn't have yet are entered before the survey is applied.
+pub fn Project.revise(self, survey: Survey, earlier: Ledger) -> Revision {
+  // No year is left with more credits than the survey supports.
+  claim if succeeds {
+    every year, credits in result.supported { result.ledger.standing(year) <= credits }
+  }
+
+  var ledger = copy earlier
+  enter_issues(edit ledger, @issues)
+  enter_sales(edit ledger, @sales)
+  for year in @future_years {
+    if ledger.vintages.has(year) { fail ProjectError.not_future(year) }
+  }
+
+  supported = @stoves.earnings(survey, ledger.vintages.keys().sorted())
+  forecast = @stoves.earnings(survey, @future_years.sorted())
+  settlement.settle(edit ledger, supported, forecast)
+  Revision { ledger, supported, forecast }
+}
+
+fn enter_issues(edit ledger: Ledger, issues: [Issue]) {
+  var unmatched =
+    Map<Year, Issue>.of(ledger.vintages.values(), kept => (kept.issue.year, kept.issue))
+  for issue in issues {
+    if unmatched.swap_remove(issue.year) is some(entered) {
+      if entered != issue { fail ProjectError.changed_issue(issue.year) }
+    } else {
+      ledger.record(:issue(issue)) catch reason { fail ProjectError.bad_issue(issue.year, reason) }
+
+      // This comes before any new sale, which could otherwise take what was promised.
+      settlement.keep_promises(edit ledger, issue.year)
+    }
+  }
+
+  if unmatched.keys().first() is some(year) { fail ProjectError.changed_issue(year) }
+}
+
+fn enter_sales(edit ledger: Ledger, sales: [Sale]) {
+  var unmatched = Map<Text, Sale>.of(ledger.accounts, account => (account.sale.id, account.sale))
+  for sale in sales {
+    if unmatched.swap_remove(sale.id) is some(entered) {
+      if entered != sale { fail ProjectError.changed_sale(sale.id) }
+    } else {
+      ledger.record(:sell(sale)) catch reason { fail ProjectError.bad_sale(sale.id, reason) }
+    }
+  }
+
+  if unmatched.keys().first() is some(id) { fail ProjectError.changed_sale(id) }
+}
