@@ -75,7 +75,7 @@ pub fn Report.new(project: Project, survey: Survey, revision: Revision) -> Repor
     }),
     cover: cover(ledger, years.sum(year => year.overissued)),
     debts: debts(ledger),
-    statements: statement.statements(ledger),
+    statements: statement.statements(ledger, project.currency),
   }
 }
 

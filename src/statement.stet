@@ -4,7 +4,7 @@ import time { Year }
 import unicode
 import ./ledger { Account, Ledger, Lot, Money }
 
-pub data Statement { buyer: Text, refund: Money, sales: List<SaleStatement> }
+pub data Statement { buyer: Text, currency: Text, refund: Money, sales: List<SaleStatement> }
 
 pub Statement is Json
 
@@ -27,15 +27,20 @@ pub type Status = confirmed | from_unsold | from_reserve | void
 pub data Promise { year: Year, credits: Int }
 
 // Returns one statement for each buyer, in the order of their first sales.
-pub fn statements(ledger: Ledger) -> List<Statement> {
+pub fn statements(ledger: Ledger, currency: Str) -> List<Statement> {
   var lots = List.filled(ledger.accounts.size, List<Lot>())
   for lot in ledger.lots { lots[lot.account].push(lot) }
 
   var by_buyer = Map<Text, Statement>()
   for index, account in ledger.accounts {
     buyer = account.sale.buyer
-    edit statement =
-      by_buyer.get_or_insert(unicode.name_key(buyer), Statement { buyer, refund: 0, sales: [] })
+    edit statement = by_buyer.get_or_insert(unicode.name_key(buyer), Statement {
+      buyer,
+      currency,
+      refund: 0,
+      sales: [],
+    })
+
     sale = describe_sale(account, lots[index])
     statement.refund += sale.refund
     statement.sales.push(sale)

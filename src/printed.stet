@@ -1,0 +1,139 @@
+// Reports and statements as text, for people to read.
+import printf { replace_control_chars }
+import unicode { Align }
+import ./report { Cover, Report }
+import ./statement { SaleStatement, Serials, Statement }
+
+// The project's summary, and then every buyer's statement.
+pub fn whole_report(report: Report) -> Text {
+  var sections: List<Text> = [heading(report), years_table(report)]
+  if not report.future_years.is_empty() { sections.push(future_table(report)) }
+  sections.push(cover_table(report.cover, report.currency))
+  if not report.debts.is_empty() { sections.push(debts_table(report)) }
+  for statement in report.statements { sections.push(statement_body(statement)) }
+  sections.join("\n")
+}
+
+// One buyer's statement, with nothing about the others.
+pub fn one_statement(report: Report, statement: Statement) -> Text {
+  "{heading(report)}\n{statement_body(statement)}"
+}
+
+fn heading(report: Report) -> Text {
+  line(report.project) + line("Totals to date, after the survey: {report.survey}")
+}
+
+fn years_table(report: Report) -> Text {
+  rows = report.years.map(year => {
+    counts = [
+      year.issued,
+      year.supported,
+      year.overissued,
+      year.canceled,
+      year.voided,
+      year.surplus,
+      year.unsold,
+      year.reserve,
+    ]
+    row("{year.year}", counts)
+  })
+
+  figures(
+    [
+      [
+        "Year", "Issued", "Supported", "Overissued", "Canceled", "Voided", "Surplus", "Unsold left",
+        "Reserve left",
+      ],
+    ] + rows
+  )
+}
+
+fn future_table(report: Report) -> Text {
+  rows = report.future_years.map(year => row("{year.year}", [year.forecast, year.promised]))
+  figures([["Future year", "Forecast", "Promised"]] + rows)
+}
+
+fn cover_table(cover: Cover, currency: Str) -> Text {
+  figures([
+    row("Overissued", [cover.overissued]),
+    row("  canceled from unsold stock", [cover.canceled_unsold]),
+    row("  canceled from the reserve", [cover.canceled_reserve]),
+    row("  replaced from unsold stock", [cover.replaced_from_unsold]),
+    row("  replaced from the reserve", [cover.replaced_from_reserve]),
+    row("  promised from future issues", [cover.promised]),
+    row("  refunded, for {cover.refund.text().with_commas()} {currency}", [cover.refunded]),
+    row("  still owed", [cover.owed]),
+  ])
+}
+
+fn debts_table(report: Report) -> Text {
+  rows =
+    report.debts.map(debt => row("{debt.buyer}, sale {debt.sale} of {debt.year}", [debt.credits]))
+  figures([["Still owed to", "Credits"]] + rows)
+}
+
+fn statement_body(statement: Statement) -> Text {
+  currency = statement.currency
+  var text = line("Statement for {statement.buyer}")
+  for sale in statement.sales {
+    text.add(line("  Sale {sale.id}: {sale.bought.with_commas()} bought, of {sale.year}"))
+    text.add(unicode.format_table(sale_rows(sale, currency), [:left, :right]))
+  }
+
+  text + line("  Refund to date: {statement.refund.text().with_commas()} {currency}")
+}
+
+fn sale_rows(sale: SaleStatement, currency: Str) -> List<List<Text>> {
+  var rows = List<List<Text>>()
+  for run in sale.serials {
+    credits = run.last - run.first + 1
+    match run.status {
+      :confirmed => rows.push(item("confirmed", credits, serials(run)))
+      :from_unsold => rows.push(item("replaced", credits, "{serials(run)}, from unsold stock"))
+      :from_reserve => rows.push(item("replaced", credits, "{serials(run)}, from the reserve"))
+      :void => {}
+    }
+  }
+
+  for promise in sale.promises {
+    rows.push(item("promised", promise.credits, "from the issue for {promise.year}"))
+  }
+
+  refund = "{sale.refund.text().with_commas()} {currency}"
+  if sale.refunded > 0 { rows.push(item("refunded", sale.refunded, refund)) }
+  if sale.owed > 0 { rows.push(item("still owed", sale.owed, "")) }
+
+  // These have no count, so that the column adds up to what was bought.
+  for run in sale.serials {
+    if run.status is :void { rows.push(["    now void", "", serials(run)]) }
+  }
+
+  rows
+}
+
+fn item(label: Str, credits: Int, detail: Str) -> List<Text> {
+  ["    {label}", credits.with_commas(), detail]
+}
+
+fn serials(run: Serials) -> Text {
+  first = "{run.year}-{run.first.zero_pad(6)}"
+  if run.first == run.last { first } else { "{first} to {run.year}-{run.last.zero_pad(6)}" }
+}
+
+// A name with a line break in it could otherwise forge a line of a statement.
+fn line(text: Str) -> Text { "{replace_control_chars(text)}\n" }
+
+fn row(label: Str, counts: [Int]) -> List<Text> {
+  var cells: List<Text> = [label]
+  for count in counts { cells.push(count.with_commas()) }
+  cells
+}
+
+// A table with labels in its first column, and numbers in the rest.
+fn figures(rows: [List<Text>]) -> Text {
+  unicode.format_table(rows, List.filled_by(rows[0].size, column => if column == 0 {
+    Align.left
+  } else {
+    :right
+  }))
+}
