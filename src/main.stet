@@ -4,53 +4,101 @@ import io
 import json { Json }
 import system
 import ./ledger { Ledger }
+import ./ledger_file
 import ./printed
-import ./project { Project }
+import ./project { Project, Revision }
 import ./report { Report }
 import ./stoves { Survey }
 
 // Recalculates cookstove carbon credits after a survey, and covers the shortfall.
 type Command =
-  | preview(project: cli.File, survey: cli.File, Options)  // show what a survey would change
+  | init(Init)                                             // create an empty ledger
+  | preview(project: cli.File, survey: cli.File, Preview)  // show what a survey would change
+  | settle(project: cli.File, survey: cli.File, Settle)    // apply a survey, and save the ledger
 
-data Options {
-  buyer: Text?,  // print only this buyer's statement
-  json: Bool,    // print JSON
+data Init {
+  ledger: cli.File,  // the file to create
+}
+
+data Preview {
+  ledger: cli.File?,  // start from this ledger, if a survey was settled before
+  buyer: Text?,       // print only this buyer's statement
+  json: Bool,         // print JSON
+}
+
+data Settle {
+  ledger: cli.File,  // the ledger to update
+  json: Bool,        // print JSON
 }
 
 Command is cli.Cli
-Options is cli.Cli { buyer as "--buyer NAME" }
+Init is cli.Cli
+Preview is cli.Cli { buyer as "--buyer NAME" }
+Settle is cli.Cli
 
 // The input was read, but can't be used.
 type Refused { message: Text }
 
-fn decode<T: Json + Owned>(file: cli.File, contents: [u8]) -> T {
+fn read<T: Json + Owned>(file: cli.File) -> T {
+  contents = io.read(file.path())
   json.decode_strict<T>(contents) catch e { fail Refused { message: "{file.text()}: {e}" } }
 }
 
-fn read<T: Json + Owned>(file: cli.File) -> T { decode<T>(file, io.read(file.path())) }
+fn decode_ledger(file: cli.File, contents: [u8]) -> Ledger {
+  ledger_file.decode(contents) catch e { fail Refused { message: "{file.text()}: {e}" } }
+}
 
-fn render(report: Report, options: Options) -> Text {
-  buyer = options.buyer else {
-    return if options.json { as_json(report) } else { printed.whole_report(report) }
-  }
+fn revise(project: Project, survey: Survey, earlier: Ledger) -> Revision {
+  project.revise(survey, earlier) catch e { fail Refused { message: "{e}" } }
+}
 
-  statement = report.statements.first_where(statement => statement.is_for(buyer))
-    else fail Refused { message: "nothing was sold to {buyer}" }
-  if options.json { as_json(statement) } else { printed.one_statement(report, statement) }
+fn render(report: Report, buyer: Text?, is_json: Bool) -> Text {
+  name = buyer else return if is_json { as_json(report) } else { printed.whole_report(report) }
+  statement = report.statements.first_where(statement => statement.is_for(name))
+    else fail Refused { message: "nothing was sold to {name}" }
+  if is_json { as_json(statement) } else { printed.one_statement(report, statement) }
 }
 
 fn as_json<T: Json>(value: T) -> Text { json.pretty(json.encode(value)) + "\n" }
 
+fn preview(project: Project, survey: Survey, options: Preview) -> Text {
+  claim never uses files except [files.read]
+
+  earlier = if options.ledger is some(file) {
+    decode_ledger(file, io.read(file.path()))
+  } else {
+    Ledger.new()
+  }
+
+  render(Report.new(project, survey, revise(project, survey, earlier)), options.buyer, options.json)
+}
+
+// The report is returned only once the ledger is saved, so no buyer hears of a serial number that
+// a crash could free again.
+fn settle(project: Project, survey: Survey, options: Settle) -> Text {
+  var output = ""
+  io.update(options.ledger.path(), saved => {
+    // To start afresh after a mistyped name would hand out the same serial numbers again.
+    contents = saved else fail io.error(options.ledger.path(), :missing)
+    revision = revise(project, survey, decode_ledger(options.ledger, contents))
+    output = render(Report.new(project, survey, revision), none, options.json)
+    ledger_file.encode(revision.ledger).into_bytes()
+  })
+
+  output
+}
+
 // Returns what to print.
 fn run(command: Command) -> Text {
   match command {
-    :preview(project_file, survey_file, options) => {
-      project = read<Project>(project_file)
-      survey = read<Survey>(survey_file)
-      revision = project.revise(survey, Ledger.new()) catch e { fail Refused { message: "{e}" } }
-      render(Report.new(project, survey, revision), options)
+    :init(options) => {
+      io.save_new(options.ledger.path(), ledger_file.encode(Ledger.new()))
+      ""
     }
+    :preview(project, survey, options) =>
+      preview(read<Project>(project), read<Survey>(survey), options)
+    :settle(project, survey, options) =>
+      settle(read<Project>(project), read<Survey>(survey), options)
   }
 }
 

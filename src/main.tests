@@ -1,13 +1,17 @@
 // These tests run the real main on a simulated machine.
-import server/scenarios { CommandResult, run_command, start_command, write_file }
+import server/scenarios {
+  CommandResult, check_all_or_nothing, check_concurrent, read_file, run_command, start_command,
+  write_file,
+}
 import ./statement { Statement }
 
 const example_project: Str = embed "../example/project.json"
 const example_survey: Str = embed "../example/survey.json"
+const later_survey: Str = `{"name": "Later", "usage_by_age": [0.78, 0.6, 0.5, 0.3]}`
 const example_report: Str = embed "../example/report.txt"
 
 fn with_tool(scene: fn()) {
-  files = [("project", example_project), ("survey", example_survey)]
+  files = [("project", example_project), ("survey", example_survey), ("later", later_survey)]
   scenarios.run(main, autostart: false, files: files.map(x => (x.0, x.1.bytes)), scene)
 }
 
@@ -88,4 +92,62 @@ test "a reader that goes away ends the tool with 141" with scenarios {
     process.close_output()
     expect process.wait_for_exit(1m) == 141
   })
+}
+
+fn with_ledger(scene: fn()) {
+  with_tool(() => {
+    expect run_command("init --ledger books") == CommandResult {}
+    scene()
+  })
+}
+
+test "settling saves the ledger, and doing it twice covers nothing twice" with scenarios {
+  with_ledger(() => {
+    expect run_command("settle project survey --ledger books").stdout == example_report
+    saved = read_file("books")
+    expect run_command("settle project survey --ledger books").stdout == example_report
+    expect read_file("books") == saved
+  })
+}
+
+test "a later survey builds on the saved ledger, and its preview saves nothing" with scenarios {
+  with_ledger(() => {
+    _ = run_command("settle project survey --ledger books")
+    saved = read_file("books")
+    previewed = run_command("preview project later --ledger books")
+    expect read_file("books") == saved
+
+    // 2024 loses 130 of its 5,890, so 7 of the 300 that replaced Alder Air's credits are voided.
+    expect previewed.stdout.contains("now void          2024-005884 to 2024-005890")
+    expect run_command("settle project later --ledger books") == previewed
+    expect read_file("books") != saved
+  })
+}
+
+test "a ledger is never replaced, started by accident or changed by a refused run" with scenarios {
+  with_ledger(() => {
+    _ = run_command("settle project survey --ledger books")
+    saved = read_file("books")
+    expect run_command("init --ledger books").exit_code == 2
+    expect run_command("settle project survey --ledger boks")
+      == CommandResult { exit_code: 2, stderr: "cookstove: \"boks\": no such file or folder\n" }
+    expect read_file("boks") is none
+    expect run_command("settle project survey --ledger project").exit_code == 1
+    expect read_file("project") == example_project
+
+    write_file("changed", example_project.replace("Dune Travel", "Elm"))
+    expect run_command("settle changed later --ledger books")
+      == refused("the ledger's sale D-1 is missing or changed in the project")
+    expect read_file("books") == saved
+  })
+}
+
+test "two settlements at once act as if one ran after the other" with scenarios {
+  with_ledger(() => {
+    check_concurrent("settle project survey --ledger books", "settle project later --ledger books")
+  })
+}
+
+test "whatever fails, the ledger is the old one or the new one" with scenarios {
+  with_ledger(() => check_all_or_nothing("settle project survey --ledger books"))
 }
