@@ -1,6 +1,7 @@
 import random
 import ./ledger { Fallback, Issue, Sale }
 import ./samples { issue, project_of, sale, survey }
+import ./stoves { Stoves }
 
 test "a report shows how each overissued credit is covered" {
   project = project_of(
@@ -97,4 +98,21 @@ test "over several surveys, no serial number reaches two buyers, and none beyond
       expect line.surplus >= 0
     }
   }
+}
+
+test "the largest counts that the ledger takes settle without overflow" {
+  half = Int.max_value() / 2
+  free = Sale { ..sale("a", 2021, 1, [2022, 2023]), credits: half, price: 0 }
+  small = project_of([issue(2021, Int.max_value())], [free, Sale { ..free, id: "b" }], [2022, 2023])
+  project = Project { ..small, stoves: Stoves { ..small.stoves, formula: "usage * 9e16" } }
+  revised = survey([1, 50, 100])
+  cover = Report.new(project, revised, project.revise(revised, Ledger.new())).cover
+  expect cover.overissued == Int.max_value() - 90_000_000_000_000_000
+  expect cover.promised == cover.overissued - 1
+}
+
+test "a project with nothing in it has an empty report" {
+  project = project_of([], [])
+  report = Report.new(project, survey([]), project.revise(survey([]), Ledger.new()))
+  expect report.years.is_empty() and report.statements.is_empty() and report.cover.overissued == 0
 }
