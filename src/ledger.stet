@@ -238,6 +238,12 @@ pub fn Ledger.new() -> Ledger { Ledger {} }
 
 // How many of a year's credits still count, which is none before it's issued.
 pub fn Ledger.standing(self, year: Year) -> Int {
+  claim if @vintages.get(year) is some(vintage) {
+    result == vintage.unsold + vintage.reserve + valid_in_year(@lots, year)
+  } else {
+    result == 0
+  }
+
   if @vintages.get(year) is some(vintage) { vintage.standing() } else { 0 }
 }
 

@@ -45,7 +45,9 @@ pub ProjectError is Shown {
 pub fn Project.revise(self, survey: Survey, earlier: Ledger) -> Revision {
   // No year is left with more credits than the survey supports.
   claim if succeeds {
-    every year, credits in result.supported { result.ledger.standing(year) <= credits }
+    every year: Year {
+      result.ledger.standing(year) <= (result.supported.get(year) else 0)
+    }
   }
 
   var ledger = copy earlier

@@ -15,6 +15,10 @@ pub fn settle(edit ledger: Ledger, supported: Map<Year, Credits>, forecast: Map<
     ledger.standing(year) == min((old ledger).standing(year), credits)
   }
 
+  claim every year: Year {
+    if not supported.has(year) { ledger.standing(year) == (old ledger).standing(year) }
+  }
+
   for year, credits in supported { withdraw_excess(edit ledger, year, credits) }
   trim_promises(edit ledger, forecast)
   cover_debts(edit ledger, forecast)

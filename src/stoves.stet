@@ -61,6 +61,10 @@ fn is_share(value: Fraction) -> Bool {
 
 // Returns the whole credits that the survey supports in each of the years.
 pub fn Stoves.earnings(self, survey: Survey, years: [Year]) -> Map<Year, Credits> {
+  claim if succeeds {
+    every year in years { result.has(year) }
+  }
+
   formula = Formula.parse(@formula) catch reason { fail StovesError.bad_formula(reason) }
   if not formula.mentions("usage") { fail StovesError.usage_ignored }
 
