@@ -7,6 +7,8 @@
   proportion to what they hold, and replacements go to the earliest sale first.
 - **Does a future issue count as cover before it exists?** Here it does, as a promise against the
   year's whole forecast. A promise has no serial numbers until that year is issued.
+- **Can a contract be amended?** Not here, so a buyer who waits for a year that has no credits left
+  stays owed for good.
 - **What if a survey raises usage?** Here the surplus is only reported. Nothing is issued for it, no
   void credit comes back, and it pays off nothing that's owed.
 
@@ -16,4 +18,27 @@
 3. Every overissued credit is either covered once or listed as still owed, however many surveys follow.
 4. Every credit that a buyer paid for is confirmed, replaced, promised, refunded or owed, and only one of those.
 5. Credits are whole units. No year keeps more of them than its stoves saved, or loses more than it must.
-6. Nobody is refunded or left waiting while there are credits that could have covered them.
+6. Nobody is refunded or left waiting while credits that they accept are neither assigned nor promised.
+
+## Other rules
+- The program numbers each year's credits from 1, as in 2023-000001. Sales and replacements take the
+  lowest free numbers, stock is canceled from the highest, and a buyer loses the last of each run.
+- Shares are rounded by the largest remainder, for each run of serial numbers. In a tie, the earlier
+  one gets the odd credit, even if it's a loss.
+- Within unsold stock, the reserve or future issues, the earliest year is used first.
+- A replacement can itself be voided by a later survey, and is then covered again.
+- A promise stands until its year's forecast falls short or the year leaves `future_years`. The
+  buyers then lose in proportion, and are covered afresh.
+- A new issue keeps its promises before any new sale, from its unsold stock and then its reserve. If
+  it's too small, the buyers share it in proportion.
+- New sales are entered before the survey is applied. One that exceeds the unsold stock is refused.
+- A project is refused if it changes or drops an issue or a sale that's in the ledger. The ledger
+  doesn't record the stoves, the formula or the currency, so those can be corrected.
+- Statements show totals to date. The refund to pay now is that total, less what was already paid.
+- Buyers' names that differ only in case or surrounding spaces are one buyer.
+- A project has one currency, and prices have at most two decimal places.
+- A stove earns from the day that it's installed. One from 29 February turns older on the 28th.
+- A batch's negative savings count against the others. A year whose total is negative earns nothing.
+- A survey has to give usage for every age that an issued or future year needs. Nothing is extrapolated.
+- A formula may nest 200 deep, and a power in it may have 65,536 bits. The total of credits, and of
+  cents paid, has to fit in 63 bits.
