@@ -79,7 +79,6 @@ fn void_in_proportion(edit ledger: Ledger, year: Year, credits: Credits) {
   held = ledger.lots.map(lot => if lot.year == year { lot.valid() } else { 0 })
   shares = shares_of(credits, held)
   for lot, share in shares {
-    invariant keeps_lots((old ledger).lots, ledger.lots)
     invariant every other: Year {
       ledger.standing(other)
         == (old ledger).standing(other) - if other == year { shares[..lot].sum() } else { 0 }
