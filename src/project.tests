@@ -1,3 +1,5 @@
+import ./histories { history, left_to_sell, promised_from, years }
+import ./ledger_file
 import ./samples { issue, project_of, sale, survey }
 
 fn first_project() -> Project {
@@ -54,4 +56,81 @@ test "a project that contradicts itself is refused" {
   expect refusal(project_of(issues, sales + sales)) == "sale a is refused: there's already a sale a"
   expect refusal(project_of(issues, sales, [2021]))
     == "2021 is issued, so it can't be a future year"
+}
+
+test "over a project's life, nobody goes without while credits that they accept are free" (
+  seed: u64,
+) {
+  for step in history(seed) {
+    after = step.revision.ledger
+    for index, account in after.accounts {
+      if account.sale.if_not_replaced is :refund { expect account.owed == 0 }
+      refunded_before = step.before.accounts.get(index)?.refunded else 0
+      if account.owed == 0 and account.refunded == refunded_before { continue }
+
+      for year in account.sale.accepts {
+        expect promised_from(after, year) == step.forecast(year)
+        if after.vintages.get(year) is some(left) { expect left.unsold + left.reserve == 0 }
+      }
+    }
+  }
+}
+
+test "over a project's life, promises stay within the forecast" (seed: u64) {
+  for step in history(seed) {
+    for year in years {
+      expect promised_from(step.revision.ledger, year) <= step.forecast(year)
+    }
+  }
+}
+
+test "over a project's life, a survey that's repeated on the saved ledger changes nothing" (
+  seed: u64,
+) {
+  for step in history(seed) {
+    saved = ledger_file.decode(ledger_file.encode(step.revision.ledger))
+    expect step.project.revise(step.survey, saved) == step.revision
+  }
+}
+
+test "over a project's life, all that's unsold and unpromised can be sold, and no more" (
+  seed: u64,
+) {
+  for step in history(seed) {
+    year = step.project.issues.first()?.year else continue
+    left = left_to_sell(step.project, step.before, year)
+    var project = copy step.project
+    if left > 0 { project.sales.push(sale("the rest", year, left)) }
+    expect project.revise(step.survey, step.before) succeeds
+
+    project.sales.push(sale("one more", year, 1))
+    expect project.revise(step.survey, step.before) fails ProjectError.bad_sale(
+      "one more",
+      :out_of_stock(_, 0),
+    )
+  }
+}
+
+// The drawn tests would all pass on histories in which nothing happens.
+test "the drawn histories reach the rare cases" {
+  steps = List.filled_by(20, seed => history(u64(seed))).flat_map(life => life)
+  var too_small = 0, dropped = 0, trimmed = 0, voided_again = 0, waited = 0
+  for step in steps {
+    after = step.revision.ledger
+    for year in years {
+      promised = promised_from(step.before, year)
+      if after.vintages.get(year) is some(vintage) {
+        if vintage.issue.credits < promised { too_small += 1 }
+      } else if step.forecast(year) < promised {
+        if step.project.future_years.has(year) { trimmed += 1 } else { dropped += 1 }
+      }
+    }
+
+    voided_again += after.lots.count(lot => lot.origin is :replacement(:reserve) and lot.voided > 0)
+    for index, account in step.before.accounts {
+      if after.accounts[index].owed < account.owed { waited += 1 }
+    }
+  }
+
+  for times in [too_small, dropped, trimmed, voided_again, waited] { expect times > 0 }
 }

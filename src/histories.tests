@@ -1,0 +1,103 @@
+// Draws a project's life: between surveys it gains issues and sales, and changes its future years.
+// Every survey goes through `Project.revise`.
+import random
+import time { Year }
+import ./ledger { Ledger, Price, Sale }
+import ./project { Project, Revision }
+import ./samples { issue, project_of, sale, survey }
+import ./stoves { Name, Survey }
+
+pub const years: List<Year> = [2021, 2022, 2023, 2024, 2025]
+
+// The first two are one buyer.
+const buyers: List<Text> = ["Alder Air", " ALDER air ", "Birch Bank", "Cedar Foods"]
+const prices: List<Price> = [0, 0.01, 2.50, 7.25, 19.99, 1234.56]
+
+// `earned` has what the survey gives each of the years, worked out without the library.
+pub data Step {
+  project: Project,
+  survey: Survey,
+  earned: Map<Year, Int>,
+  before: Ledger,
+  revision: Revision,
+}
+
+// With a `scale` of 1 the counts are small, so that ties and exact fits are common.
+pub fn history(seed: u64, scale: Size = 1) -> List<Step> {
+  var rng = random.new(seed), project = project_of([], []), books = Ledger.new()
+  var steps = List<Step>()
+  project.stoves.batches[0].stoves *= scale
+  for _ in 0..6 {
+    add_issues(edit project, edit rng, scale)
+    add_sales(edit project, edit rng, books)
+    unissued = years.filter(year => not project.issues.any(issued => issued.year == year))
+    project.future_years = (unissued + unissued).filter(_ => rng.below(3) > 0)
+    rng.shuffle(edit project.future_years)
+
+    percents = years.map(_ => Int(rng.below(if rng.below(3) == 0 { 8 } else { 70 })))
+    revision = project.revise(survey(percents), books)
+    steps.push(Step {
+      project,
+      survey: survey(percents),
+      earned: Map.of(years, year => (year, percents[year - 2021] * scale)),
+      before: books,
+      revision,
+    })
+
+    books = revision.ledger
+  }
+
+  steps
+}
+
+fn add_issues(edit project: Project, edit rng: random.Rng, scale: Size) {
+  for year in years {
+    if project.issues.any(issued => issued.year == year) or rng.below(3) > 0 { continue }
+    credits = rng.below(if rng.below(4) == 0 { 8 * scale } else { 60 * scale })
+    project.issues.push(issue(year, credits, rng.below(credits / 2 + 1)))
+  }
+
+  rng.shuffle(edit project.issues)
+}
+
+fn add_sales(edit project: Project, edit rng: random.Rng, books: Ledger) {
+  for _ in 0..rng.below(12) {
+    year = years[rng.below(years.size)]
+    left = left_to_sell(project, books, year)
+    if left == 0 { continue }
+
+    sold = Sale {
+      ..sale("S-{project.sales.size}", year, 1 + rng.below(left)),
+      buyer: Name(buyers[rng.below(buyers.size)]),
+      price: prices[rng.below(prices.size)],
+      accepts: List.filled_by(rng.below(6), _ => years[rng.below(years.size)]),
+      if_not_replaced: if rng.below(2) == 0 { :wait } else { :refund },
+    }
+
+    project.sales.insert(rng.below(project.sales.size + 1), sold)
+  }
+}
+
+// The most that one more sale could have of a year, once its promises have been kept.
+pub fn left_to_sell(project: Project, books: Ledger, year: Year) -> Int {
+  issued = project.issues.first_where(one => one.year == year) else return 0
+  unsold: Int = books.vintages.get(year)?.unsold
+    else max(0, issued.credits - issued.reserve - promised_from(books, year))
+  unsold
+    - new_sales(project, books).filter(sold => sold.year == year).sum(sold => Int(sold.credits))
+}
+
+pub fn new_sales(project: Project, books: Ledger) -> List<Sale> {
+  project.sales.filter(sold => not books.accounts.any(account => account.sale.id == sold.id))
+}
+
+pub fn promised_from(books: Ledger, year: Year) -> Int {
+  books.accounts.sum(account => Int(account.promised.get(year) else 0))
+}
+
+pub fn Step.earned_in(self, year: Year) -> Int { @earned.get(year) else panic("one of the years") }
+
+// What may be promised from a year.
+pub fn Step.forecast(self, year: Year) -> Int {
+  if @project.future_years.has(year) { @earned_in(year) } else { 0 }
+}
