@@ -1,0 +1,177 @@
+// A plain version of a revision, written from README.md and NOTES.md. It shares only record types
+// with the library, so keep it from calling the library's helpers.
+import time { Year }
+import ./histories { Step, history, new_sales, years }
+import ./ledger { Account, Issue, Lot, Origin, Stock }
+
+// Where a credit can come from. With no stock, it's a future issue.
+type Source = (Year, Stock?)
+
+data Books { free: Map<Source, Int>, lots: List<Lot>, accounts: List<Account> }
+
+// Rounds each share down, and then gives the odd credits to the largest remainders.
+fn largest_remainder(credits: Int, weights: [Int]) -> List<Int> {
+  if credits == 0 { return weights.map(_ => 0) }
+  var shares = weights.map(weight => credits * weight / weights.sum())
+  var remainders = weights.map(weight => credits * weight % weights.sum())
+  while shares.sum() < credits {
+    earliest = remainders.find_where(left => left == remainders.max()) else panic("there's one")
+    shares[earliest] += 1
+    remainders[earliest] = -1
+  }
+
+  shares
+}
+
+// Takes up to `wanted` credits, and returns how many there were.
+fn Books.draw(edit self, source: Source, wanted: Int) -> Int {
+  edit free = @free.get_or_insert(source, 0)
+  drawn = min(free, wanted)
+  free -= drawn
+  drawn
+}
+
+fn Books.free_in(self, source: Source) -> Int { @free.get(source) else 0 }
+
+fn Books.assign(edit self, account: Size, year: Year, credits: Int, origin: Origin) {
+  highest = @lots.filter(lot => lot.year == year).map(lot => Int(lot.last)).max() else 0
+  if credits > 0 {
+    @lots.push(Lot { account, year, first: highest + 1, last: highest + credits, origin })
+  }
+}
+
+fn Books.promises(self, year: Year) -> List<Int> {
+  @accounts.map(account => Int(account.promised.get(year) else 0))
+}
+
+fn Books.issue(edit self, issue: Issue) {
+  year = issue.year
+  @free[(year, Stock.unsold)] = issue.credits - issue.reserve
+  @free[(year, Stock.reserve)] = issue.reserve
+  promised = @promises(year)
+  for index, share in largest_remainder(min(issue.credits, promised.sum()), promised) {
+    unsold = @draw((year, Stock.unsold), share)
+    reserve = @draw((year, Stock.reserve), share - unsold)
+    @assign(index, year, unsold, :replacement(:unsold))
+    @assign(index, year, reserve, :replacement(:reserve))
+    @accounts[index].promised[year] = 0
+    @accounts[index].owed += promised[index] - share
+  }
+}
+
+fn Books.withdraw(edit self, year: Year, earned: Int) {
+  held = @lots.map(lot => if lot.year == year { lot.last - lot.first + 1 - lot.voided } else { 0 })
+  stock = @free_in((year, Stock.unsold)) + @free_in((year, Stock.reserve))
+  var excess = max(0, stock + held.sum() - earned)
+  excess -= @draw((year, Stock.unsold), excess)
+  excess -= @draw((year, Stock.reserve), excess)
+  for index, loss in largest_remainder(excess, held) {
+    @lots[index].voided += loss
+    @accounts[@lots[index].account].owed += loss
+  }
+}
+
+fn Books.forecast(edit self, year: Year, expected: Int) {
+  promised = @promises(year)
+  @free[(year, none)] = max(0, expected - promised.sum())
+  for index, loss in largest_remainder(max(0, promised.sum() - expected), promised) {
+    @accounts[index].promised[year] = promised[index] - loss
+    @accounts[index].owed += loss
+  }
+}
+
+fn books_before_cover(step: Step) -> Books {
+  var books = Books { free: Map(), lots: step.before.lots, accounts: step.before.accounts }
+  for issue in step.project.issues {
+    if step.before.vintages.get(issue.year) is some(vintage) {
+      books.free[(issue.year, Stock.unsold)] = vintage.unsold
+      books.free[(issue.year, Stock.reserve)] = vintage.reserve
+    } else {
+      books.issue(issue)
+    }
+  }
+
+  for sale in new_sales(step.project, step.before) {
+    credits = books.draw((sale.year, Stock.unsold), sale.credits)
+    books.assign(books.accounts.size, sale.year, credits, :purchase)
+    books.accounts.push(Account { sale })
+  }
+
+  for year in years {
+    books.withdraw(year, step.earned_in(year))
+    books.forecast(year, step.forecast(year))
+  }
+
+  books
+}
+
+// By the max-flow min-cut theorem, this is the least, over each set of years, of what those years
+// have free plus the debts that accept some other year.
+fn Books.most_cover(self, sources: [Source], accounts: [Account]) -> Int {
+  var least = Int.max_value()
+  for set in 0..32 {
+    chosen = years.filter(year => ((set >> (year - 2021)) & 1) == 1)
+    free = sources.filter(source => chosen.has(source.0)).sum(source => @free_in(source))
+    others = accounts.filter(account => not account.sale.accepts.all(year => chosen.has(year)))
+    least = min(least, free + others.sum(account => Int(account.owed)))
+  }
+
+  least
+}
+
+// The rules say how much each source gives and each sale gets, but not which goes to which. So this
+// follows the library's pairing, and checks those totals.
+fn Books.cover_as(edit self, lots: [Lot], accounts: [Account]) {
+  uncovered = copy self
+  for lot in lots[@lots.size..] {
+    :replacement(stock) = lot.origin else panic("sales come before cover")
+    credits = @draw((lot.year, stock), lot.last - lot.first + 1)
+    @assign(lot.account, lot.year, credits, lot.origin)
+    @accounts[lot.account].owed -= credits
+  }
+
+  for year in years {
+    for index, kept in @promises(year) {
+      more = (accounts[index].promised.get(year) else 0) - kept
+      expect more >= 0 and @draw((year, none), more) == more
+      @accounts[index].owed -= more
+    }
+  }
+
+  var sources = List<Source>()
+  stocks: List<Stock?> = [Stock.unsold, Stock.reserve, none]
+  for stock in stocks {
+    for year in years {
+      sources.push((year, stock))
+      expect sources.sum(source => uncovered.free_in(source) - @free_in(source))
+        == uncovered.most_cover(sources, uncovered.accounts)
+    }
+  }
+
+  var covered = 0
+  for index, account in @accounts {
+    covered += uncovered.accounts[index].owed - account.owed
+    expect covered == uncovered.most_cover(sources, uncovered.accounts[..index + 1])
+  }
+}
+
+fn expect_as_modeled(step: Step) {
+  ledger = step.revision.ledger
+  var books = books_before_cover(step)
+  books.cover_as(ledger.lots, ledger.accounts)
+  for edit account in books.accounts {
+    if account.sale.if_not_replaced is :refund { account.refunded += replace(edit account.owed, 0) }
+  }
+
+  expect ledger.lots == books.lots
+  expect ledger.accounts.map(account => (account.sale, account.refunded, account.owed))
+    == books.accounts.map(account => (account.sale, account.refunded, account.owed))
+  for year in years {
+    expect (ledger.vintages.get(year)?.unsold else 0) == books.free_in((year, Stock.unsold))
+    expect (ledger.vintages.get(year)?.reserve else 0) == books.free_in((year, Stock.reserve))
+  }
+}
+
+test "over a project's life, each revision agrees with the plain version" (seed: u64) {
+  for step in history(seed) + history(seed, scale: 40_009) { expect_as_modeled(step) }
+}
