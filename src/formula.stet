@@ -95,9 +95,13 @@ fn invert(value: Fraction) -> Fraction { value.inverse() else fail FormulaError.
 fn raise(base: Fraction, exponent: Fraction) -> Fraction {
   if not exponent.is_whole() { fail FormulaError.fractional_exponent }
   times = exponent.floor() else fail FormulaError.power_too_large
-  most = max_power_bits / base.bit_length()
+
+  // Each factor of n bits adds at least n - 1, so this refuses a huge power without working it out.
+  most = max_power_bits / max(base.bit_length() - 1, 1)
   if not (-most <= times <= most) { fail FormulaError.power_too_large }
-  if times < 0 { invert(base).power(-times) } else { base.power(times) }
+  power = if times < 0 { invert(base).power(-times) } else { base.power(times) }
+  if power.bit_length() > max_power_bits { fail FormulaError.power_too_large }
+  power
 }
 
 fn parse_sum(edit input: scan.Scanner, edit steps: List<Step>) {
@@ -126,7 +130,7 @@ fn eat_operator(edit input: scan.Scanner, choices: [(Str, Operator)]) -> Operato
 
 // As on paper, -2^2 is -4 and 2^3^2 is 512.
 fn parse_factor(edit input: scan.Scanner, edit steps: List<Step>) {
-  max_depth 200
+  max_depth 201  // The formula itself, and 200 levels inside it.
 
   if input.eat_token("-") {
     parse_factor(edit input, edit steps)

@@ -17,6 +17,8 @@ test outcome {
   "2^-2"                   => "1/4"
   "usage * 0.9 ^ age"      => "81/125"
   "min(usage, 0.75)"       => "3/4"
+  "min(usage, 2, 1)"       => "4/5"
+  "max(usage, age, 1)"     => "2"
   " max(0, 1 - age, -5)\n" => "0"
   "wood"                   => "wood has no value"
   "1 / (age - 2)"          => "it divides by zero"
@@ -38,6 +40,16 @@ test "a syntax error says where it is" {
 test "a long formula works, and a deep one is refused" {
   expect outcome("1" + " + 1".repeat(5000)) == "5001"
   expect Formula.parse(each("(", "-", "2^").repeat(5000) + "1") fails :too_deep
+}
+
+test "a formula may nest 200 deep" {
+  expect outcome("(".repeat(200) + "1" + ")".repeat(200)) == "1"
+  expect outcome("(".repeat(201) + "1" + ")".repeat(201)) == "it's nested too deeply"
+}
+
+test "a power may have 65,536 bits" {
+  expect outcome("0 * " + each("2^65535", "2^-65535", "(1/3)^41348")) == "0"
+  expect outcome(each("2^65536", "2^-65536", "(1/3)^41349")) == "a power needs more than 65536 bits"
 }
 
 test "a formula knows which names it uses" {
