@@ -141,6 +141,16 @@ pub type Ledger {
   claim every method { keeps_lots(old @lots, @lots) }
   // A contract never changes, and a refund is never taken back.
   claim every method { keeps_accounts(old @accounts, @accounts) }
+  // An issue never changes.
+  claim every method { keeps_issues(old @vintages, @vintages) }
+
+// Whether all that `earlier` recorded still stands.
+pub spec fn Ledger.extends(self, earlier: Ledger) -> Bool {
+  keeps_lots(earlier.lots, @lots)
+    and keeps_accounts(earlier.accounts, @accounts)
+    and keeps_issues(earlier.vintages, @vintages)
+    and earlier.journal.is_prefix_of(@journal)
+}
 
 pub spec fn valid_in_year(lots: [Lot], year: Int) -> Int {
   lots.sum(lot => if lot.year == year { lot.last - lot.first + 1 - lot.voided } else { 0 })
@@ -158,18 +168,25 @@ spec fn replaced_for_account(lots: [Lot], account: Int) -> Int {
   })
 }
 
+spec fn keeps_issues(was: Map<Year, Vintage>, now: Map<Year, Vintage>) -> Bool {
+  every year: Year {
+    if was.get(year) is some(vintage) { now.get(year)?.issue == vintage.issue }
+  }
+}
+
 spec fn keeps_accounts(was: [Account], now: [Account]) -> Bool {
   was.size <= now.size and every i in 0..was.size {
     now[i].sale == was[i].sale and now[i].refunded >= was[i].refunded
   }
 }
 
-pub spec fn keeps_lots(was: [Lot], now: [Lot]) -> Bool {
+spec fn keeps_lots(was: [Lot], now: [Lot]) -> Bool {
   was.size <= now.size and every i in 0..was.size {
     now[i].account == was[i].account
       and now[i].year == was[i].year
       and now[i].first == was[i].first
       and now[i].last == was[i].last
+      and now[i].origin == was[i].origin
       and now[i].voided >= was[i].voided
   }
 }
@@ -259,6 +276,7 @@ pub spec fn change_in_standing(entry: Entry, lots: [Lot], year: Int) -> Int {
 
 pub fn Ledger.record(edit self, entry: Entry) {
   claim if fails { identical(self, old self) }
+  claim if succeeds { @journal == old @journal + [entry] }
   claim if succeeds {
     every year: Year {
       @standing(year) == (old self).standing(year) + change_in_standing(entry, old @lots, year)

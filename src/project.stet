@@ -43,6 +43,9 @@ pub ProjectError is Shown {
 // `earlier` is the ledger that the last revision left, or `Ledger.new()` for the first. Issues and
 // sales that it doesn't have yet are entered before the survey is applied.
 pub fn Project.revise(self, survey: Survey, earlier: Ledger) -> Revision {
+  // The earlier ledger's serial numbers, contracts, refunds and issues are all kept.
+  claim if succeeds { result.ledger.extends(earlier) }
+
   // No year is left with more credits than the survey supports.
   claim if succeeds {
     every year: Year {
@@ -64,6 +67,8 @@ pub fn Project.revise(self, survey: Survey, earlier: Ledger) -> Revision {
 }
 
 fn enter_issues(edit ledger: Ledger, issues: [Issue]) {
+  claim ledger.extends(old ledger)
+
   var unmatched =
     Map<Year, Issue>.of(ledger.vintages.values(), kept => (kept.issue.year, kept.issue))
   for issue in issues {
@@ -81,6 +86,8 @@ fn enter_issues(edit ledger: Ledger, issues: [Issue]) {
 }
 
 fn enter_sales(edit ledger: Ledger, sales: [Sale]) {
+  claim ledger.extends(old ledger)
+
   var unmatched = Map<Text, Sale>.of(ledger.accounts, account => (account.sale.id, account.sale))
   for sale in sales {
     if unmatched.swap_remove(sale.id) is some(entered) {
