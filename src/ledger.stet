@@ -83,6 +83,12 @@ pub type Ledger {
   total_issued: Credits = 0,
   total_paid: Money = 0,
 }
+  // No issue or sale is entered twice.
+  claim every year, vintage in @vintages { vintage.issue.year == year }
+  claim every account in @accounts { @sale_ids.has(account.sale.id) }
+  claim every i in 0..@accounts.size {
+    every j in 0..i { @accounts[j].sale.id != @accounts[i].sale.id }
+  }
   // No serial number is in two lots.
   claim every i in 0..@lots.size {
     every j in 0..i {
@@ -150,6 +156,27 @@ pub spec fn Ledger.extends(self, earlier: Ledger) -> Bool {
     and keeps_accounts(earlier.accounts, @accounts)
     and keeps_issues(earlier.vintages, @vintages)
     and earlier.journal.is_prefix_of(@journal)
+}
+
+// The same, and it has no issue or sale that `earlier` hadn't.
+pub spec fn Ledger.only_settles(self, earlier: Ledger) -> Bool {
+  @extends(earlier)
+    and @accounts.size == earlier.accounts.size
+    and @vintages.keys() == earlier.vintages.keys()
+    and every year: Year { @vintages.has(year) == earlier.vintages.has(year) }
+}
+
+// Whether it has each of these issues, and no other.
+pub spec fn Ledger.has_just_issues(self, issues: [Issue]) -> Bool {
+  every issue in issues { @vintages.get(issue.year)?.issue == issue } and every year: Year {
+    if @vintages.get(year) is some(vintage) { issues.has(vintage.issue) }
+  }
+}
+
+// Whether it has each of these sales, and no other.
+pub spec fn Ledger.has_just_sales(self, sales: [Sale]) -> Bool {
+  every sale in sales { @accounts.any(account => account.sale == sale) }
+    and every account in @accounts { sales.has(account.sale) }
 }
 
 pub spec fn valid_in_year(lots: [Lot], year: Int) -> Int {
@@ -277,6 +304,24 @@ pub spec fn change_in_standing(entry: Entry, lots: [Lot], year: Int) -> Int {
 pub fn Ledger.record(edit self, entry: Entry) {
   claim if fails { identical(self, old self) }
   claim if succeeds { @journal == old @journal + [entry] }
+  claim if succeeds {
+    if entry is :sell(sale) {
+      @accounts.size == old @accounts.size + 1 and @accounts[old @accounts.size].sale == sale
+    } else {
+      @accounts.size == old @accounts.size
+    }
+  }
+
+  claim if succeeds {
+    every year: Year {
+      if entry is :issue(issue) and issue.year == year {
+        not (old @vintages).has(year) and @vintages.get(year)?.issue == issue
+      } else {
+        @vintages.get(year)?.issue == (old @vintages).get(year)?.issue
+      }
+    }
+  }
+
   claim if succeeds {
     every year: Year {
       @standing(year) == (old self).standing(year) + change_in_standing(entry, old @lots, year)

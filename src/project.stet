@@ -46,6 +46,24 @@ pub fn Project.revise(self, survey: Survey, earlier: Ledger) -> Revision {
   // The earlier ledger's serial numbers, contracts, refunds and issues are all kept.
   claim if succeeds { result.ledger.extends(earlier) }
 
+  // The ledger holds the project's issues and sales, and no others.
+  claim if succeeds { result.ledger.has_just_issues(@issues) }
+  claim if succeeds { result.ledger.has_just_sales(@sales) }
+
+  // The figures are what this survey gives these stoves, for the issued and the future years.
+  claim if succeeds {
+    result.supported == @stoves.earnings(survey, result.ledger.vintages.keys().sorted())
+      and result.forecast == @stoves.earnings(survey, @future_years.sorted())
+  }
+
+  // Each year loses exactly its excess.
+  claim if succeeds {
+    every issue in @issues {
+      result.supported.get(issue.year) is some(credits)
+        and result.ledger.standing(issue.year) == min(before_survey(earlier, issue), credits)
+    }
+  }
+
   // No year is left with more credits than the survey supports.
   claim if succeeds {
     every year: Year {
@@ -66,12 +84,41 @@ pub fn Project.revise(self, survey: Survey, earlier: Ledger) -> Revision {
   Revision { ledger, supported, forecast }
 }
 
+// How many of an issue's credits count as a survey begins.
+spec fn before_survey(earlier: Ledger, issue: Issue) -> Int {
+  if earlier.vintages.has(issue.year) { earlier.standing(issue.year) } else { issue.credits }
+}
+
 fn enter_issues(edit ledger: Ledger, issues: [Issue]) {
   claim ledger.extends(old ledger)
+  claim if succeeds { ledger.has_just_issues(issues) }
+  claim if succeeds {
+    every issue in issues {
+      ledger.standing(issue.year) == before_survey(old ledger, issue)
+    }
+  }
 
   var unmatched =
     Map<Year, Issue>.of(ledger.vintages.values(), kept => (kept.issue.year, kept.issue))
-  for issue in issues {
+  for at, issue in issues {
+    invariant ledger.extends(old ledger)
+    invariant every year: Year {
+      if unmatched.get(year) is some(kept) { (old ledger).vintages.get(year)?.issue == kept }
+    }
+
+    invariant every done in issues[..at] { ledger.vintages.get(done.year)?.issue == done }
+    invariant every year: Year {
+      if ledger.vintages.get(year) is some(vintage) {
+        unmatched.has(year) or issues.has(vintage.issue)
+      }
+    }
+
+    invariant every year: Year {
+      if ledger.vintages.get(year) is some(vintage) {
+        ledger.standing(year) == before_survey(old ledger, vintage.issue)
+      }
+    }
+
     if unmatched.swap_remove(issue.year) is some(entered) {
       if entered != issue { fail ProjectError.changed_issue(issue.year) }
     } else {
@@ -87,9 +134,31 @@ fn enter_issues(edit ledger: Ledger, issues: [Issue]) {
 
 fn enter_sales(edit ledger: Ledger, sales: [Sale]) {
   claim ledger.extends(old ledger)
+  claim if succeeds { ledger.has_just_sales(sales) }
+  claim every year: Year {
+    ledger.vintages.has(year) == (old ledger).vintages.has(year)
+      and ledger.standing(year) == (old ledger).standing(year)
+  }
 
   var unmatched = Map<Text, Sale>.of(ledger.accounts, account => (account.sale.id, account.sale))
-  for sale in sales {
+  for at, sale in sales {
+    invariant ledger.extends(old ledger)
+    invariant every year: Year {
+      ledger.vintages.has(year) == (old ledger).vintages.has(year)
+        and ledger.standing(year) == (old ledger).standing(year)
+    }
+
+    invariant every id: Text {
+      if unmatched.get(id) is some(kept) {
+        (old ledger).accounts.any(account => account.sale == kept)
+      }
+    }
+
+    invariant every done in sales[..at] { ledger.accounts.any(account => account.sale == done) }
+    invariant every account in ledger.accounts {
+      unmatched.get(account.sale.id) == account.sale or sales.has(account.sale)
+    }
+
     if unmatched.swap_remove(sale.id) is some(entered) {
       if entered != sale { fail ProjectError.changed_sale(sale.id) }
     } else {

@@ -10,7 +10,7 @@ pub fn settle(edit ledger: Ledger, supported: Map<Year, Credits>, forecast: Map<
   require supported.all((year, _) => ledger.vintages.has(year))
   require forecast.all((year, _) => not ledger.vintages.has(year))
 
-  claim ledger.extends(old ledger)
+  claim ledger.only_settles(old ledger)
 
   // No year keeps more credits than it supports, or loses more than it must.
   claim every year, credits in supported {
@@ -32,7 +32,8 @@ pub fn settle(edit ledger: Ledger, supported: Map<Year, Credits>, forecast: Map<
 pub fn keep_promises(edit ledger: Ledger, year: Year) {
   require ledger.vintages.has(year)
 
-  claim ledger.extends(old ledger)
+  claim ledger.only_settles(old ledger)
+  claim every other: Year { ledger.standing(other) == (old ledger).standing(other) }
 
   promised = promises_from(ledger, year)
   vintage = ledger.vintages.get(year) else panic("the year is issued")
@@ -58,7 +59,7 @@ pub fn keep_promises(edit ledger: Ledger, year: Year) {
 // Brings an issued year down to the credits that it supports. The project's own stock goes first,
 // so that a buyer's credits are voided only when none of that year's are left to cancel.
 fn withdraw_excess(edit ledger: Ledger, year: Year, supported: Credits) {
-  claim ledger.extends(old ledger)
+  claim ledger.only_settles(old ledger)
   claim ledger.standing(year) == min((old ledger).standing(year), supported)
   claim every other: Year {
     if other != year { ledger.standing(other) == (old ledger).standing(other) }
@@ -77,7 +78,7 @@ fn withdraw_excess(edit ledger: Ledger, year: Year, supported: Credits) {
 }
 
 fn void_in_proportion(edit ledger: Ledger, year: Year, credits: Credits) {
-  claim ledger.extends(old ledger)
+  claim ledger.only_settles(old ledger)
   claim every other: Year {
     ledger.standing(other) == (old ledger).standing(other) - if other == year { credits } else { 0 }
   }
@@ -97,7 +98,7 @@ fn void_in_proportion(edit ledger: Ledger, year: Year, credits: Credits) {
 // An earlier promise stands as long as its year's forecast can meet it. If that has fallen, or the
 // year is no longer expected, the buyers lose in proportion.
 fn trim_promises(edit ledger: Ledger, forecast: Map<Year, Credits>) {
-  claim ledger.extends(old ledger)
+  claim ledger.only_settles(old ledger)
   claim every year: Year { ledger.standing(year) == (old ledger).standing(year) }
 
   years = Set.of(ledger.accounts.flat_map(account => account.promised.keys()))
@@ -139,7 +140,7 @@ fn promises_from(ledger: Ledger, year: Year) -> List<Int> {
 }
 
 fn cover_debts(edit ledger: Ledger, forecast: Map<Year, Credits>) {
-  claim ledger.extends(old ledger)
+  claim ledger.only_settles(old ledger)
   claim every year: Year { ledger.standing(year) == (old ledger).standing(year) }
 
   free = sources(ledger, forecast)
@@ -157,7 +158,7 @@ fn cover_debts(edit ledger: Ledger, forecast: Map<Year, Credits>) {
 }
 
 fn refund_debts(edit ledger: Ledger) {
-  claim ledger.extends(old ledger)
+  claim ledger.only_settles(old ledger)
   claim every year: Year { ledger.standing(year) == (old ledger).standing(year) }
 
   for index in 0..ledger.accounts.size {
@@ -184,7 +185,7 @@ fn shares_of(credits: Credits, weights: [Int]) -> List<Int> {
 
 // Every entry here is worked out from the ledger itself, so only a bug can get one refused.
 fn post(edit ledger: Ledger, entry: Entry) {
-  claim ledger.extends(old ledger)
+  claim entry is :issue(_) | :sell(_) or ledger.only_settles(old ledger)
   claim every year: Year {
     ledger.standing(year)
       == (old ledger).standing(year) + change_in_standing(entry, (old ledger).lots, year)

@@ -65,6 +65,10 @@ pub fn Stoves.earnings(self, survey: Survey, years: [Year]) -> Map<Year, Credits
     every year in years { result.has(year) }
   }
 
+  claim if succeeds {
+    every year, _ in result { years.has(year) }
+  }
+
   formula = Formula.parse(@formula) catch reason { fail StovesError.bad_formula(reason) }
   if not formula.mentions("usage") { fail StovesError.usage_ignored }
 
