@@ -112,6 +112,9 @@ pub type Ledger {
   claim every year, vintage in @vintages {
     vintage.assigned - vintage.voided == valid_in_year(@lots, year)
   }
+  claim every year, vintage in @vintages {
+    vintage.voided == @lots.sum(lot => if lot.year == year { lot.voided } else { 0 })
+  }
   // Every credit that a buyer paid for is accounted for once.
   claim every lot in @lots { lot.account < @accounts.size }
   claim every index, account in @accounts {
@@ -289,6 +292,16 @@ pub fn Ledger.standing(self, year: Year) -> Int {
   }
 
   if @vintages.get(year) is some(vintage) { vintage.standing() } else { 0 }
+}
+
+pub spec fn Ledger.in_stock(self, year: Year, stock: Stock) -> Int {
+  vintage = @vintages.get(year) else return 0
+  if stock is :unsold { vintage.unsold } else { vintage.reserve }
+}
+
+// Whether the year is issued, and has nothing left unsold or in reserve.
+pub spec fn Ledger.is_sold_out(self, year: Year) -> Bool {
+  @vintages.get(year) is some(vintage) and vintage.unsold + vintage.reserve == 0
 }
 
 // Only an issue makes credits, and only canceling or voiding takes them away.

@@ -2,6 +2,7 @@
 import json { Json }
 import time { Year }
 import ./ledger { Issue, Ledger, Refusal, Sale }
+import ./losses { lost_fairly, spared }
 import ./settlement
 import ./stoves { Credits, Name, Stoves, Survey }
 
@@ -71,6 +72,11 @@ pub fn Project.revise(self, survey: Survey, earlier: Ledger) -> Revision {
     }
   }
 
+  // The loss falls on unsold stock, then on the reserve, and only then on buyers, in proportion.
+  claim if succeeds {
+    every year: Year { lost_fairly(earlier, result.ledger, year) }
+  }
+
   var ledger = copy earlier
   enter_issues(edit ledger, @issues)
   enter_sales(edit ledger, @sales)
@@ -80,7 +86,10 @@ pub fn Project.revise(self, survey: Survey, earlier: Ledger) -> Revision {
 
   supported = @stoves.earnings(survey, ledger.vintages.keys().sorted())
   forecast = @stoves.earnings(survey, @future_years.sorted())
+  spec entered = ledger
+  prove every year: Year { spared(earlier, entered, year) }
   settlement.settle(edit ledger, supported, forecast)
+  proof losses.fairness_lasts(earlier, entered, ledger)
   Revision { ledger, supported, forecast }
 }
 
@@ -91,6 +100,7 @@ spec fn before_survey(earlier: Ledger, issue: Issue) -> Int {
 
 fn enter_issues(edit ledger: Ledger, issues: [Issue]) {
   claim ledger.extends(old ledger)
+  claim every year: Year { spared(old ledger, ledger, year) }
   claim if succeeds { ledger.has_just_issues(issues) }
   claim if succeeds {
     every issue in issues {
@@ -102,6 +112,7 @@ fn enter_issues(edit ledger: Ledger, issues: [Issue]) {
     Map<Year, Issue>.of(ledger.vintages.values(), kept => (kept.issue.year, kept.issue))
   for at, issue in issues {
     invariant ledger.extends(old ledger)
+    invariant every year: Year { spared(old ledger, ledger, year) }
     invariant every year: Year {
       if unmatched.get(year) is some(kept) { (old ledger).vintages.get(year)?.issue == kept }
     }
@@ -134,6 +145,7 @@ fn enter_issues(edit ledger: Ledger, issues: [Issue]) {
 
 fn enter_sales(edit ledger: Ledger, sales: [Sale]) {
   claim ledger.extends(old ledger)
+  claim every year: Year { spared(old ledger, ledger, year) }
   claim if succeeds { ledger.has_just_sales(sales) }
   claim every year: Year {
     ledger.vintages.has(year) == (old ledger).vintages.has(year)
@@ -143,6 +155,7 @@ fn enter_sales(edit ledger: Ledger, sales: [Sale]) {
   var unmatched = Map<Text, Sale>.of(ledger.accounts, account => (account.sale.id, account.sale))
   for at, sale in sales {
     invariant ledger.extends(old ledger)
+    invariant every year: Year { spared(old ledger, ledger, year) }
     invariant every year: Year {
       ledger.vintages.has(year) == (old ledger).vintages.has(year)
         and ledger.standing(year) == (old ledger).standing(year)

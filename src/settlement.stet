@@ -1,6 +1,10 @@
 // Decides which credits to withdraw and how to cover them, and enters that in the ledger.
 import time { Year }
 import ./ledger { Entry, Ledger, Stock, change_in_standing }
+import ./losses {
+  is_fair_share, lost_by_lot, lost_fairly, lost_in_proportion, lost_in_year, spared,
+  withdraws_nothing,
+}
 import ./matching { Need, Supply }
 import ./stoves { Credits }
 
@@ -21,7 +25,50 @@ pub fn settle(edit ledger: Ledger, supported: Map<Year, Credits>, forecast: Map<
     if not supported.has(year) { ledger.standing(year) == (old ledger).standing(year) }
   }
 
-  for year, credits in supported { withdraw_excess(edit ledger, year, credits) }
+  // The loss falls on unsold stock, then on the reserve, and only then on buyers, in proportion.
+  claim every year: Year { lost_fairly(old ledger, ledger, year) }
+
+  withdraw_all(edit ledger, supported)
+  spec withdrawn = ledger
+  cover_buyers(edit ledger, forecast)
+  proof losses.fairness_lasts(old ledger, withdrawn, ledger)
+}
+
+fn withdraw_all(edit ledger: Ledger, supported: Map<Year, Credits>) {
+  claim ledger.only_settles(old ledger)
+  claim every year: Year {
+    ledger.standing(year) == standing_after(old ledger, supported, year)
+  }
+
+  claim every year: Year { lost_fairly(old ledger, ledger, year) }
+
+  for year, credits in supported {
+    invariant ledger.only_settles(old ledger)
+    invariant every other: Year {
+      if supported.has(other) and not _rest.has(other) {
+        ledger.standing(other) == standing_after(old ledger, supported, other)
+          and lost_fairly(old ledger, ledger, other)
+      } else {
+        ledger.standing(other) == (old ledger).standing(other) and spared(old ledger, ledger, other)
+      }
+    }
+
+    spec before = ledger
+    withdraw_excess(edit ledger, year, credits)
+    proof losses.fairness_lasts(old ledger, before, ledger)
+  }
+
+  proof losses.sparing_is_fair(old ledger, ledger)
+}
+
+spec fn standing_after(ledger: Ledger, supported: Map<Year, Credits>, year: Year) -> Int {
+  standing = ledger.standing(year)
+  if supported.get(year) is some(credits) { min(standing, credits) } else { standing }
+}
+
+fn cover_buyers(edit ledger: Ledger, forecast: Map<Year, Credits>) {
+  claim withdraws_nothing(old ledger, ledger)
+
   trim_promises(edit ledger, forecast)
   cover_debts(edit ledger, forecast)
   refund_debts(edit ledger)
@@ -32,8 +79,7 @@ pub fn settle(edit ledger: Ledger, supported: Map<Year, Credits>, forecast: Map<
 pub fn keep_promises(edit ledger: Ledger, year: Year) {
   require ledger.vintages.has(year)
 
-  claim ledger.only_settles(old ledger)
-  claim every other: Year { ledger.standing(other) == (old ledger).standing(other) }
+  claim withdraws_nothing(old ledger, ledger)
 
   promised = promises_from(ledger, year)
   vintage = ledger.vintages.get(year) else panic("the year is issued")
@@ -65,6 +111,9 @@ fn withdraw_excess(edit ledger: Ledger, year: Year, supported: Credits) {
     if other != year { ledger.standing(other) == (old ledger).standing(other) }
   }
 
+  claim lost_fairly(old ledger, ledger, year)
+  claim every other: Year { other == year or spared(old ledger, ledger, other) }
+
   vintage = ledger.vintages.get(year) else panic("only an issued year has an excess")
   excess = vintage.standing() - supported
   if excess <= 0 { return }
@@ -83,6 +132,10 @@ fn void_in_proportion(edit ledger: Ledger, year: Year, credits: Credits) {
     ledger.standing(other) == (old ledger).standing(other) - if other == year { credits } else { 0 }
   }
 
+  claim lost_in_proportion(old ledger, ledger, year)
+  claim ledger.is_sold_out(year) == (old ledger).is_sold_out(year)
+  claim every other: Year { other == year or spared(old ledger, ledger, other) }
+
   held = ledger.lots.map(lot => if lot.year == year { lot.valid() } else { 0 })
   shares = shares_of(credits, held)
   for lot, share in shares {
@@ -91,6 +144,16 @@ fn void_in_proportion(edit ledger: Ledger, year: Year, credits: Credits) {
         == (old ledger).standing(other) - if other == year { shares[..lot].sum() } else { 0 }
     }
 
+    invariant ledger.only_settles(old ledger) and ledger.lots.size == shares.size
+    invariant lost_in_year(old ledger, ledger, year) == shares[..lot].sum()
+    invariant every index in 0..shares.size {
+      lost_by_lot(old ledger, ledger, index) == if index < lot { shares[index] } else { 0 }
+    }
+
+    invariant ledger.is_sold_out(year) == (old ledger).is_sold_out(year)
+    invariant ledger.vintages.get(year)?.assigned == (old ledger).vintages.get(year)?.assigned
+    invariant every other: Year { other == year or spared(old ledger, ledger, other) }
+
     if share > 0 { post(edit ledger, :void(lot, share)) }
   }
 }
@@ -98,8 +161,7 @@ fn void_in_proportion(edit ledger: Ledger, year: Year, credits: Credits) {
 // An earlier promise stands as long as its year's forecast can meet it. If that has fallen, or the
 // year is no longer expected, the buyers lose in proportion.
 fn trim_promises(edit ledger: Ledger, forecast: Map<Year, Credits>) {
-  claim ledger.only_settles(old ledger)
-  claim every year: Year { ledger.standing(year) == (old ledger).standing(year) }
+  claim withdraws_nothing(old ledger, ledger)
 
   years = Set.of(ledger.accounts.flat_map(account => account.promised.keys()))
   for year in years {
@@ -140,8 +202,7 @@ fn promises_from(ledger: Ledger, year: Year) -> List<Int> {
 }
 
 fn cover_debts(edit ledger: Ledger, forecast: Map<Year, Credits>) {
-  claim ledger.only_settles(old ledger)
-  claim every year: Year { ledger.standing(year) == (old ledger).standing(year) }
+  claim withdraws_nothing(old ledger, ledger)
 
   free = sources(ledger, forecast)
   supplies = free.map(source => Supply { year: source.year, credits: source.credits })
@@ -158,8 +219,7 @@ fn cover_debts(edit ledger: Ledger, forecast: Map<Year, Credits>) {
 }
 
 fn refund_debts(edit ledger: Ledger) {
-  claim ledger.only_settles(old ledger)
-  claim every year: Year { ledger.standing(year) == (old ledger).standing(year) }
+  claim withdraws_nothing(old ledger, ledger)
 
   for index in 0..ledger.accounts.size {
     account = ledger.accounts[index]
@@ -178,6 +238,8 @@ fn shares_of(credits: Credits, weights: [Int]) -> List<Int> {
     result[i] >= 0 and if weights[i] == 0 { result[i] == 0 }
   }
 
+  claim every i in 0..result.size { is_fair_share(result[i], credits, weights[i], weights.sum()) }
+
   if credits == 0 { return List.filled(weights.size, 0) }
   shares = Whole(credits).split_by_weights(weights) else panic("someone holds the credits")
   shares.map(share => share.units)
@@ -189,6 +251,20 @@ fn post(edit ledger: Ledger, entry: Entry) {
   claim every year: Year {
     ledger.standing(year)
       == (old ledger).standing(year) + change_in_standing(entry, (old ledger).lots, year)
+  }
+
+  claim every year: Year {
+    change_in_standing(entry, (old ledger).lots, year) < 0 or spared(old ledger, ledger, year)
+  }
+
+  claim if entry is :replace(..) | :promise(..) | :release(..) | :refund(..) {
+    withdraws_nothing(old ledger, ledger)
+  }
+
+  claim if entry is :void(lot, credits) {
+    every index: Int {
+      lost_by_lot(old ledger, ledger, index) == if index == lot { credits } else { 0 }
+    }
   }
 
   ledger.record(entry) catch refusal { panic("the ledger refused a settlement: {refusal}") }
