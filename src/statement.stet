@@ -26,13 +26,96 @@ pub data Serials { year: Year, first: Int, last: Int, status: Status }
 pub type Status = confirmed | from_unsold | from_reserve | void
 pub data Promise { year: Year, credits: Int }
 
+// Whether `told` is true of an account that holds these lots.
+spec fn describes(told: SaleStatement, account: Account, lots: [Lot]) -> Bool {
+  opaque
+  sale = account.sale
+  (told.id == sale.id and told.year == sale.year and told.bought == sale.credits)
+    and told.confirmed == lots.sum(lot => if lot.origin is :purchase { lot.valid() } else { 0 })
+    and told.replaced == lots.sum(lot => if lot.origin is :purchase { 0 } else { lot.valid() })
+    and told.promised == account.promised.values().sum()
+    and told.refunded == account.refunded
+    and told.owed == account.owed
+    and told.refund.units == sale.price.units * account.refunded
+    and told.serials == lots.flat_map(serials_of)
+    and told.promises.sum(promise => promise.credits) == told.promised
+    and every promise in told.promises { account.promised.get(promise.year) == promise.credits }
+}
+
+// Whether `told` is true of the ledger's account at `index`.
+spec fn is_true_of(told: SaleStatement, ledger: Ledger, index: Int) -> Bool {
+  ledger.accounts.get(index) is some(account)
+    and describes(told, account, ledger.lots.filter(lot => lot.account == index))
+}
+
+// No serial number is shown under two sales.
+pub proof fn serials_are_apart(
+  ledger: Ledger,
+  one: SaleStatement,
+  i: Int,
+  other: SaleStatement,
+  j: Int,
+) {
+  require is_true_of(one, ledger, i) and is_true_of(other, ledger, j) and i != j
+  require every lot in ledger.lots { serials_of(lot) returns _ }
+  claim every a in one.serials {
+    every b in other.serials { a.year != b.year or a.last < b.first or b.last < a.first }
+  }
+}
+
+spec fn Statement.adds_up(self) -> Bool { @refund.units == @sales.sum(told => told.refund.units) }
+
+spec fn Statement.is_true(self, ledger: Ledger) -> Bool {
+  every told in @sales {
+    any index in 0..ledger.accounts.size { is_true_of(told, ledger, index) }
+  }
+}
+
+spec fn Statement.lists(self, id: Str) -> Bool { @sales.any(told => told.id == id) }
+
 // Returns one statement for each buyer, in the order of their first sales.
 pub fn statements(ledger: Ledger, currency: Str) -> List<Statement> {
+  // Every sale is listed once, in its own buyer's statement.
+  claim every account in ledger.accounts {
+    result.any(statement => statement.lists(account.sale.id))
+  }
+
+  claim result.sum(statement => statement.sales.size) == ledger.accounts.size
+  claim every statement in result {
+    every account in ledger.accounts {
+      if statement.lists(account.sale.id) { statement.is_for(account.sale.buyer) }
+    }
+  }
+
+  // All that it says of a sale is true, and its refund is the total of theirs.
+  claim every statement in result { statement.is_true(ledger) and statement.adds_up() }
+
   var lots = List.filled(ledger.accounts.size, List<Lot>())
-  for lot in ledger.lots { lots[lot.account].push(lot) }
+  for at, lot in ledger.lots {
+    invariant every index, held in lots {
+      held == ledger.lots[..at].filter(one => one.account == index)
+    }
+
+    lots[lot.account].push(lot)
+  }
 
   var by_buyer = Map<Text, Statement>()
   for index, account in ledger.accounts {
+    invariant every done in ledger.accounts[..index] {
+      any _, kept in by_buyer { kept.lists(done.sale.id) }
+    }
+
+    invariant every key, kept in by_buyer { key == unicode.name_key(kept.buyer) }
+    invariant every key, kept in by_buyer {
+      every other in ledger.accounts {
+        if kept.lists(other.sale.id) { key == unicode.name_key(other.sale.buyer) }
+      }
+    }
+
+    invariant every _, kept in by_buyer { kept.is_true(ledger) }
+    invariant every _, kept in by_buyer { kept.adds_up() }
+    invariant by_buyer.values().sum(kept => kept.sales.size) == index
+
     buyer = account.sale.buyer
     edit statement = by_buyer.get_or_insert(unicode.name_key(buyer), Statement {
       buyer,
@@ -42,6 +125,7 @@ pub fn statements(ledger: Ledger, currency: Str) -> List<Statement> {
     })
 
     sale = describe_sale(account, lots[index])
+    prove is_true_of(sale, ledger, index) and sale.id == account.sale.id
     statement.refund += sale.refund
     statement.sales.push(sale)
   }
@@ -54,7 +138,12 @@ pub fn Statement.is_for(self, buyer: Str) -> Bool {
 }
 
 fn describe_sale(account: Account, lots: [Lot]) -> SaleStatement {
+  claim describes(result, account, lots)
+
   promises = account.promised.map((year, credits) => Promise { year, credits })
+  open = promises.filter(promise => promise.credits > 0)
+  prove every promise in promises { promise.credits >= 0 }
+  prove open.sum(promise => promise.credits) == promises.sum(promise => promise.credits)
   SaleStatement {
     id: account.sale.id,
     year: account.sale.year,
@@ -66,11 +155,26 @@ fn describe_sale(account: Account, lots: [Lot]) -> SaleStatement {
     owed: account.owed,
     refund: account.sale.price * account.refunded,
     serials: lots.flat_map(serials_of),
-    promises: promises.filter(promise => promise.credits > 0).sorted_by(promise => promise.year),
+    promises: open.sorted_by(promise => promise.year),
   }
 }
 
 fn serials_of(lot: Lot) -> List<Serials> {
+  // The runs have each of the lot's serial numbers once, and no other.
+  claim every serial: Int {
+    result.count(run => run.first <= serial <= run.last)
+      == if lot.first <= serial <= lot.last { 1 } else { 0 }
+  }
+
+  claim every run in result {
+    run.year == lot.year and lot.first <= run.first <= run.last <= lot.last and match run.status {
+      :void => run.first > lot.last - lot.voided
+      :confirmed => run.last <= lot.last - lot.voided and lot.origin is :purchase
+      :from_unsold => run.last <= lot.last - lot.voided and lot.origin is :replacement(:unsold)
+      :from_reserve => run.last <= lot.last - lot.voided and lot.origin is :replacement(:reserve)
+    }
+  }
+
   status: Status = match lot.origin {
     :purchase => :confirmed
     :replacement(:unsold) => :from_unsold
