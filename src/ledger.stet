@@ -299,6 +299,16 @@ pub spec fn Ledger.in_stock(self, year: Year, stock: Stock) -> Int {
   if stock is :unsold { vintage.unsold } else { vintage.reserve }
 }
 
+pub spec fn Ledger.refunded_to(self, account: Int) -> Int {
+  @accounts.get(account)?.refunded else 0
+}
+
+pub spec fn Ledger.owed_to(self, account: Int) -> Int { @accounts.get(account)?.owed else 0 }
+
+pub spec fn Ledger.promised_from(self, year: Year) -> Int {
+  @accounts.sum(account => account.promised.get(year) else 0)
+}
+
 // Whether the year is issued, and has nothing left unsold or in reserve.
 pub spec fn Ledger.is_sold_out(self, year: Year) -> Bool {
   @vintages.get(year) is some(vintage) and vintage.unsold + vintage.reserve == 0
@@ -314,9 +324,60 @@ pub spec fn change_in_standing(entry: Entry, lots: [Lot], year: Int) -> Int {
   }
 }
 
+spec fn change_in_stock(entry: Entry, year: Int, stock: Stock) -> Int {
+  match entry {
+    :issue(issue) if issue.year == year => if stock is :reserve {
+      issue.reserve
+    } else {
+      issue.credits - issue.reserve
+    }
+    :sell(sale) if sale.year == year and stock is :unsold => -sale.credits
+    :cancel(of, from, credits) | :replace(_, of, from, credits) if of == year and from == stock =>
+      -credits
+    else => 0
+  }
+}
+
+spec fn change_in_promises(entry: Entry, year: Int) -> Int {
+  match entry {
+    :promise(_, of, credits) if of == year => credits
+    :release(_, of, credits) if of == year => -credits
+    else => 0
+  }
+}
+
+spec fn change_in_debt(entry: Entry, lots: [Lot], account: Int) -> Int {
+  match entry {
+    :void(lot, credits) if lots.get(lot) is some(held) and held.account == account => credits
+    :release(to, _, credits) if to == account => credits
+    :replace(to, _, _, credits) | :promise(to, _, credits) | :refund(to, credits)
+      if to == account => -credits
+    else => 0
+  }
+}
+
+spec fn change_in_refunds(entry: Entry, account: Int) -> Int {
+  if entry is :refund(to, credits) and to == account { credits } else { 0 }
+}
+
+// Whether the stock, the promises, the debts and the refunds changed by just what the entry says.
+pub spec fn Ledger.follows(self, was: Ledger, entry: Entry) -> Bool {
+  every year: Year {
+    @promised_from(year) == was.promised_from(year) + change_in_promises(entry, year)
+      and every stock: Stock {
+        @in_stock(year, stock) == was.in_stock(year, stock) + change_in_stock(entry, year, stock)
+      }
+  }
+    and every account: Int {
+      @owed_to(account) == was.owed_to(account) + change_in_debt(entry, was.lots, account)
+        and @refunded_to(account) == was.refunded_to(account) + change_in_refunds(entry, account)
+    }
+}
+
 pub fn Ledger.record(edit self, entry: Entry) {
   claim if fails { identical(self, old self) }
   claim if succeeds { @journal == old @journal + [entry] }
+  claim if succeeds { @follows(old self, entry) }
   claim if succeeds {
     if entry is :sell(sale) {
       @accounts.size == old @accounts.size + 1 and @accounts[old @accounts.size].sale == sale

@@ -1,6 +1,7 @@
 // The library's entry point: `Project.revise` applies a survey to a project and its ledger.
 import json { Json }
 import time { Year }
+import ./cover_rules { covers_all_it_can, owes_only_those_who_wait, promises_fit, refunds_nothing }
 import ./ledger { Issue, Ledger, Refusal, Sale }
 import ./losses { lost_fairly, spared }
 import ./settlement
@@ -77,6 +78,13 @@ pub fn Project.revise(self, survey: Survey, earlier: Ledger) -> Revision {
     every year: Year { lost_fairly(earlier, result.ledger, year) }
   }
 
+  // No more is promised from a year than its forecast.
+  claim if succeeds { promises_fit(result.ledger, result.forecast) }
+
+  // Nobody is refunded or left waiting while credits that they accept are free.
+  claim if succeeds { covers_all_it_can(earlier, result.ledger, result.forecast) }
+  claim if succeeds { owes_only_those_who_wait(result.ledger) }
+
   var ledger = copy earlier
   enter_issues(edit ledger, @issues)
   enter_sales(edit ledger, @sales)
@@ -99,7 +107,7 @@ spec fn before_survey(earlier: Ledger, issue: Issue) -> Int {
 }
 
 fn enter_issues(edit ledger: Ledger, issues: [Issue]) {
-  claim ledger.extends(old ledger)
+  claim ledger.extends(old ledger) and refunds_nothing(old ledger, ledger)
   claim every year: Year { spared(old ledger, ledger, year) }
   claim if succeeds { ledger.has_just_issues(issues) }
   claim if succeeds {
@@ -111,7 +119,7 @@ fn enter_issues(edit ledger: Ledger, issues: [Issue]) {
   var unmatched =
     Map<Year, Issue>.of(ledger.vintages.values(), kept => (kept.issue.year, kept.issue))
   for at, issue in issues {
-    invariant ledger.extends(old ledger)
+    invariant ledger.extends(old ledger) and refunds_nothing(old ledger, ledger)
     invariant every year: Year { spared(old ledger, ledger, year) }
     invariant every year: Year {
       if unmatched.get(year) is some(kept) { (old ledger).vintages.get(year)?.issue == kept }
@@ -144,7 +152,7 @@ fn enter_issues(edit ledger: Ledger, issues: [Issue]) {
 }
 
 fn enter_sales(edit ledger: Ledger, sales: [Sale]) {
-  claim ledger.extends(old ledger)
+  claim ledger.extends(old ledger) and refunds_nothing(old ledger, ledger)
   claim every year: Year { spared(old ledger, ledger, year) }
   claim if succeeds { ledger.has_just_sales(sales) }
   claim every year: Year {
@@ -154,7 +162,7 @@ fn enter_sales(edit ledger: Ledger, sales: [Sale]) {
 
   var unmatched = Map<Text, Sale>.of(ledger.accounts, account => (account.sale.id, account.sale))
   for at, sale in sales {
-    invariant ledger.extends(old ledger)
+    invariant ledger.extends(old ledger) and refunds_nothing(old ledger, ledger)
     invariant every year: Year { spared(old ledger, ledger, year) }
     invariant every year: Year {
       ledger.vintages.has(year) == (old ledger).vintages.has(year)

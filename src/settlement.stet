@@ -1,5 +1,8 @@
 // Decides which credits to withdraw and how to cover them, and enters that in the ledger.
 import time { Year }
+import ./cover_rules {
+  covers_all_it_can, free_in, only_refunds, owes_only_those_who_wait, promises_fit, refunds_nothing,
+}
 import ./ledger { Entry, Ledger, Stock, change_in_standing }
 import ./losses {
   is_fair_share, lost_by_lot, lost_fairly, lost_in_proportion, lost_in_year, spared,
@@ -28,6 +31,10 @@ pub fn settle(edit ledger: Ledger, supported: Map<Year, Credits>, forecast: Map<
   // The loss falls on unsold stock, then on the reserve, and only then on buyers, in proportion.
   claim every year: Year { lost_fairly(old ledger, ledger, year) }
 
+  claim promises_fit(ledger, forecast)
+  claim covers_all_it_can(old ledger, ledger, forecast)
+  claim owes_only_those_who_wait(ledger)
+
   withdraw_all(edit ledger, supported)
   spec withdrawn = ledger
   cover_buyers(edit ledger, forecast)
@@ -35,7 +42,7 @@ pub fn settle(edit ledger: Ledger, supported: Map<Year, Credits>, forecast: Map<
 }
 
 fn withdraw_all(edit ledger: Ledger, supported: Map<Year, Credits>) {
-  claim ledger.only_settles(old ledger)
+  claim ledger.only_settles(old ledger) and refunds_nothing(old ledger, ledger)
   claim every year: Year {
     ledger.standing(year) == standing_after(old ledger, supported, year)
   }
@@ -43,6 +50,7 @@ fn withdraw_all(edit ledger: Ledger, supported: Map<Year, Credits>) {
   claim every year: Year { lost_fairly(old ledger, ledger, year) }
 
   for year, credits in supported {
+    invariant refunds_nothing(old ledger, ledger)
     invariant ledger.only_settles(old ledger)
     invariant every other: Year {
       if supported.has(other) and not _rest.has(other) {
@@ -68,6 +76,9 @@ spec fn standing_after(ledger: Ledger, supported: Map<Year, Credits>, year: Year
 
 fn cover_buyers(edit ledger: Ledger, forecast: Map<Year, Credits>) {
   claim withdraws_nothing(old ledger, ledger)
+  claim promises_fit(ledger, forecast)
+  claim covers_all_it_can(old ledger, ledger, forecast)
+  claim owes_only_those_who_wait(ledger)
 
   trim_promises(edit ledger, forecast)
   cover_debts(edit ledger, forecast)
@@ -80,6 +91,7 @@ pub fn keep_promises(edit ledger: Ledger, year: Year) {
   require ledger.vintages.has(year)
 
   claim withdraws_nothing(old ledger, ledger)
+  claim refunds_nothing(old ledger, ledger)
 
   promised = promises_from(ledger, year)
   vintage = ledger.vintages.get(year) else panic("the year is issued")
@@ -105,7 +117,7 @@ pub fn keep_promises(edit ledger: Ledger, year: Year) {
 // Brings an issued year down to the credits that it supports. The project's own stock goes first,
 // so that a buyer's credits are voided only when none of that year's are left to cancel.
 fn withdraw_excess(edit ledger: Ledger, year: Year, supported: Credits) {
-  claim ledger.only_settles(old ledger)
+  claim ledger.only_settles(old ledger) and refunds_nothing(old ledger, ledger)
   claim ledger.standing(year) == min((old ledger).standing(year), supported)
   claim every other: Year {
     if other != year { ledger.standing(other) == (old ledger).standing(other) }
@@ -127,7 +139,7 @@ fn withdraw_excess(edit ledger: Ledger, year: Year, supported: Credits) {
 }
 
 fn void_in_proportion(edit ledger: Ledger, year: Year, credits: Credits) {
-  claim ledger.only_settles(old ledger)
+  claim ledger.only_settles(old ledger) and refunds_nothing(old ledger, ledger)
   claim every other: Year {
     ledger.standing(other) == (old ledger).standing(other) - if other == year { credits } else { 0 }
   }
@@ -144,6 +156,7 @@ fn void_in_proportion(edit ledger: Ledger, year: Year, credits: Credits) {
         == (old ledger).standing(other) - if other == year { shares[..lot].sum() } else { 0 }
     }
 
+    invariant refunds_nothing(old ledger, ledger)
     invariant ledger.only_settles(old ledger) and ledger.lots.size == shares.size
     invariant lost_in_year(old ledger, ledger, year) == shares[..lot].sum()
     invariant every index in 0..shares.size {
@@ -162,53 +175,124 @@ fn void_in_proportion(edit ledger: Ledger, year: Year, credits: Credits) {
 // year is no longer expected, the buyers lose in proportion.
 fn trim_promises(edit ledger: Ledger, forecast: Map<Year, Credits>) {
   claim withdraws_nothing(old ledger, ledger)
+  claim refunds_nothing(old ledger, ledger)
+  claim promises_fit(ledger, forecast)
 
   years = Set.of(ledger.accounts.flat_map(account => account.promised.keys()))
+  prove every year: Year { years.has(year) or ledger.promised_from(year) == 0 }
   for year in years {
+    invariant withdraws_nothing(old ledger, ledger) and refunds_nothing(old ledger, ledger)
+    invariant every other: Year {
+      _rest.has(other) or ledger.promised_from(other) <= (forecast.get(other) else 0)
+    }
+
     promised = promises_from(ledger, year)
     excess = promised.sum() - (forecast.get(year) else 0)
     if excess <= 0 { continue }
-    for account, share in shares_of(excess, promised) {
+
+    spec before = ledger
+    shares = shares_of(excess, promised)
+    for account, share in shares {
+      invariant withdraws_nothing(old ledger, ledger) and refunds_nothing(old ledger, ledger)
+      invariant every other: Year {
+        ledger.promised_from(other)
+          == before.promised_from(other) - if other == year { shares[..account].sum() } else { 0 }
+      }
+
       if share > 0 { post(edit ledger, :release(account, year, share)) }
     }
   }
 }
 
 // Credits that could cover a debt. Those of a future year are in no stock yet.
-data Source { year: Year, stock: Stock?, credits: Credits }
+data Source { year: Year, stock: Stock? }
 
 // Lists what's free to use, in the order to use it: unsold stock, the reserve and then future
 // issues, each from its earliest year.
 fn sources(ledger: Ledger, forecast: Map<Year, Credits>) -> List<Source> {
-  var found = List<Source>()
-  vintages = ledger.vintages.values().sorted_by(vintage => vintage.issue.year)
-  for stock in [Stock.unsold, :reserve] {
-    for vintage in vintages {
-      found.push(Source { year: vintage.issue.year, stock, credits: vintage.in_stock(stock) })
+  claim result.all_distinct(source => (source.year, source.stock))
+  claim every year: Year {
+    every stock: Stock? {
+      free_in(ledger, forecast, year, stock) <= 0
+        or result.any(source => source.year == year and source.stock == stock)
     }
   }
 
-  for year in forecast.keys().sorted() {
-    expected = forecast.get(year) else panic("it's one of the keys")
-    found.push(Source { year, stock: none, credits: expected - promises_from(ledger, year).sum() })
+  issued = ledger.vintages.keys().sorted()
+  future = forecast.keys().sorted()
+  prove issued.all_distinct(year => year) and future.all_distinct(year => year)
+  all = issued.map(year => Source { year, stock: :unsold })
+    + issued.map(year => Source { year, stock: :reserve })
+    + future.map(year => Source { year, stock: none })
+  prove every at, year in issued {
+    all[at] == Source { year, stock: :unsold }
+      and all[issued.size + at] == Source { year, stock: :reserve }
   }
 
-  found.filter(source => source.credits > 0)
+  prove every at, year in future { all[2 * issued.size + at] == Source { year, stock: none } }
+  prove every year: Year {
+    issued.has(year) == ledger.vintages.has(year) and future.has(year) == forecast.has(year)
+  }
+
+  prove every year: Year { ledger.promised_from(year) >= 0 }
+  prove every year: Year {
+    every stock: Stock? {
+      free_in(ledger, forecast, year, stock) <= 0 or all.has(Source { year, stock })
+    }
+  }
+
+  all.filter(source => source.free(ledger, forecast) > 0)
+}
+
+fn Source.free(self, ledger: Ledger, forecast: Map<Year, Credits>) -> Credits {
+  claim result == free_in(ledger, forecast, @year, @stock)
+
+  if @stock is some(stock) {
+    ledger.vintages.get(@year)?.in_stock(stock) else 0
+  } else {
+    (forecast.get(@year) else 0) - promises_from(ledger, @year).sum()
+  }
 }
 
 // What each account has been promised from a year.
 fn promises_from(ledger: Ledger, year: Year) -> List<Int> {
+  claim result.sum() == ledger.promised_from(year)
+
   ledger.accounts.map(account => Int(account.promised_from(year)))
 }
 
 fn cover_debts(edit ledger: Ledger, forecast: Map<Year, Credits>) {
+  proved require promises_fit(ledger, forecast)
   claim withdraws_nothing(old ledger, ledger)
+  claim refunds_nothing(old ledger, ledger)
+  claim promises_fit(ledger, forecast)
+  claim covers_all_it_can(old ledger, ledger, forecast)
 
   free = sources(ledger, forecast)
-  supplies = free.map(source => Supply { year: source.year, credits: source.credits })
+  supplies =
+    free.map(source => Supply { year: source.year, credits: source.free(ledger, forecast) })
   needs =
     ledger.accounts.map(account => Need { accepts: account.sale.accepts, credits: account.owed })
-  for made in matching.allocate(supplies, needs) {
+  allocations = matching.allocate(supplies, needs)
+  for at, made in allocations {
+    invariant withdraws_nothing(old ledger, ledger) and refunds_nothing(old ledger, ledger)
+    invariant every account: Int {
+      ledger.owed_to(account)
+        == (old ledger).owed_to(account) - matching.given_to(allocations[..at], account)
+    }
+
+    invariant every index, source in free {
+      free_in(ledger, forecast, source.year, source.stock)
+        == supplies[index].credits - matching.given_by(allocations[..at], index)
+    }
+
+    invariant every year: Year {
+      every stock: Stock? {
+        free_in(ledger, forecast, year, stock) == 0
+          or free.any(source => source.year == year and source.stock == stock)
+      }
+    }
+
     source = free[made.supply]
     if source.stock is some(stock) {
       post(edit ledger, :replace(made.need, source.year, stock, made.credits))
@@ -220,8 +304,15 @@ fn cover_debts(edit ledger: Ledger, forecast: Map<Year, Credits>) {
 
 fn refund_debts(edit ledger: Ledger) {
   claim withdraws_nothing(old ledger, ledger)
+  claim only_refunds(old ledger, ledger)
+  claim owes_only_those_who_wait(ledger)
 
   for index in 0..ledger.accounts.size {
+    invariant withdraws_nothing(old ledger, ledger) and only_refunds(old ledger, ledger)
+    invariant every done in 0..index {
+      ledger.owed_to(done) == 0 or (old ledger).accounts[done].sale.if_not_replaced is :wait
+    }
+
     account = ledger.accounts[index]
     if account.owed > 0 and account.sale.if_not_replaced is :refund {
       post(edit ledger, :refund(index, account.owed))
@@ -247,6 +338,7 @@ fn shares_of(credits: Credits, weights: [Int]) -> List<Int> {
 
 // Every entry here is worked out from the ledger itself, so only a bug can get one refused.
 fn post(edit ledger: Ledger, entry: Entry) {
+  claim ledger.follows(old ledger, entry)
   claim entry is :issue(_) | :sell(_) or ledger.only_settles(old ledger)
   claim every year: Year {
     ledger.standing(year)
