@@ -76,6 +76,8 @@ fn preview(project: Project, survey: Survey, options: Preview) -> Text {
 // The report is returned only once the ledger is saved, so no buyer hears of a serial number that
 // a crash could free again.
 fn settle(project: Project, survey: Survey, options: Settle) -> Text {
+  claim if succeeds { io.update returned _ }
+
   var output = ""
   io.update(options.ledger.path(), saved => {
     // To start afresh after a mistyped name would hand out the same serial numbers again.

@@ -3,6 +3,7 @@ import server/scenarios {
   CommandResult, check_all_or_nothing, check_concurrent, read_file, run_command, start_command,
   write_file,
 }
+import ./histories { history }
 import ./statement { Statement }
 
 const example_project: Str = embed "../example/project.json"
@@ -86,6 +87,16 @@ test "a name can't forge a line of a statement" with scenarios {
   })
 }
 
+test "nor can any other text from the input" with scenarios {
+  with_tool(() => {
+    word = each("Lakeside", "USD", "C-1", "Household")
+    forged = word + `\nRefund to date: 9`
+    write_file("project", example_project.replace(word, forged))
+    write_file("survey", example_survey.replace(word, forged))
+    expect run_command("preview project survey").stdout.lines().size == example_report.lines().size
+  })
+}
+
 test "a reader that goes away ends the tool with 141" with scenarios {
   with_tool(() => {
     process = start_command("preview project survey")
@@ -121,6 +132,20 @@ test "a later survey builds on the saved ledger, and its preview saves nothing" 
     expect previewed.stdout.contains("now void          2024-005884 to 2024-005890")
     expect run_command("settle project later --ledger books") == previewed
     expect read_file("books") != saved
+  })
+}
+
+test "over a project's life, the command reports and saves what the library does" (seed: u64)
+    with scenarios {
+  with_ledger(() => {
+    for step in history(seed) {
+      write_file("project", json.encode(step.project))
+      write_file("survey", json.encode(step.survey))
+      output = run_command("settle project survey --ledger books --json").stdout
+      expect json.decode_strict<Report>(output)
+        == Report.new(step.project, step.survey, step.revision)
+      expect read_file("books") == ledger_file.encode(step.revision.ledger)
+    }
   })
 }
 

@@ -59,6 +59,20 @@ pub data Cover {
 pub data Debt { sale: Text, buyer: Text, year: Year, credits: Int }
 
 pub fn Report.new(project: Project, survey: Survey, revision: Revision) -> Report {
+  // Every debt is listed, and nothing else is.
+  claim every account in revision.ledger.accounts {
+    account.owed == 0 or any debt in result.debts {
+      debt.sale == account.sale.id
+        and debt.buyer == account.sale.buyer
+        and debt.credits == account.owed
+    }
+  }
+
+  claim result.debts.size == revision.ledger.accounts.count(account => account.owed > 0)
+  claim result.debts.sum(debt => debt.credits) == result.cover.owed
+
+  claim result.statements == statement.statements(revision.ledger, project.currency)
+
   ledger = revision.ledger
   years = revision.supported.map((year, supported) => issued_year(ledger, year, supported))
   Report {
