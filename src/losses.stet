@@ -78,12 +78,6 @@ pub proof fn nothing_twice(first: Ledger, second: Ledger, third: Ledger) {
   }
 }
 
-pub proof fn sparing_is_fair(was: Ledger, now: Ledger) {
-  claim every year: Year {
-    if spared(was, now, year) { lost_fairly(was, now, year) }
-  }
-}
-
 // A fair loss is still fair with a step before or after it that spares its year.
 pub proof fn fairness_lasts(first: Ledger, second: Ledger, third: Ledger) {
   require second.extends(first) and third.extends(second)

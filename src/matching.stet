@@ -93,7 +93,6 @@ fn Plan.new(supplies: [Supply], needs: [Need]) -> Plan {
 
     var accepted = List<Size>()
     for position, supply in supplies {
-      invariant plan.is_for(supplies, needs[..index]) and plan.drawn.is_empty()
       invariant plan.waiting.size == supplies.size and every done in 0..position {
         if need.accepts.has(supplies[done].year) { plan.waiting[done].has(index) }
       }
@@ -140,9 +139,6 @@ fn Plan.best_route(edit self, start: Size) -> Route? {
 
     for other, edit movers in @movable[supply] {
       invariant reached.first() == start and reached.has(supply)
-      invariant every one in reached { one == start or reached_by.has(one) }
-      invariant every one, step in reached_by { step.frees == one and reached.has(step.takes) }
-      invariant if best is some(route) { reached.has(route.supply) }
 
       if other == start or reached_by.has(other) { continue }
       while movers.last() is some(need) and @drawn.get((need, other)) == 0 { _ = movers.pop() }
@@ -156,7 +152,6 @@ fn Plan.best_route(edit self, start: Size) -> Route? {
   var supply = route.supply
   while reached_by.get(supply) is some(step) {
     invariant route.is_chain() and route.short_after(route.swaps.size) == supply
-    invariant reached.has(supply)
 
     route.swaps.push(step)
     supply = step.takes

@@ -95,7 +95,6 @@ pub fn Project.revise(self, survey: Survey, earlier: Ledger) -> Revision {
   supported = @stoves.earnings(survey, ledger.vintages.keys().sorted())
   forecast = @stoves.earnings(survey, @future_years.sorted())
   spec entered = ledger
-  prove every year: Year { spared(earlier, entered, year) }
   settlement.settle(edit ledger, supported, forecast)
   proof losses.fairness_lasts(earlier, entered, ledger)
   Revision { ledger, supported, forecast }

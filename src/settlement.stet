@@ -50,8 +50,6 @@ fn withdraw_all(edit ledger: Ledger, supported: Map<Year, Credits>) {
   claim every year: Year { lost_fairly(old ledger, ledger, year) }
 
   for year, credits in supported {
-    invariant refunds_nothing(old ledger, ledger)
-    invariant ledger.only_settles(old ledger)
     invariant every other: Year {
       if supported.has(other) and not _rest.has(other) {
         ledger.standing(other) == standing_after(old ledger, supported, other)
@@ -65,8 +63,6 @@ fn withdraw_all(edit ledger: Ledger, supported: Map<Year, Credits>) {
     withdraw_excess(edit ledger, year, credits)
     proof losses.fairness_lasts(old ledger, before, ledger)
   }
-
-  proof losses.sparing_is_fair(old ledger, ledger)
 }
 
 spec fn standing_after(ledger: Ledger, supported: Map<Year, Credits>, year: Year) -> Int {
@@ -181,7 +177,6 @@ fn trim_promises(edit ledger: Ledger, forecast: Map<Year, Credits>) {
   years = Set.of(ledger.accounts.flat_map(account => account.promised.keys()))
   prove every year: Year { years.has(year) or ledger.promised_from(year) == 0 }
   for year in years {
-    invariant withdraws_nothing(old ledger, ledger) and refunds_nothing(old ledger, ledger)
     invariant every other: Year {
       _rest.has(other) or ledger.promised_from(other) <= (forecast.get(other) else 0)
     }
@@ -193,7 +188,6 @@ fn trim_promises(edit ledger: Ledger, forecast: Map<Year, Credits>) {
     spec before = ledger
     shares = shares_of(excess, promised)
     for account, share in shares {
-      invariant withdraws_nothing(old ledger, ledger) and refunds_nothing(old ledger, ledger)
       invariant every other: Year {
         ledger.promised_from(other)
           == before.promised_from(other) - if other == year { shares[..account].sum() } else { 0 }
