@@ -14,8 +14,8 @@ import ./stoves { Credits }
 // Withdraws every credit that `supported` no longer backs, and covers the buyers as far as it can.
 // `forecast` has the credits that are expected from years that aren't issued yet.
 pub fn settle(edit ledger: Ledger, supported: Map<Year, Credits>, forecast: Map<Year, Credits>) {
-  require supported.all((year, _) => ledger.vintages.has(year))
-  require forecast.all((year, _) => not ledger.vintages.has(year))
+  proved require supported.all((year, _) => ledger.vintages.has(year))
+  proved require forecast.all((year, _) => not ledger.vintages.has(year))
 
   claim ledger.only_settles(old ledger)
 

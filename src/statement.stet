@@ -26,13 +26,16 @@ pub data Serials { year: Year, first: Int, last: Int, status: Status }
 pub type Status = confirmed | from_unsold | from_reserve | void
 pub data Promise { year: Year, credits: Int }
 
+// This is kept apart from `Lot.valid`, which it checks.
+spec fn not_void(lot: Lot) -> Int { lot.last - lot.first + 1 - lot.voided }
+
 // Whether `told` is true of an account that holds these lots.
 spec fn describes(told: SaleStatement, account: Account, lots: [Lot]) -> Bool {
   opaque
   sale = account.sale
   (told.id == sale.id and told.year == sale.year and told.bought == sale.credits)
-    and told.confirmed == lots.sum(lot => if lot.origin is :purchase { lot.valid() } else { 0 })
-    and told.replaced == lots.sum(lot => if lot.origin is :purchase { 0 } else { lot.valid() })
+    and told.confirmed == lots.sum(lot => if lot.origin is :purchase { not_void(lot) } else { 0 })
+    and told.replaced == lots.sum(lot => if lot.origin is :purchase { 0 } else { not_void(lot) })
     and told.promised == account.promised.values().sum()
     and told.refunded == account.refunded
     and told.owed == account.owed
