@@ -5,6 +5,9 @@
   decides: what can't be replaced is refunded, unless the sale says to wait. A refund counts as cover.
 - **Who bears a shortfall, and who gets scarce replacements?** Here a year's holders lose in
   proportion to what they hold, and replacements go to the earliest sale first.
+- **Should a loss be rounded for each buyer?** Here it's rounded for each run of serial numbers, so a
+  buyer with many small runs can be off by nearly a credit for each. If two buyers each made 100
+  purchases of one credit and the year loses half, the one who bought first loses all 100.
 - **Does a future issue count as cover before it exists?** Here it does, as a promise against the
   year's whole forecast. A promise has no serial numbers until that year is issued.
 - **Can a contract be amended?** Not here, so a buyer who waits for a year that has no credits left
@@ -32,6 +35,7 @@
 - A new issue keeps its promises before any new sale, from its unsold stock and then its reserve. If
   it's too small, the buyers share it in proportion.
 - New sales are entered before the survey is applied. One that exceeds the unsold stock is refused.
+- A sale is earlier if the ledger had it first, wherever it's put in the project's list.
 - A project is refused if it changes or drops an issue or a sale that's in the ledger. The ledger
   doesn't record the stoves, the formula or the currency, so those can be corrected.
 - Statements show totals to date. The refund to pay now is that total, less what was already paid.
@@ -40,5 +44,5 @@
 - A stove earns from the day that it's installed. One from 29 February turns older on the 28th.
 - A batch's negative savings count against the others. A year whose total is negative earns nothing.
 - A survey has to give usage for every age that an issued or future year needs. Nothing is extrapolated.
-- A formula may nest 200 deep, and a power in it may have 65,536 bits. The total of credits, and of
-  cents paid, has to fit in 63 bits.
+- A formula may nest 200 deep, and a power in it may have 65,536 bits and an exponent no larger than
+  that. The total of credits, and of cents paid, has to fit in 63 bits.

@@ -68,21 +68,41 @@ These hold for every ledger, including one that's read from a file:
 - No serial number is assigned to two buyers. It never changes hands, and a void one never comes back.
 - Every replacement and every promise is from a year that the contract accepts.
 - Every voided credit is replaced, promised or refunded once, or else is owed. Each sale's credits add up to what was bought.
-- A contract never changes, a refund is never taken back, and a buyer who waits isn't refunded.
+- No issue or sale is entered twice or changed, a refund is never taken back, and a buyer who waits isn't refunded.
 - An entry that's refused changes nothing.
 
-And given what each year supports, a settlement leaves no year with more credits than that, and
-withdraws no more than it must.
+These hold whenever `Project.revise` returns, given what the survey supports in each year:
 
-**Checked on every run:** the figures for each sale in a statement add up, and so do those for the
-cover in a report.
+- The earlier ledger's serial numbers, contracts, refunds, issues and journal are all kept.
+- The ledger has every issue and sale in the project, and no others.
+- Each year loses exactly its excess.
+- A year's reserve is canceled only if none of its stock is left unsold, and its buyers lose only if neither is left.
+- The buyers' loss is in proportion: each run of serial numbers loses its exact share, to within less than one credit.
+- No more is promised from a year than its forecast.
+- Nobody is refunded or left waiting while a year that they accept has credits that are neither
+  assigned nor promised. Only a buyer who chose to wait is left owed.
 
-**Only tested:**
+And these hold of a `Report` and its statements, up to the point where they're turned into text or JSON:
 
+- Every sale is listed once, in its own buyer's statement, with the ledger's figures, serial numbers and promises.
+- No serial number is shown under two sales.
+- A sale's refund is its price times the credits refunded, and a statement's refund is the total of its sales'.
+- Every sale that's still owed credits is among the report's debts, with how many.
+
+**Checked on every run:** the figures for the cover in a report add up, and the ledger accepts each
+entry that a settlement makes. If not, the run panics, and nothing is saved.
+
+**Only tested,** mostly over drawn histories in which a project gains issues and sales between surveys:
+
+- That a valid project is accepted, and that a revision finishes without a panic.
 - What each year supports: the formula, the fractions and the ageing, which is compared with a count of each day.
-- That as much is replaced as could be, in the stated order, that losses are in proportion, and that promises stay within the forecast.
-- That a later survey starts from the earlier ledger, and that repeating one changes nothing.
-- That statements and reports show what the ledger holds, and the amounts of refunds.
+- That buyers are moved between years so that as much is replaced as could be, that replacements use
+  unsold stock, the reserve and future issues in that order, and that the earliest sale comes first.
+- That a promise stands while it can, shrinks in proportion and is kept when its year is issued, and
+  who loses an odd credit. These and the last are compared with a plain version, in src/model.tests.
+- That the printed text and the JSON show what the ledger holds, that a buyer gets just one
+  statement, and the report's figures for each year and for the cover.
+- That repeating a survey changes nothing.
 - That the ledger file reads back, and survives a crash or two settlements at once.
 
 One survey of 100,000 sales and 3,000 batches takes a second or two, and about 400 MB.
