@@ -22,14 +22,15 @@ pub data Step {
   revision: Revision,
 }
 
-// With a `scale` of 1 the counts are small, so that ties and exact fits are common.
-pub fn history(seed: u64, scale: Size = 1) -> List<Step> {
+// With a `scale` of 1 the counts are small, so that ties and exact fits are common. In a
+// retail project, each buyer makes many purchases of a few credits.
+pub fn history(seed: u64, scale: Size = 1, is_retail: Bool = false) -> List<Step> {
   var rng = random.new(seed), project = project_of([], []), books = Ledger.new()
   var steps = List<Step>()
   project.stoves.batches[0].stoves *= scale
   for _ in 0..6 {
     add_issues(edit project, edit rng, scale)
-    add_sales(edit project, edit rng, books)
+    add_sales(edit project, edit rng, books, is_retail)
     unissued = years.filter(year => not project.issues.any(issued => issued.year == year))
     project.future_years = (unissued + unissued).filter(_ => rng.below(3) > 0)
     rng.shuffle(edit project.future_years)
@@ -60,14 +61,14 @@ fn add_issues(edit project: Project, edit rng: random.Rng, scale: Size) {
   rng.shuffle(edit project.issues)
 }
 
-fn add_sales(edit project: Project, edit rng: random.Rng, books: Ledger) {
-  for _ in 0..rng.below(12) {
+fn add_sales(edit project: Project, edit rng: random.Rng, books: Ledger, is_retail: Bool) {
+  for _ in 0..rng.below(if is_retail { 60 } else { 12 }) {
     year = years[rng.below(years.size)]
     left = left_to_sell(project, books, year)
     if left == 0 { continue }
 
     sold = Sale {
-      ..sale("S-{project.sales.size}", year, 1 + rng.below(left)),
+      ..sale("S-{project.sales.size}", year, 1 + rng.below(if is_retail { min(left, 3) } else { left })),
       buyer: Name(buyers[rng.below(buyers.size)]),
       price: prices[rng.below(prices.size)],
       accepts: List.filled_by(rng.below(6), _ => years[rng.below(years.size)]),
