@@ -5,9 +5,6 @@
   decides: what can't be replaced is refunded, unless the sale says to wait. A refund counts as cover.
 - **Who bears a shortfall, and who gets scarce replacements?** Here a year's holders lose in
   proportion to what they hold, and replacements go to the earliest sale first.
-- **Should a loss be rounded for each buyer?** Here it's rounded for each run of serial numbers, so a
-  buyer with many small runs can be off by nearly a credit for each. If two buyers each made 100
-  purchases of one credit and the year loses half, the one who bought first loses all 100.
 - **Does a future issue count as cover before it exists?** Here it does, as a promise against the
   year's whole forecast. A promise has no serial numbers until that year is issued.
 - **Can a contract be amended?** Not here, so a buyer who waits for a year that has no credits left
@@ -26,8 +23,9 @@
 ## Other rules
 - The program numbers each year's credits from 1, as in 2023-000001. Sales and replacements take the
   lowest free numbers, stock is canceled from the highest, and a buyer loses the last of each run.
-- Shares are rounded by the largest remainder, for each run of serial numbers. In a tie, the earlier
-  one gets the odd credit, even if it's a loss.
+- A loss, or an issue that's too small for its promises, is split among the buyers, and then among
+  each one's runs of serial numbers or sales. Both are rounded by the largest remainder. In a tie the
+  odd credit, even if it's a loss, goes to the buyer who first bought anything, and to their earlier run.
 - Within unsold stock, the reserve or future issues, the earliest year is used first.
 - A replacement can itself be voided by a later survey, and is then covered again.
 - A promise stands until its year's forecast falls short or the year leaves `future_years`. The

@@ -77,7 +77,8 @@ These hold whenever `Project.revise` returns, given what the survey supports in 
 - The ledger has every issue and sale in the project, and no others.
 - Each year loses exactly its excess.
 - A year's reserve is canceled only if none of its stock is left unsold, and its buyers lose only if neither is left.
-- The buyers' loss is in proportion: each run of serial numbers loses its exact share, to within less than one credit.
+- Each buyer loses their exact share of what a year's buyers lose, to within less than one credit, however
+  many purchases they made. Their own loss is spread over their runs of serial numbers in the same way.
 - No more is promised from a year than its forecast.
 - Nobody is refunded or left waiting while a year that they accept has credits that are neither
   assigned nor promised. Only a buyer who chose to wait is left owed.

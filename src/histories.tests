@@ -68,7 +68,11 @@ fn add_sales(edit project: Project, edit rng: random.Rng, books: Ledger, is_reta
     if left == 0 { continue }
 
     sold = Sale {
-      ..sale("S-{project.sales.size}", year, 1 + rng.below(if is_retail { min(left, 3) } else { left })),
+      ..sale(
+        "S-{project.sales.size}",
+        year,
+        1 + rng.below(if is_retail { min(left, 3) } else { left }),
+      ),
       buyer: Name(buyers[rng.below(buyers.size)]),
       price: prices[rng.below(prices.size)],
       accepts: List.filled_by(rng.below(6), _ => years[rng.below(years.size)]),

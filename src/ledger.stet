@@ -2,6 +2,7 @@
 // that would break a rule, so the code that plans a settlement needn't be trusted.
 import json { Json }
 import time { Year }
+import unicode
 import ./stoves { Credits, Name }
 
 pub type Count = Int where 1 <= it
@@ -249,6 +250,9 @@ pub Refusal is Shown {
     }
   }
 }
+
+// This is the same for all of a buyer's sales, however the name was typed.
+pub fn Sale.buyer_key(self) -> Text { unicode.name_key(@buyer) }
 
 pub fn Lot.size(self) -> Int { @last - @first + 1 }
 

@@ -1,16 +1,9 @@
 // Who bears an overissue, as terms for claims. They compare a ledger as it `was` with what it is
 // `now`, and none of them is built.
 import time { Year }
-import ./ledger { Ledger, valid_in_year }
-
-// `share` is less than one credit away from its exact part of `credits`.
-pub spec fn is_fair_share(share: Int, credits: Int, weight: Int, total_weight: Int) -> Bool {
-  if credits == 0 {
-    share == 0
-  } else {
-    -total_weight < share * total_weight - credits * weight < total_weight
-  }
-}
+import unicode
+import ./ledger { Ledger, Lot, valid_in_year }
+import ./shares { Holding, is_fair_share, is_fair_split, total, total_for }
 
 // What the year's buyers lost.
 pub spec fn lost_in_year(was: Ledger, now: Ledger, year: Year) -> Int {
@@ -32,25 +25,66 @@ pub spec fn stock_went_first(was: Ledger, now: Ledger, year: Year) -> Bool {
     and (lost_in_year(was, now, year) == 0 or now.is_sold_out(year))
 }
 
-// Each lot of the year lost its part of the buyers' loss, by what it held until then.
+// Names that differ only in how they were typed are one buyer.
+pub spec fn buyer_of(ledger: Ledger, lot: Lot) -> Text? {
+  unicode.name_key((try ledger.accounts.get(lot.account)).sale.buyer)
+}
+
+// How many of a year's credits one buyer has been given, void or not.
+pub spec fn given_to(ledger: Ledger, year: Year, buyer: Text?) -> Int {
+  ledger.lots.sum(lot => if lot.year == year and buyer_of(ledger, lot) == buyer {
+    lot.last - lot.first + 1
+  } else {
+    0
+  })
+}
+
+pub spec fn voided_from(ledger: Ledger, year: Year, buyer: Text?) -> Int {
+  ledger.lots.sum(lot => if lot.year == year and buyer_of(ledger, lot) == buyer {
+    lot.voided
+  } else {
+    0
+  })
+}
+
+// The lot's buyer lost their part of the year's loss, by what they held until then, and the lot
+// lost its part of the buyer's.
+pub spec fn lost_its_part(was: Ledger, now: Ledger, index: Int) -> Bool {
+  opaque
+  lot = now.lots.get(index) else return false
+  buyer = buyer_of(now, lot)
+  lost = lost_in_year(was, now, lot.year)
+  buyer_lost = voided_from(now, lot.year, buyer) - voided_from(was, lot.year, buyer)
+  buyer_held = given_to(now, lot.year, buyer) - voided_from(was, lot.year, buyer)
+  lot_lost = lost_by_lot(was, now, index)
+  lot_held = lot.last - lot.first + 1 - lot.voided + lot_lost
+  is_fair_share(buyer_lost, lost, buyer_held, valid_in_year(now.lots, lot.year) + lost)
+    and is_fair_share(lot_lost, buyer_lost, lot_held, buyer_held)
+}
+
 pub spec fn lost_in_proportion(was: Ledger, now: Ledger, year: Year) -> Bool {
-  lost = lost_in_year(was, now, year)
   every index, lot in now.lots {
     if lot.year == year {
-      share = lost_by_lot(was, now, index)
-      held = lot.last - lot.first + 1 - lot.voided + share
-      is_fair_share(share, lost, held, valid_in_year(now.lots, year) + lost)
+      if lost_in_year(was, now, year) == 0 {
+        lost_by_lot(was, now, index) == 0
+      } else {
+        lost_its_part(was, now, index)
+      }
     }
+  }
+}
+
+// None of the year's serial numbers were voided.
+pub spec fn voids_nothing(was: Ledger, now: Ledger, year: Year) -> Bool {
+  lost_in_year(was, now, year) == 0 and every index, lot in now.lots {
+    if lot.year == year { lost_by_lot(was, now, index) == 0 }
   }
 }
 
 // Neither the year's reserve nor its buyers lost anything, and stock that had run out stayed so.
 pub spec fn spared(was: Ledger, now: Ledger, year: Year) -> Bool {
   lost_by_reserve(was, now, year) == 0
-    and lost_in_year(was, now, year) == 0
-    and every index, lot in now.lots {
-      if lot.year == year { lost_by_lot(was, now, index) == 0 }
-    }
+    and voids_nothing(was, now, year)
     and (was.vintages.get(year)?.unsold != 0 or now.in_stock(year, :unsold) == 0)
     and if was.is_sold_out(year) {
       now.is_sold_out(year)
@@ -78,6 +112,13 @@ pub proof fn nothing_twice(first: Ledger, second: Ledger, third: Ledger) {
   }
 }
 
+pub proof fn spared_twice(first: Ledger, second: Ledger, third: Ledger) {
+  require second.extends(first) and third.extends(second)
+  claim every year: Year {
+    if spared(first, second, year) and spared(second, third, year) { spared(first, third, year) }
+  }
+}
+
 // A fair loss is still fair with a step before or after it that spares its year.
 pub proof fn fairness_lasts(first: Ledger, second: Ledger, third: Ledger) {
   require second.extends(first) and third.extends(second)
@@ -92,4 +133,201 @@ pub proof fn fairness_lasts(first: Ledger, second: Ledger, third: Ledger) {
       lost_fairly(first, third, year)
     }
   }
+
+  prove every year: Year {
+    if spared(first, second, year) and lost_in_proportion(second, third, year) {
+      lost_in_proportion(first, third, year)
+    }
+  } by {
+    proportion_starts_earlier(first, second, third, year)
+  }
+
+  prove every year: Year {
+    if lost_fairly(first, second, year) and spared(second, third, year) {
+      lost_in_proportion(first, third, year)
+    }
+  } by {
+    proportion_ends_later(first, second, third, year)
+  }
+}
+
+pub proof fn proportion_starts_earlier(first: Ledger, second: Ledger, third: Ledger, year: Year) {
+  require second.extends(first) and third.extends(second)
+  require voids_nothing(first, second, year) and lost_in_proportion(second, third, year)
+  claim lost_in_proportion(first, third, year)
+
+  prove every index, lot in third.lots {
+    if lot.year == year and lost_its_part(second, third, index) {
+      lost_its_part(first, third, index)
+    }
+  } by {
+    same_voided(first, second, year, buyer_of(third, lot))
+    prove lost_by_lot(first, third, index) == lost_by_lot(second, third, index)
+  }
+}
+
+proof fn proportion_ends_later(first: Ledger, second: Ledger, third: Ledger, year: Year) {
+  require second.extends(first) and third.extends(second)
+  require lost_fairly(first, second, year) and spared(second, third, year)
+  claim lost_in_proportion(first, third, year)
+
+  if lost_in_year(first, second, year) == 0 { return }
+  prove second.is_sold_out(year)
+  prove every index, lot in third.lots {
+    if lot.year == year { lost_its_part(first, third, index) }
+  } by {
+    prove index < second.lots.size and second.lots[index] == lot
+    prove lost_its_part(first, second, index)
+    prove buyer_of(second, lot) == buyer_of(third, lot)
+    same_voided(second, third, year, buyer_of(third, lot))
+    same_given(second, third, year, buyer_of(third, lot))
+  }
+}
+
+// `held` has what each lot held of the year, and `shares` has what it lost.
+spec fn mirrors(was: Ledger, now: Ledger, year: Year, held: [Holding], shares: [Holding]) -> Bool {
+  now.extends(was)
+    and now.lots.size == was.lots.size
+    and held.size == was.lots.size
+    and shares.size == held.size
+    and every index, lot in was.lots {
+      buyer_of(was, lot) == held[index].buyer
+        and shares[index].buyer == held[index].buyer
+        and held[index].credits
+          == (if lot.year == year { lot.last - lot.first + 1 - lot.voided } else { 0 })
+        and shares[index].credits == lost_by_lot(was, now, index)
+        and (lot.year == year or shares[index].credits == 0)
+    }
+}
+
+pub proof fn fair_split_is_fair_loss(
+  was: Ledger,
+  now: Ledger,
+  year: Year,
+  held: [Holding],
+  shares: [Holding],
+) {
+  require mirrors(was, now, year, held, shares)
+    and is_fair_split(shares, lost_in_year(was, now, year), held)
+  require now.vintages.get(year)?.assigned == was.vintages.get(year)?.assigned
+  claim lost_in_proportion(was, now, year)
+
+  same_terms(
+    was.lots,
+    lot => if lot.year == year { lot.last - lot.first + 1 - lot.voided } else { 0 },
+    held,
+    holding => holding.credits,
+  )
+  prove total(held) == valid_in_year(was.lots, year)
+  prove valid_in_year(now.lots, year) + lost_in_year(was, now, year) == total(held)
+  prove every index, lot in now.lots {
+    if lot.year == year { lost_its_part(was, now, index) }
+  } by {
+    prove buyer_of(now, lot) == held[index].buyer
+    buyer_totals(was, now, year, held, shares, held[index].buyer)
+    prove is_fair_share(
+      total_for(shares, held[index].buyer),
+      lost_in_year(was, now, year),
+      total_for(held, held[index].buyer),
+      total(held),
+    )
+    prove is_fair_share(
+      shares[index].credits,
+      total_for(shares, held[index].buyer),
+      held[index].credits,
+      total_for(held, held[index].buyer),
+    )
+    prove held[index].credits
+      == lot.last - lot.first + 1 - lot.voided + lost_by_lot(was, now, index)
+  }
+}
+
+proof fn buyer_totals(
+  was: Ledger,
+  now: Ledger,
+  year: Year,
+  held: [Holding],
+  shares: [Holding],
+  buyer: Text,
+) {
+  require mirrors(was, now, year, held, shares)
+  claim total_for(held, buyer) == given_to(now, year, buyer) - voided_from(was, year, buyer)
+  claim total_for(shares, buyer) == voided_from(now, year, buyer) - voided_from(was, year, buyer)
+
+  terms_add_up(
+    held,
+    one => if one.buyer == buyer { one.credits } else { 0 },
+    was.lots,
+    lot => if lot.year == year and buyer_of(was, lot) == buyer { lot.voided } else { 0 },
+    now.lots,
+    lot => if lot.year == year and buyer_of(now, lot) == buyer {
+      lot.last - lot.first + 1
+    } else {
+      0
+    },
+  )
+  terms_add_up(
+    shares,
+    one => if one.buyer == buyer { one.credits } else { 0 },
+    was.lots,
+    lot => if lot.year == year and buyer_of(was, lot) == buyer { lot.voided } else { 0 },
+    now.lots,
+    lot => if lot.year == year and buyer_of(now, lot) == buyer { lot.voided } else { 0 },
+  )
+}
+
+proof fn terms_add_up(
+  a: [Holding],
+  f: fn(Holding) -> Int,
+  b: [Lot],
+  g: fn(Lot) -> Int,
+  c: [Lot],
+  h: fn(Lot) -> Int,
+) {
+  require a.size == c.size and b.size == c.size
+  require every i in 0..c.size { f(a[i]) + g(b[i]) == h(c[i]) }
+  claim a.sum(f) + b.sum(g) == c.sum(h)
+}
+
+// Two lists have the same sum if their terms agree, and the longer one's extra terms are 0.
+proof fn same_terms<A: Exact, B: Exact>(a: [A], f: fn(A) -> Int, b: [B], g: fn(B) -> Int) {
+  require a.size <= b.size
+  require every i in 0..b.size {
+    g(b[i]) == if i < a.size { f(a[i]) } else { 0 }
+  }
+
+  claim a.sum(f) == b.sum(g)
+}
+
+proof fn same_voided(was: Ledger, now: Ledger, year: Year, buyer: Text?) {
+  require now.extends(was) and voids_nothing(was, now, year)
+  claim voided_from(now, year, buyer) == voided_from(was, year, buyer)
+
+  same_terms(
+    was.lots,
+    lot => if lot.year == year and buyer_of(was, lot) == buyer { lot.voided } else { 0 },
+    now.lots,
+    lot => if lot.year == year and buyer_of(now, lot) == buyer { lot.voided } else { 0 },
+  )
+}
+
+proof fn same_given(was: Ledger, now: Ledger, year: Year, buyer: Text?) {
+  require now.extends(was)
+    and every index in was.lots.size..now.lots.size { now.lots[index].year != year }
+  claim given_to(now, year, buyer) == given_to(was, year, buyer)
+
+  same_terms(
+    was.lots,
+    lot => if lot.year == year and buyer_of(was, lot) == buyer {
+      lot.last - lot.first + 1
+    } else {
+      0
+    },
+    now.lots,
+    lot => if lot.year == year and buyer_of(now, lot) == buyer {
+      lot.last - lot.first + 1
+    } else {
+      0
+    },
+  )
 }

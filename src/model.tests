@@ -23,6 +23,21 @@ fn largest_remainder(credits: Int, weights: [Int]) -> List<Int> {
   shares
 }
 
+// Splits among the buyers, in the order of their first sales, and then within each of them.
+// `owners` has the account that each weight belongs to.
+fn Books.shares(self, credits: Int, weights: [Int], owners: [Size]) -> List<Int> {
+  names = @accounts.map(account => account.sale.buyer.trim().lower_ascii())
+  by_buyer = Set.of(names).map(name => {
+    List.filled_by(weights.size, at => if names[owners[at]] == name { weights[at] } else { 0 })
+  })
+
+  totals = largest_remainder(credits, by_buyer.map(own => own.sum()))
+  splits = List.filled_by(totals.size, buyer => largest_remainder(totals[buyer], by_buyer[buyer]))
+  List.filled_by(weights.size, at => splits.sum(split => split[at]))
+}
+
+fn Books.every_account(self) -> List<Size> { List.filled_by(@accounts.size, at => Size(at)) }
+
 // Takes up to `wanted` credits, and returns how many there were.
 fn Books.draw(edit self, source: Source, wanted: Int) -> Int {
   edit free = @free.get_or_insert(source, 0)
@@ -49,7 +64,7 @@ fn Books.issue(edit self, issue: Issue) {
   @free[(year, Stock.unsold)] = issue.credits - issue.reserve
   @free[(year, Stock.reserve)] = issue.reserve
   promised = @promises(year)
-  for index, share in largest_remainder(min(issue.credits, promised.sum()), promised) {
+  for index, share in @shares(min(issue.credits, promised.sum()), promised, @every_account()) {
     unsold = @draw((year, Stock.unsold), share)
     reserve = @draw((year, Stock.reserve), share - unsold)
     @assign(index, year, unsold, :replacement(:unsold))
@@ -65,7 +80,7 @@ fn Books.withdraw(edit self, year: Year, earned: Int) {
   var excess = max(0, stock + held.sum() - earned)
   excess -= @draw((year, Stock.unsold), excess)
   excess -= @draw((year, Stock.reserve), excess)
-  for index, loss in largest_remainder(excess, held) {
+  for index, loss in @shares(excess, held, @lots.map(lot => lot.account)) {
     @lots[index].voided += loss
     @accounts[@lots[index].account].owed += loss
   }
@@ -74,7 +89,7 @@ fn Books.withdraw(edit self, year: Year, earned: Int) {
 fn Books.forecast(edit self, year: Year, expected: Int) {
   promised = @promises(year)
   @free[(year, none)] = max(0, expected - promised.sum())
-  for index, loss in largest_remainder(max(0, promised.sum() - expected), promised) {
+  for index, loss in @shares(max(0, promised.sum() - expected), promised, @every_account()) {
     @accounts[index].promised[year] = promised[index] - loss
     @accounts[index].owed += loss
   }
@@ -174,4 +189,8 @@ fn expect_as_modeled(step: Step) {
 
 test "over a project's life, each revision agrees with the plain version" (seed: u64) {
   for step in history(seed) + history(seed, scale: 40_009) { expect_as_modeled(step) }
+}
+
+test "and so does each revision of a project with many small purchases" (seed: u64) {
+  for step in history(seed, is_retail: true) { expect_as_modeled(step) }
 }

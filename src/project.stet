@@ -141,9 +141,12 @@ fn enter_issues(edit ledger: Ledger, issues: [Issue]) {
       if entered != issue { fail ProjectError.changed_issue(issue.year) }
     } else {
       ledger.record(:issue(issue)) catch reason { fail ProjectError.bad_issue(issue.year, reason) }
+      spec issued = ledger
+      prove every year: Year { spared(old ledger, issued, year) }
 
       // This comes before any new sale, which could otherwise take what was promised.
       settlement.keep_promises(edit ledger, issue.year)
+      proof losses.spared_twice(old ledger, issued, ledger)
     }
   }
 

@@ -5,10 +5,11 @@ import ./cover_rules {
 }
 import ./ledger { Entry, Ledger, Stock, change_in_standing }
 import ./losses {
-  is_fair_share, lost_by_lot, lost_fairly, lost_in_proportion, lost_in_year, spared,
-  withdraws_nothing,
+  stock_went_first, lost_by_lot, lost_fairly, lost_in_proportion, lost_in_year, spared,
+  voids_nothing, withdraws_nothing,
 }
 import ./matching { Need, Supply }
+import ./shares { Holding, by_buyer }
 import ./stoves { Credits }
 
 // Withdraws every credit that `supported` no longer backs, and covers the buyers as far as it can.
@@ -92,7 +93,7 @@ pub fn keep_promises(edit ledger: Ledger, year: Year) {
   promised = promises_from(ledger, year)
   vintage = ledger.vintages.get(year) else panic("the year is issued")
   var unsold = Int(vintage.unsold)
-  shares = shares_of(min(promised.sum(), vintage.unsold + vintage.reserve), promised)
+  shares = shares_of_promises(ledger, year, min(promised.sum(), vintage.unsold + vintage.reserve))
   for account, share in shares {
     from_unsold = min(share, unsold)
     unsold -= from_unsold
@@ -131,7 +132,17 @@ fn withdraw_excess(edit ledger: Ledger, year: Year, supported: Credits) {
   sold = excess - unsold - reserve
   if unsold > 0 { post(edit ledger, :cancel(year, :unsold, unsold)) }
   if reserve > 0 { post(edit ledger, :cancel(year, :reserve, reserve)) }
-  if sold > 0 { void_in_proportion(edit ledger, year, sold) }
+  spec canceled = ledger
+  prove canceled.only_settles(old ledger) and refunds_nothing(old ledger, canceled)
+  prove voids_nothing(old ledger, canceled, year)
+  prove stock_went_first(old ledger, canceled, year)
+  prove every other: Year { other == year or spared(old ledger, canceled, other) }
+  if sold > 0 {
+    prove canceled.is_sold_out(year)
+    void_in_proportion(edit ledger, year, sold)
+    proof losses.proportion_starts_earlier(old ledger, canceled, ledger, year)
+    proof losses.spared_twice(old ledger, canceled, ledger)
+  }
 }
 
 fn void_in_proportion(edit ledger: Ledger, year: Year, credits: Credits) {
@@ -144,8 +155,35 @@ fn void_in_proportion(edit ledger: Ledger, year: Year, credits: Credits) {
   claim ledger.is_sold_out(year) == (old ledger).is_sold_out(year)
   claim every other: Year { other == year or spared(old ledger, ledger, other) }
 
-  held = ledger.lots.map(lot => if lot.year == year { lot.valid() } else { 0 })
-  shares = shares_of(credits, held)
+  held = ledger.lots.map(lot => Holding {
+    buyer: ledger.accounts[lot.account].sale.buyer_key(),
+    credits: if lot.year == year { lot.valid() } else { 0 },
+  })
+
+  shares = by_buyer(credits, held)
+  void_shares(edit ledger, year, shares.map(share => share.credits))
+  proof losses.fair_split_is_fair_loss(old ledger, ledger, year, held, shares)
+}
+
+// `shares` has what each lot loses.
+fn void_shares(edit ledger: Ledger, year: Year, shares: [Int]) {
+  proved require shares.size == ledger.lots.size
+  proved require every index, share in shares {
+    share >= 0 and (share == 0 or ledger.lots[index].year == year)
+  }
+
+  claim ledger.only_settles(old ledger) and refunds_nothing(old ledger, ledger)
+  claim every other: Year {
+    ledger.standing(other)
+      == (old ledger).standing(other) - if other == year { shares.sum() } else { 0 }
+  }
+
+  claim ledger.lots.size == shares.size and lost_in_year(old ledger, ledger, year) == shares.sum()
+  claim every index, share in shares { lost_by_lot(old ledger, ledger, index) == share }
+  claim ledger.vintages.get(year)?.assigned == (old ledger).vintages.get(year)?.assigned
+  claim ledger.is_sold_out(year) == (old ledger).is_sold_out(year)
+  claim every other: Year { other == year or spared(old ledger, ledger, other) }
+
   for lot, share in shares {
     invariant every other: Year {
       ledger.standing(other)
@@ -163,7 +201,9 @@ fn void_in_proportion(edit ledger: Ledger, year: Year, credits: Credits) {
     invariant ledger.vintages.get(year)?.assigned == (old ledger).vintages.get(year)?.assigned
     invariant every other: Year { other == year or spared(old ledger, ledger, other) }
 
+    spec before = ledger
     if share > 0 { post(edit ledger, :void(lot, share)) }
+    proof losses.spared_twice(old ledger, before, ledger)
   }
 }
 
@@ -181,12 +221,11 @@ fn trim_promises(edit ledger: Ledger, forecast: Map<Year, Credits>) {
       _rest.has(other) or ledger.promised_from(other) <= (forecast.get(other) else 0)
     }
 
-    promised = promises_from(ledger, year)
-    excess = promised.sum() - (forecast.get(year) else 0)
+    excess = promises_from(ledger, year).sum() - (forecast.get(year) else 0)
     if excess <= 0 { continue }
 
     spec before = ledger
-    shares = shares_of(excess, promised)
+    shares = shares_of_promises(ledger, year, excess)
     for account, share in shares {
       invariant every other: Year {
         ledger.promised_from(other)
@@ -255,6 +294,18 @@ fn promises_from(ledger: Ledger, year: Year) -> List<Int> {
   ledger.accounts.map(account => Int(account.promised_from(year)))
 }
 
+// Splits the credits among the accounts, by what each buyer has been promised from a year.
+fn shares_of_promises(ledger: Ledger, year: Year, credits: Credits) -> List<Int> {
+  claim result.size == ledger.accounts.size and result.sum() == credits
+  claim every share in result { share >= 0 }
+
+  promised = ledger.accounts.map(account => {
+    Holding { buyer: account.sale.buyer_key(), credits: account.promised_from(year) }
+  })
+
+  by_buyer(credits, promised).map(share => share.credits)
+}
+
 fn cover_debts(edit ledger: Ledger, forecast: Map<Year, Credits>) {
   proved require promises_fit(ledger, forecast)
   claim withdraws_nothing(old ledger, ledger)
@@ -314,22 +365,6 @@ fn refund_debts(edit ledger: Ledger) {
   }
 }
 
-type Whole = Decimal(0)
-
-// Splits whole credits in proportion to the weights, by the largest remainder.
-fn shares_of(credits: Credits, weights: [Int]) -> List<Int> {
-  claim result.size == weights.size and result.sum() == credits
-  claim every i in 0..result.size {
-    result[i] >= 0 and if weights[i] == 0 { result[i] == 0 }
-  }
-
-  claim every i in 0..result.size { is_fair_share(result[i], credits, weights[i], weights.sum()) }
-
-  if credits == 0 { return List.filled(weights.size, 0) }
-  shares = Whole(credits).split_by_weights(weights) else panic("someone holds the credits")
-  shares.map(share => share.units)
-}
-
 // Every entry here is worked out from the ledger itself, so only a bug can get one refused.
 fn post(edit ledger: Ledger, entry: Entry) {
   claim ledger.follows(old ledger, entry)
@@ -351,6 +386,17 @@ fn post(edit ledger: Ledger, entry: Entry) {
     every index: Int {
       lost_by_lot(old ledger, ledger, index) == if index == lot { credits } else { 0 }
     }
+  }
+
+  claim if entry is :void(lot, credits) and (old ledger).lots.get(lot) is some(held) {
+    ledger.lots.size == (old ledger).lots.size
+      and lost_in_year(old ledger, ledger, held.year) == credits
+      and ledger.vintages.get(held.year)?.assigned == (old ledger).vintages.get(held.year)?.assigned
+      and ledger.is_sold_out(held.year) == (old ledger).is_sold_out(held.year)
+  }
+
+  claim if entry is :cancel(year, _, _) {
+    voids_nothing(old ledger, ledger, year) and ledger.lots.size == (old ledger).lots.size
   }
 
   ledger.record(entry) catch refusal { panic("the ledger refused a settlement: {refusal}") }

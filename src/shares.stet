@@ -1,0 +1,180 @@
+// Splits whole credits among buyers, in proportion to what they hold.
+import ./stoves { Credits }
+
+// Credits of one buyer, who may have other holdings too.
+pub data Holding { buyer: Text, credits: Int }
+
+// `share` is less than one credit away from its exact part of `credits`.
+pub spec fn is_fair_share(share: Int, credits: Int, weight: Int, total_weight: Int) -> Bool {
+  if credits == 0 {
+    share == 0
+  } else {
+    -total_weight < share * total_weight - credits * weight < total_weight
+  }
+}
+
+pub spec fn total_for(holdings: [Holding], buyer: Text) -> Int {
+  holdings.sum(holding => if holding.buyer == buyer { holding.credits } else { 0 })
+}
+
+pub spec fn total(holdings: [Holding]) -> Int { holdings.sum(holding => holding.credits) }
+
+// The shares add up to the credits. Each buyer has their part of those, and each holding has its
+// part of its buyer's.
+pub spec fn is_fair_split(shares: [Holding], credits: Int, held: [Holding]) -> Bool {
+  shares.size == held.size
+    and total(shares) == credits
+    and every buyer: Text {
+      is_fair_share(total_for(shares, buyer), credits, total_for(held, buyer), total(held))
+    }
+    and every at, share in shares {
+      share.buyer == held[at].buyer
+        and is_part(
+          share.credits,
+          total_for(shares, share.buyer),
+          held[at].credits,
+          total_for(held, share.buyer),
+        )
+    }
+}
+
+// Returns the share of each holding. The credits are split among the buyers, and only then among
+// each one's holdings, or else a buyer with many small ones would bear the rounding of them all.
+pub fn by_buyer(credits: Credits, held: [Holding]) -> List<Holding> {
+  claim is_fair_split(result, credits, held)
+
+  var parts = parts_by_buyer(credits, held), shares = List<Holding>()
+  spec first = parts
+  for at, holding in held {
+    invariant shares.size == at
+    invariant every buyer: Text { parts.get(buyer)?.shares == first.get(buyer)?.shares }
+    invariant every buyer, part in parts {
+      part.given == held[..at].count(one => one.buyer == buyer)
+    }
+
+    invariant every buyer, part in parts { total_for(shares, buyer) == part.handed_out() }
+
+    invariant total(shares) == parts.values().sum(part => part.handed_out())
+    invariant parts.values().sum(part => part.shares.sum()) == credits
+    invariant every done, share in shares {
+      share.buyer == held[done].buyer
+        and first.get(share.buyer) is some(part)
+        and is_part(
+          share.credits,
+          part.shares.sum(),
+          held[done].credits,
+          total_for(held, share.buyer),
+        )
+    }
+
+    proof rank_in_group(held, at)
+    shares.push(Holding { ..holding, credits: parts[holding.buyer].next_share() })
+  }
+
+  prove every buyer, part in parts {
+    first.get(buyer) is some(was) and was.is_for(buyer, credits, held) and was.shares == part.shares
+  }
+
+  prove every buyer, part in parts { part.given == own(held, buyer).size }
+  prove every _, part in parts { part.given == part.shares.size }
+  prove every _, part in parts { part.handed_out() == part.shares.sum() }
+  prove parts.values().sum(part => part.handed_out())
+    == parts.values().sum(part => part.shares.sum())
+  prove every buyer, part in first { total_for(shares, buyer) == part.shares.sum() }
+  prove every buyer: Text {
+    first.has(buyer) or total_for(held, buyer) == 0 and total_for(shares, buyer) == 0
+  }
+
+  shares
+}
+
+// The shares of one buyer's holdings, and how many of them have been handed out.
+data Part { shares: List<Int>, given: Size = 0 }
+
+fn Part.next_share(edit self) -> Int {
+  claim @shares == old @shares and @given == old @given + 1 and result == @shares[old @given]
+  claim @handed_out() == (old self).handed_out() + result
+
+  @given += 1
+  @shares[@given - 1]
+}
+
+spec fn Part.handed_out(self) -> Int {
+  opaque
+  @shares[..min(@given, @shares.size)].sum()
+}
+
+spec fn is_part(share: Int, credits: Int, weight: Int, total_weight: Int) -> Bool {
+  share >= 0 and (weight != 0 or share == 0) and is_fair_share(share, credits, weight, total_weight)
+}
+
+spec fn own(held: [Holding], buyer: Text) -> [Holding] { held.filter(one => one.buyer == buyer) }
+
+proof fn rank_in_group(held: [Holding], at: Int) {
+  require 0 <= at < held.size
+  claim own(held, held[at].buyer).get(held[..at].count(one => one.buyer == held[at].buyer))
+    == held[at]
+}
+
+spec fn Part.is_for(self, buyer: Text, credits: Int, held: [Holding]) -> Bool {
+  opaque
+  @shares.size == own(held, buyer).size
+    and is_fair_share(@shares.sum(), credits, total_for(held, buyer), total(held))
+    and every at, holding in own(held, buyer) {
+      is_part(@shares[at], @shares.sum(), holding.credits, total_for(held, buyer))
+    }
+}
+
+fn parts_by_buyer(credits: Credits, held: [Holding]) -> Map<Text, Part> {
+  claim every holding in held { result.has(holding.buyer) }
+  claim every buyer, part in result { part.given == 0 and part.is_for(buyer, credits, held) }
+  claim result.values().sum(part => part.shares.sum()) == credits
+  claim credits == 0 or total(held) > 0
+
+  groups = held.group_by(holding => holding.buyer)
+  buyers = groups.entry_list()
+  proof sum_by_groups(held, holding => holding.buyer, groups, holding => holding.credits)
+  weights = buyers.map(group => group.value.sum(holding => holding.credits))
+  prove weights.sum() == total(held)
+  totals = by_weight(credits, weights)
+  var parts = Map<Text, Part>()
+  for at, group in buyers {
+    invariant parts.keys() == buyers[..at].map(done => done.key)
+    invariant every done in buyers[..at] { parts.has(done.key) }
+    invariant every later in buyers[at..] { not parts.has(later.key) }
+    invariant every buyer, part in parts { part.given == 0 and part.is_for(buyer, credits, held) }
+    invariant parts.values().sum(part => part.shares.sum()) == totals[..at].sum()
+
+    prove identical(group.value, own(held, group.key))
+    prove group.value.sum(holding => holding.credits) == total_for(held, group.key)
+    part = Part { shares: by_weight(totals[at], group.value.map(holding => holding.credits)) }
+    prove weights[at] == total_for(held, group.key)
+    prove is_fair_share(totals[at], credits, total_for(held, group.key), total(held))
+    prove part.shares.sum() == totals[at]
+    prove every one, holding in group.value {
+      is_part(part.shares[one], totals[at], holding.credits, total_for(held, group.key))
+    }
+
+    prove part.is_for(group.key, credits, held)
+    parts[group.key] = part
+  }
+
+  parts
+}
+
+type Whole = Decimal(0)
+
+// Splits by the largest remainder.
+fn by_weight(credits: Credits, weights: [Int]) -> List<Int> {
+  claim result.size == weights.size and result.sum() == credits
+  claim every i in 0..result.size {
+    result[i] >= 0 and if weights[i] == 0 { result[i] == 0 }
+  }
+
+  claim every i in 0..result.size { is_fair_share(result[i], credits, weights[i], weights.sum()) }
+  claim credits == 0 or weights.sum() > 0
+
+  if credits == 0 { return List.filled(weights.size, 0) }
+  shares = Whole(credits).split_by_weights(weights) else panic("someone holds the credits")
+  shares.map(share => share.units)
+}
