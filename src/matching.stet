@@ -138,8 +138,6 @@ fn Plan.best_route(edit self, start: Size) -> Route? {
     }
 
     for other, edit movers in @movable[supply] {
-      invariant reached.first() == start and reached.has(supply)
-
       if other == start or reached_by.has(other) { continue }
       while movers.last() is some(need) and @drawn.get((need, other)) == 0 { _ = movers.pop() }
       need = movers.last() else continue

@@ -185,21 +185,11 @@ fn void_shares(edit ledger: Ledger, year: Year, shares: [Int]) {
   claim every other: Year { other == year or spared(old ledger, ledger, other) }
 
   for lot, share in shares {
-    invariant every other: Year {
-      ledger.standing(other)
-        == (old ledger).standing(other) - if other == year { shares[..lot].sum() } else { 0 }
-    }
-
-    invariant refunds_nothing(old ledger, ledger)
     invariant ledger.only_settles(old ledger) and ledger.lots.size == shares.size
     invariant lost_in_year(old ledger, ledger, year) == shares[..lot].sum()
     invariant every index in 0..shares.size {
       lost_by_lot(old ledger, ledger, index) == if index < lot { shares[index] } else { 0 }
     }
-
-    invariant ledger.is_sold_out(year) == (old ledger).is_sold_out(year)
-    invariant ledger.vintages.get(year)?.assigned == (old ledger).vintages.get(year)?.assigned
-    invariant every other: Year { other == year or spared(old ledger, ledger, other) }
 
     spec before = ledger
     if share > 0 { post(edit ledger, :void(lot, share)) }

@@ -1,4 +1,6 @@
 // Splits whole credits among buyers, in proportion to what they hold.
+part proofs/shares
+
 import ./stoves { Credits }
 
 // Credits of one buyer, who may have other holdings too.
@@ -11,6 +13,11 @@ pub spec fn is_fair_share(share: Int, credits: Int, weight: Int, total_weight: I
   } else {
     -total_weight < share * total_weight - credits * weight < total_weight
   }
+}
+
+// The same, and a holding of nothing gets nothing.
+spec fn is_part(share: Int, credits: Int, weight: Int, total_weight: Int) -> Bool {
+  share >= 0 and (weight != 0 or share == 0) and is_fair_share(share, credits, weight, total_weight)
 }
 
 pub spec fn total_for(holdings: [Holding], buyer: Text) -> Int {
@@ -97,32 +104,6 @@ fn Part.next_share(edit self) -> Int {
 
   @given += 1
   @shares[@given - 1]
-}
-
-spec fn Part.handed_out(self) -> Int {
-  opaque
-  @shares[..min(@given, @shares.size)].sum()
-}
-
-spec fn is_part(share: Int, credits: Int, weight: Int, total_weight: Int) -> Bool {
-  share >= 0 and (weight != 0 or share == 0) and is_fair_share(share, credits, weight, total_weight)
-}
-
-spec fn own(held: [Holding], buyer: Text) -> [Holding] { held.filter(one => one.buyer == buyer) }
-
-proof fn rank_in_group(held: [Holding], at: Int) {
-  require 0 <= at < held.size
-  claim own(held, held[at].buyer).get(held[..at].count(one => one.buyer == held[at].buyer))
-    == held[at]
-}
-
-spec fn Part.is_for(self, buyer: Text, credits: Int, held: [Holding]) -> Bool {
-  opaque
-  @shares.size == own(held, buyer).size
-    and is_fair_share(@shares.sum(), credits, total_for(held, buyer), total(held))
-    and every at, holding in own(held, buyer) {
-      is_part(@shares[at], @shares.sum(), holding.credits, total_for(held, buyer))
-    }
 }
 
 fn parts_by_buyer(credits: Credits, held: [Holding]) -> Map<Text, Part> {
