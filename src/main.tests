@@ -80,6 +80,15 @@ test "a mistake in the input is named, and nothing is printed" with scenarios {
   })
 }
 
+test "a batch's misspelled parameter is refused, and doesn't fall back on the project's"
+    with scenarios {
+  with_tool(() => {
+    expect preview_with(`"wood_saved": 2.4`, `"wood_savd": 2.4`) == refused(
+      "batch south sets wood_savd, which isn't in the formula or the project's parameters"
+    )
+  })
+}
+
 test "a name can't forge a line of a statement" with scenarios {
   with_tool(() => {
     result = preview_with("Cedar Foods", `Cedar\nRefund to date: 9`)
