@@ -89,6 +89,22 @@ test "a batch's misspelled parameter is refused, and doesn't fall back on the pr
   })
 }
 
+test "whichever key of the input is misspelled, the run is refused" with scenarios {
+  with_tool(() => {
+    (file, text) = each(("project", example_project), ("survey", example_survey))
+    var unnoticed = List<Text>()
+    for end in 0..text.size {
+      if not text[end..].starts_with(`":`) { continue }
+      write_file(file, "{text[..end]}x{text[end..]}")
+      if run_command("preview project survey").exit_code != 1 {
+        unnoticed.push(text[..end].last_bytes(40))
+      }
+    }
+
+    expect unnoticed == []
+  })
+}
+
 test "a name can't forge a line of a statement" with scenarios {
   with_tool(() => {
     result = preview_with("Cedar Foods", `Cedar\nRefund to date: 9`)
