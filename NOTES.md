@@ -40,6 +40,7 @@
 - Buyers' names that differ only in case or surrounding spaces are one buyer.
 - A project has one currency, and prices have at most two decimal places.
 - A stove earns from the day that it's installed. One from 29 February turns older on the 28th.
+- A batch's parameter is refused unless the formula or the project's parameters have its name.
 - A batch's negative savings count against the others. A year whose total is negative earns nothing.
 - A survey has to give usage for every age that an issued or future year needs. Nothing is extrapolated.
 - A formula may nest 200 deep, and a power in it may have 65,536 bits and an exponent no larger than

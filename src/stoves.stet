@@ -36,6 +36,7 @@ pub type StovesError =
   | usage_ignored
   | reserved_name(Text)
   | repeated_batch(Text)
+  | unknown_parameter(batch: Text, name: Text)
   | no_usage(batch: Text, year: Year, age: Int)
   | no_savings(batch: Text, year: Year, reason: FormulaError)
   | too_many_credits(Year)
@@ -47,6 +48,8 @@ pub StovesError is Shown {
       :usage_ignored => "the formula doesn't mention usage, so no survey could change it"
       :reserved_name(name) => "a parameter can't be called {name}"
       :repeated_batch(id) => "batch {id} is listed twice"
+      :unknown_parameter(batch, name) =>
+        "batch {batch} sets {name}, which isn't in the formula or the project's parameters"
       :no_usage(batch, year, age) =>
         "the survey has no usage for age {age}, which batch {batch} is in {year}"
       :no_savings(batch, year, reason) => "the formula fails for batch {batch} in {year}: {reason}"
@@ -77,6 +80,13 @@ pub fn Stoves.earnings(self, survey: Survey, years: [Year]) -> Map<Year, Credits
   for batch in @batches {
     if not ids.add(batch.id) { fail StovesError.repeated_batch(batch.id) }
     check_names(batch.parameters)
+
+    // A misspelled name would leave the batch with the project's figure, and void credits for good.
+    for name, _ in batch.parameters {
+      if not formula.mentions(name) and not @parameters.has(name) {
+        fail StovesError.unknown_parameter(batch.id, name)
+      }
+    }
   }
 
   var earned = Map<Year, Credits>()

@@ -42,6 +42,18 @@ test "a batch's parameters override the project's, and its losses count" {
   expect project.earnings(survey([90, 70]), [2020, 2021]).values() == [0, 20]
 }
 
+test "a batch may set a parameter that only the formula has, or only the project" {
+  own = Batch {
+    ..batch("2021-01-01", 10),
+    parameters: Map.of_pairs([("saved", Fraction.whole(2))]),
+  }
+
+  expect earned("usage * saved", [own], [2021]) == [18]
+
+  unused = Stoves { ..stoves("usage", [own]), parameters: own.parameters }
+  expect unused.earnings(survey([90]), [2021]).values() == [9]
+}
+
 test "input that has no honest answer is refused" {
   one = batch("2021-01-01", 10)
   expect earned("2", [one], [2021]) fails :usage_ignored
