@@ -26,3 +26,8 @@ check() {
 }
 
 check 'usage * 3 * (1 - 0.1 / measured) * 0.97^age' '0.3%08d%08d' 37350
+
+# These are the other ways for a batch to put its own figure in a denominator.
+check 'usage * measured^-2' '0.3%08d%08d' 175706
+check 'usage * measured' '"1/0.3%08d%08d"' 60534
+check 'usage / (1 + measured * age)' '0.3%08d%08d' 6804
