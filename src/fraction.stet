@@ -54,6 +54,28 @@ pub fn Fraction.is_whole(self) -> Bool { @denominator.to_int() == 1 }
 // Rounds down. Returns none if the result doesn't fit in an Int.
 pub fn Fraction.floor(self) -> Int? { quotient(@numerator, @denominator).to_int() }
 
+// Adds up the terms and rounds down, exactly. With many different denominators the sum itself is
+// huge, so it's only worked out if the first 64 binary places of each term leave the answer in
+// doubt.
+pub fn rounded_down_sum(terms: [Fraction]) -> Fraction {
+  one = Integer.from_int(1)
+  scale = one.shl(64)
+  var low = Integer.from_int(0)
+  for term in terms {
+    low = low.add(quotient(term.numerator.mul(scale), term.denominator))
+  }
+
+  // Each term lost less than one in its last place.
+  whole = quotient(low, scale)
+  if whole == quotient(low.add_int(terms.size), scale) {
+    return Fraction { numerator: whole, denominator: one }
+  }
+
+  var sum = Fraction.whole(0)
+  for term in terms { sum = sum.plus(term) }
+  Fraction { numerator: quotient(sum.numerator, sum.denominator), denominator: one }
+}
+
 // The length of the longer of its two parts.
 pub fn Fraction.bit_length(self) -> Int {
   max(@numerator.magnitude.bit_length(), @denominator.magnitude.bit_length())

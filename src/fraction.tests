@@ -41,3 +41,25 @@ test "a number too large for an Int has no floor" {
   expect largest.floor() == Int.max_value()
   expect largest.plus(Fraction.whole(1)).floor() is none
 }
+
+fn expect_as_plain_sum(terms: [Fraction]) {
+  var sum = Fraction.whole(0)
+  for term in terms { sum = sum.plus(term) }
+  expect rounded_down_sum(terms) == Fraction.whole(sum.floor() else panic("it's small"))
+}
+
+test "a sum is rounded down exactly, however near it is to a whole number" (
+  ratios: List<(Small, Divisor)>,
+) {
+  terms = ratios.map(((top, bottom)) => Fraction.ratio(top, bottom))
+  expect_as_plain_sum(terms)
+
+  // These come to 1, and then to a little more or less.
+  back_to_one = terms + terms.map(term => term.negated()) + [Fraction.whole(1)]
+  expect_as_plain_sum(back_to_one)
+  for places in [1, 56, 63, 64, 65, 200] {
+    hair = Fraction.ratio(1, 2).power(places)
+    expect_as_plain_sum(back_to_one + [hair])
+    expect_as_plain_sum(back_to_one + [hair.negated()])
+  }
+}

@@ -91,11 +91,8 @@ pub fn Stoves.earnings(self, survey: Survey, years: [Year]) -> Map<Year, Credits
 
   var earned = Map<Year, Credits>()
   for year in years {
-    var tonnes = Fraction.whole(0)
-    for batch in @batches {
-      tonnes = tonnes.plus(@tonnes_saved(formula, survey, batch, year))
-    }
-
+    saved = @batches.map(batch => @tonnes_saved(formula, survey, batch, year))
+    tonnes = fraction.rounded_down_sum(saved)
     earned[year] = whole_credits(tonnes) else fail StovesError.too_many_credits(year)
   }
 
