@@ -7,10 +7,24 @@
   proportion to what they hold, and replacements go to the earliest sale first.
 - **Does a future issue count as cover before it exists?** Here it does, as a promise against the
   year's whole forecast. A promise has no serial numbers until that year is issued.
+- **Should a buyer who's still owed come before a new sale?** Here only promises do. If a buyer waits
+  for 30 credits of a year that wasn't in `future_years`, and its issue of 40 is entered along with a
+  sale of all 40, the buyer gets none. The alternative is to refuse that sale.
+- **Should a kept promise outrank later sales of its year?** Here they lose alike. If 40 are promised
+  and 40 more are sold from an issue that supports only 40, each buyer is left with 20.
+- **May a promise be moved to another year, to make room for someone else?** Here it isn't. So a
+  buyer who accepts only that year can be refunded for good, though a move would have covered both.
 - **Can a contract be amended?** Not here, so a buyer who waits for a year that has no credits left
   stays owed for good.
 - **What if a survey raises usage?** Here the surplus is only reported. Nothing is issued for it, no
-  void credit comes back, and it pays off nothing that's owed.
+  void credit comes back, and it pays off nothing that's owed. So a mistyped or outdated survey
+  that's settled can't be undone, except by going back to a copy of the ledger.
+- **Should a preview be marked as one?** Here it reads just like a settled statement. But its serial
+  numbers aren't saved, so a sale that's added before the settlement can get the same ones.
+- **Should the ledger record the currency?** Here it doesn't, so changing USD to KES in the project
+  restates every earlier refund in KES, with the same figures and no warning.
+- **Should the library be a package?** Here it's the command's own modules, which another project
+  has to copy, since `stet add` refuses this folder.
 
 ## Rules that must always hold
 1. No serial number is ever assigned to two buyers, even after it has been voided.

@@ -16,8 +16,9 @@ stock, the reserve and future issues, and gives each buyer a statement.
 The first prints [example/report.txt](example/report.txt), and saves nothing. `settle` records the
 outcome in the ledger. **Keep one ledger for the project's life,** since that's what stops a later
 survey from covering a credit again. As time passes, add issues and sales to the project file, and
-settle again. Both commands take `--json`. The exit code is 1 for input that's refused, 2 for a wrong
-option or a file that can't be used, and 3 if output was lost.
+settle again. **Settle before you send a statement,** since a preview's new serial numbers aren't
+saved, and may yet go to another buyer. Both commands take `--json`. The exit code is 1 for input
+that's refused, 2 for a wrong option or a file that can't be used, and 3 if output was lost.
 
 From Stet, with the modules in src/:
 
@@ -57,13 +58,15 @@ pub fn apply_survey(edit books: Ledger, project_json: Str, survey_json: Str) -> 
 1. Each year's savings are added up exactly, by the days that each batch spends at each age, and rounded down.
 2. An overissued year's unsold stock is canceled, and then its reserve. The rest is voided from its buyers, in proportion.
 3. As many void credits as the contracts allow are replaced: from unsold stock, then the reserve, then by promises of future issues.
+   New sales are served before this, and earlier replacements and promises aren't moved to make room.
 4. The rest are refunded at the price paid, or listed as still owed if the buyer waits.
 
 NOTES.md has the finer rules and the open questions.
 
 ## What's proved
 
-These hold for every ledger, including one that's read from a file:
+These hold within every ledger, including one that's read from a file. Nothing can tell that a file
+is an older copy, or has had entries removed, and what it lacks may then be assigned again.
 
 - No serial number is assigned to two buyers. It never changes hands, and a void one never comes back.
 - Every replacement and every promise is from a year that the contract accepts.
@@ -97,12 +100,13 @@ entry that a settlement makes. If not, the run panics, and nothing is saved.
 
 - That a valid project is accepted, and that a revision finishes without a panic.
 - What each year supports: the formula, the fractions and the ageing, which is compared with a count of each day.
-- That buyers are moved between years so that as much is replaced as could be, that replacements use
+- That one survey's cover is shared out so that as much is replaced as could be, that replacements use
   unsold stock, the reserve and future issues in that order, and that the earliest sale comes first.
 - That a promise stands while it can, shrinks in proportion and is kept when its year is issued, and
   who loses an odd credit. These and the last are compared with a plain version, in src/model.tests.
 - That the printed text and the JSON show what the ledger holds, that a buyer gets just one
   statement, and the report's figures for each year and for the cover.
+- That a misspelled field or parameter is refused.
 - That repeating a survey changes nothing.
 - That the ledger file reads back, and survives a crash or two settlements at once.
 
