@@ -5,7 +5,7 @@ import ./cover_rules {
 }
 import ./ledger { Entry, Ledger, Stock, change_in_standing }
 import ./losses {
-  stock_went_first, lost_by_lot, lost_fairly, lost_in_proportion, lost_in_year, spared,
+  lost_by_lot, lost_fairly, lost_in_proportion, lost_in_year, spared, stock_went_first,
   voids_nothing, withdraws_nothing,
 }
 import ./matching { Need, Supply }
