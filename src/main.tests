@@ -3,7 +3,10 @@ import server/scenarios {
   CommandResult, check_all_or_nothing, check_concurrent, read_file, run_command, start_command,
   write_file,
 }
+import time { Date, Year }
 import ./histories { history }
+import ./ledger { Count, Issue, Sale }
+import ./samples { issue, project_of, sale }
 import ./statement { Statement }
 
 const example_project: Str = embed "../example/project.json"
@@ -200,4 +203,123 @@ test "two settlements at once act as if one ran after the other" with scenarios 
 
 test "whatever fails, the ledger is the old one or the new one" with scenarios {
   with_ledger(() => check_all_or_nothing("settle project survey --ledger books"))
+}
+
+const elm_waits = Sale { ..sale("S-1", 2022, 100, [2023], :wait), buyer: "Elm", price: 5 }
+
+fn to_fir(year: Year, credits: Count) -> Sale {
+  Sale { ..sale("S-2", year, credits), buyer: "Fir", price: 6 }
+}
+
+// The stoves date from the start of 2022, which is issued with 100 credits.
+fn settle_with(
+  later_issues: [Issue],
+  sales: [Sale],
+  percents: [Int],
+  future_years: [Year] = [],
+) -> CommandResult {
+  var project = project_of([issue(2022, 100)] + later_issues, sales, future_years)
+  project.stoves.batches[0].installed = Date { year: 2022, month: 1, day: 1 }
+  write_file("project", json.encode(project))
+  write_file("survey", json.encode(samples.survey(percents)))
+  run_command("settle project survey --ledger books")
+}
+
+// The lines of the buyers' statements, without their padding.
+fn statement_lines(result: CommandResult) -> List<Text> {
+  lines = result.stdout.lines().map(line => line.words().list().join(" "))
+  start = lines.find_where(line => line.starts_with("Statement for")) else return []
+  lines[start..].filter(line => not line.is_empty())
+}
+
+fn with_elm_owed_30(scene: fn()) {
+  with_ledger(() => {
+    expect statement_lines(settle_with([], [elm_waits], [70, 40])).has("still owed 30")
+    scene()
+  })
+}
+
+test "a new sale can't have the credits that a buyer is waiting for" with scenarios {
+  with_elm_owed_30(() => {
+    saved = read_file("books")
+    expect settle_with([issue(2023, 40)], [elm_waits, to_fir(2023, 40)], [70, 40])
+      == refused("sale S-2 is refused: 2023 has only 10 credits left")
+    expect read_file("books") == saved
+  })
+}
+
+test "a new sale gets what's left once the waiting buyer has been served" with scenarios {
+  with_elm_owed_30(() => {
+    result = settle_with([issue(2023, 40)], [elm_waits, to_fir(2023, 10)], [70, 40])
+    expect statement_lines(result) == [
+      "Statement for Elm",
+      "Sale S-1: 100 bought, of 2022",
+      "confirmed 70 2022-000001 to 2022-000070",
+      "replaced 30 2023-000001 to 2023-000030, from unsold stock",
+      "now void 2022-000071 to 2022-000100",
+      "Refund to date: 0.00 USD",
+      "Statement for Fir",
+      "Sale S-2: 10 bought, of 2023",
+      "confirmed 10 2023-000031 to 2023-000040",
+      "Refund to date: 0.00 USD",
+    ]
+  })
+}
+
+test "an old debt is paid from unsold stock, and then from the reserve" with scenarios {
+  with_elm_owed_30(() => {
+    result = settle_with([issue(2023, 40, reserve: 15)], [elm_waits], [70, 40])
+    expect statement_lines(result).filter(line => line.starts_with("replaced")) == [
+      "replaced 25 2023-000001 to 2023-000025, from unsold stock",
+      "replaced 5 2023-000026 to 2023-000030, from the reserve",
+    ]
+    expect ledger_file.decode(read_file("books") else "").vintages.get(2023)?.reserve == 10
+  })
+}
+
+test "what paid an old debt loses alike with a new sale when the survey is applied" with scenarios {
+  with_elm_owed_30(() => {
+    result = settle_with([issue(2023, 40)], [elm_waits, to_fir(2023, 10)], [70, 20])
+    expect statement_lines(result) == [
+      "Statement for Elm",
+      "Sale S-1: 100 bought, of 2022",
+      "confirmed 70 2022-000001 to 2022-000070",
+      "replaced 15 2023-000001 to 2023-000015, from unsold stock",
+      "still owed 15",
+      "now void 2022-000071 to 2022-000100",
+      "now void 2023-000016 to 2023-000030",
+      "Refund to date: 0.00 USD",
+      "Statement for Fir",
+      "Sale S-2: 10 bought, of 2023",
+      "confirmed 5 2023-000031 to 2023-000035",
+      "refunded 5 30.00 USD",
+      "now void 2023-000036 to 2023-000040",
+      "Refund to date: 30.00 USD",
+    ]
+  })
+}
+
+test "what a small issue fails to keep of a promise comes before a new sale too" with scenarios {
+  with_ledger(() => {
+    elm = Sale { ..elm_waits, accepts: [2023, 2024], if_not_replaced: :refund }
+    expect statement_lines(settle_with([], [elm], [70, 40], [2023]))
+      .has("promised 30 from the issue for 2023")
+
+    issues = [issue(2023, 20), issue(2024, 40)]
+    expect settle_with(issues, [elm, to_fir(2024, 31)], [70, 40, 40])
+      == refused("sale S-2 is refused: 2024 has only 30 credits left")
+    expect statement_lines(settle_with(issues, [elm, to_fir(2024, 30)], [70, 40, 40])) == [
+      "Statement for Elm",
+      "Sale S-1: 100 bought, of 2022",
+      "confirmed 70 2022-000001 to 2022-000070",
+      "replaced 20 2023-000001 to 2023-000020, from unsold stock",
+      "replaced 10 2024-000001 to 2024-000010, from unsold stock",
+      "now void 2022-000071 to 2022-000100",
+      "Refund to date: 0.00 USD",
+      "Statement for Fir",
+      "Sale S-2: 30 bought, of 2024",
+      "confirmed 30 2024-000011 to 2024-000040",
+      "Refund to date: 0.00 USD",
+    ]
+  })
 }
