@@ -34,6 +34,11 @@ pub spec fn covers_all_it_can(was: Ledger, now: Ledger, forecast: Map<Year, Cred
   }
 }
 
+// Whether some buyer who is owed credits accepts this year's.
+pub spec fn is_awaited(ledger: Ledger, year: Year) -> Bool {
+  any account in ledger.accounts { account.owed > 0 and account.sale.accepts.has(year) }
+}
+
 pub spec fn owes_only_those_who_wait(ledger: Ledger) -> Bool {
   every account in ledger.accounts { account.owed == 0 or account.sale.if_not_replaced is :wait }
 }

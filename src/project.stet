@@ -1,7 +1,9 @@
 // The library's entry point: `Project.revise` applies a survey to a project and its ledger.
 import json { Json }
 import time { Year }
-import ./cover_rules { covers_all_it_can, owes_only_those_who_wait, promises_fit, refunds_nothing }
+import ./cover_rules {
+  covers_all_it_can, is_awaited, owes_only_those_who_wait, promises_fit, refunds_nothing,
+}
 import ./ledger { Issue, Ledger, Refusal, Sale }
 import ./losses { lost_fairly, spared }
 import ./settlement
@@ -51,6 +53,11 @@ pub fn Project.revise(self, survey: Survey, earlier: Ledger) -> Revision {
   // The ledger holds the project's issues and sales, and no others.
   claim if succeeds { result.ledger.has_just_issues(@issues) }
   claim if succeeds { result.ledger.has_just_sales(@sales) }
+
+  // No sale is entered from a year that a buyer who is owed credits at that moment accepts.
+  claim before Ledger.record(books, entry) {
+    if entry is :sell(sale) { not is_awaited(books, sale.year) }
+  }
 
   // The figures are what this survey gives these stoves, for the issued and the future years.
   claim if succeeds {

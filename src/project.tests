@@ -111,6 +111,38 @@ test "over a project's life, all that's unsold and unpromised can be sold, and n
   }
 }
 
+// This replays the journal, to see who was owed what as each sale was entered.
+fn expect_no_sale_jumps_ahead(before: Ledger, after: Ledger) {
+  var books = copy before
+  for entry in after.journal[before.journal.size..] {
+    if entry is :sell(sold) {
+      waiting = books.accounts.filter(one => one.owed > 0 and one.sale.accepts.has(sold.year))
+      expect waiting == []
+    }
+
+    books.record(entry)
+  }
+}
+
+test "over a project's life, no sale is entered from a year that somebody is waiting for" (
+  seed: u64,
+) {
+  for step in history(seed) {
+    expect_no_sale_jumps_ahead(step.before, step.revision.ledger)
+
+    // The drawn sales are meant to fit, so this tries some that may not.
+    for year in years {
+      var project = copy step.project
+      project.sales.insert(0, sale("eager", year, 1))
+      revision = project.revise(step.survey, step.before) catch ProjectError.bad_sale(..) {
+        continue
+      }
+
+      expect_no_sale_jumps_ahead(step.before, revision.ledger)
+    }
+  }
+}
+
 // The drawn tests would all pass on histories in which nothing happens.
 test "the drawn histories reach the rare cases" {
   steps = List.filled_by(20, seed => history(u64(seed))).flat_map(life => life)
