@@ -7,9 +7,6 @@
   proportion to what they hold, and replacements go to the earliest sale first.
 - **Does a future issue count as cover before it exists?** Here it does, as a promise against the
   year's whole forecast. A promise has no serial numbers until that year is issued.
-- **Should a buyer who's still owed come before a new sale?** Here only promises do. If a buyer waits
-  for 30 credits of a year that wasn't in `future_years`, and its issue of 40 is entered along with a
-  sale of all 40, the buyer gets none. The alternative is to refuse that sale.
 - **Should a kept promise outrank later sales of its year?** Here they lose alike. If 40 are promised
   and 40 more are sold from an issue that supports only 40, each buyer is left with 20.
 - **May a promise be moved to another year, to make room for someone else?** Here it isn't. So a
@@ -33,6 +30,7 @@
 4. Every credit that a buyer paid for is confirmed, replaced, promised, refunded or owed, and only one of those.
 5. Credits are whole units. No year keeps more of them than its stoves saved, or loses more than it must.
 6. Nobody is refunded or left waiting while credits that they accept are neither assigned nor promised.
+7. No new sale is entered from a year that a buyer who is owed credits at that moment accepts.
 
 ## Other rules
 - The program numbers each year's credits from 1, as in 2023-000001. Sales and replacements take the
@@ -44,9 +42,8 @@
 - A replacement can itself be voided by a later survey, and is then covered again.
 - A promise stands until its year's forecast falls short or the year leaves `future_years`. The
   buyers then lose in proportion, and are covered afresh.
-- A new issue keeps its promises before any new sale, from its unsold stock and then its reserve. If
-  it's too small, the buyers share it in proportion.
-- New sales are entered before the survey is applied. One that exceeds the unsold stock is refused.
+- A new issue keeps its promises from its unsold stock and then its reserve. If it's too small, the
+  buyers share it in proportion, and are owed the rest.
 - A sale is earlier if the ledger had it first, wherever it's put in the project's list.
 - A project is refused if it changes or drops an issue or a sale that's in the ledger. The ledger
   doesn't record the stoves, the formula or the currency, so those can be corrected.

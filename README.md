@@ -53,13 +53,16 @@ pub fn apply_survey(edit books: Ledger, project_json: Str, survey_json: Str) -> 
 | `sales` | The contracts, oldest first. `accepts` lists the years that a replacement may come from. `if_not_replaced` is `refund`, the default, or `wait` |
 | A survey's `usage_by_age` | The share of stoves in use in their first year, their second and so on, as `0.62` or `"31/50"` |
 
-## What a survey does
+## What a settlement does
 
-1. Each year's savings are added up exactly, by the days that each batch spends at each age, and rounded down.
-2. An overissued year's unsold stock is canceled, and then its reserve. The rest is voided from its buyers, in proportion.
-3. As many void credits as the contracts allow are replaced: from unsold stock, then the reserve, then by promises of future issues.
-   New sales are served before this, and earlier replacements and promises aren't moved to make room.
-4. The rest are refunded at the price paid, or listed as still owed if the buyer waits.
+1. All new issues keep their promises.
+2. As much of what's owed as the contracts allow is replaced from unsold stock, and then the reserve. Nothing is promised or refunded yet.
+3. New sales are entered. One that exceeds the unsold stock that's left is refused.
+4. The survey is applied. Each year's savings are added up exactly, by the days that each batch spends at each age, and rounded down.
+5. An overissued year's unsold stock is canceled, and then its reserve. The rest is voided from its buyers, in proportion.
+6. As many void credits as the contracts allow are replaced: from unsold stock, then the reserve, then by promises of future issues.
+   Earlier replacements and promises aren't moved to make room.
+7. The rest are refunded at the price paid, or listed as still owed if the buyer waits.
 
 NOTES.md has the finer rules and the open questions.
 
@@ -78,6 +81,7 @@ These hold whenever `Project.revise` returns, given what the survey supports in 
 
 - The earlier ledger's serial numbers, contracts, refunds, issues and journal are all kept.
 - The ledger has every issue and sale in the project, and no others.
+- No new sale is entered from a year that a buyer who is owed credits at that moment accepts.
 - Each year loses exactly its excess.
 - A year's reserve is canceled only if none of its stock is left unsold, and its buyers lose only if neither is left.
 - Each buyer loses their exact share of what a year's buyers lose, to within less than one credit, however
@@ -100,8 +104,8 @@ entry that a settlement makes. If not, the run panics, and nothing is saved.
 
 - That a valid project is accepted, and that a revision finishes without a panic.
 - What each year supports: the formula, the fractions and the ageing, which is compared with a count of each day.
-- That one survey's cover is shared out so that as much is replaced as could be, that replacements use
-  unsold stock, the reserve and future issues in that order, and that the earliest sale comes first.
+- That old debts, and then one survey's cover, are each shared out so that as much is replaced as could be, that
+  replacements use unsold stock, the reserve and future issues in that order, and that the earliest sale comes first.
 - That a promise stands while it can, shrinks in proportion and is kept when its year is issued, and
   who loses an odd credit. These and the last are compared with a plain version, in src/model.tests.
 - That the printed text and the JSON show what the ledger holds, that a buyer gets just one

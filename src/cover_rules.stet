@@ -39,6 +39,17 @@ pub spec fn is_awaited(ledger: Ledger, year: Year) -> Bool {
   any account in ledger.accounts { account.owed > 0 and account.sale.accepts.has(year) }
 }
 
+// Whoever is owed credits accepts no year that has any unsold or in reserve.
+pub spec fn stock_is_not_awaited(ledger: Ledger) -> Bool {
+  every index, account in ledger.accounts {
+    if ledger.owed_to(index) > 0 {
+      every year in account.sale.accepts {
+        ledger.in_stock(year, :unsold) == 0 and ledger.in_stock(year, :reserve) == 0
+      }
+    }
+  }
+}
+
 pub spec fn owes_only_those_who_wait(ledger: Ledger) -> Bool {
   every account in ledger.accounts { account.owed == 0 or account.sale.if_not_replaced is :wait }
 }

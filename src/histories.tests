@@ -3,6 +3,7 @@
 import random
 import time { Year }
 import ./ledger { Ledger, Price, Sale }
+import ./model { unsold_after_debts }
 import ./project { Project, Revision }
 import ./samples { issue, project_of, sale, survey }
 import ./stoves { Name, Survey }
@@ -23,8 +24,14 @@ pub data Step {
 }
 
 // With a `scale` of 1 the counts are small, so that ties and exact fits are common. In a
-// retail project, each buyer makes many purchases of a few credits.
-pub fn history(seed: u64, scale: Size = 1, is_retail: Bool = false) -> List<Step> {
+// retail project, each buyer makes many purchases of a few credits. With no future years, more
+// debts are still waiting when a year is issued.
+pub fn history(
+  seed: u64,
+  scale: Size = 1,
+  is_retail: Bool = false,
+  has_future_years: Bool = true,
+) -> List<Step> {
   var rng = random.new(seed), project = project_of([], []), books = Ledger.new()
   var steps = List<Step>()
   project.stoves.batches[0].stoves *= scale
@@ -32,7 +39,7 @@ pub fn history(seed: u64, scale: Size = 1, is_retail: Bool = false) -> List<Step
     add_issues(edit project, edit rng, scale)
     add_sales(edit project, edit rng, books, is_retail)
     unissued = years.filter(year => not project.issues.any(issued => issued.year == year))
-    project.future_years = (unissued + unissued).filter(_ => rng.below(3) > 0)
+    project.future_years = (unissued + unissued).filter(_ => has_future_years and rng.below(3) > 0)
     rng.shuffle(edit project.future_years)
 
     percents = years.map(_ => Int(rng.below(if rng.below(3) == 0 { 8 } else { 70 })))
@@ -62,9 +69,10 @@ fn add_issues(edit project: Project, edit rng: random.Rng, scale: Size) {
 }
 
 fn add_sales(edit project: Project, edit rng: random.Rng, books: Ledger, is_retail: Bool) {
+  var unsold = unsold_after_debts(books, project.issues)
   for _ in 0..rng.below(if is_retail { 60 } else { 12 }) {
     year = years[rng.below(years.size)]
-    left = left_to_sell(project, books, year)
+    edit left = unsold.get(year) else panic("one of the years")
     if left == 0 { continue }
 
     sold = Sale {
@@ -79,15 +87,14 @@ fn add_sales(edit project: Project, edit rng: random.Rng, books: Ledger, is_reta
       if_not_replaced: if rng.below(2) == 0 { :wait } else { :refund },
     }
 
+    left -= sold.credits
     project.sales.insert(rng.below(project.sales.size + 1), sold)
   }
 }
 
-// The most that one more sale could have of a year, once its promises have been kept.
+// The most that one more sale could have of a year, once promises and old debts are met.
 pub fn left_to_sell(project: Project, books: Ledger, year: Year) -> Int {
-  issued = project.issues.first_where(one => one.year == year) else return 0
-  unsold: Int = books.vintages.get(year)?.unsold
-    else max(0, issued.credits - issued.reserve - promised_from(books, year))
+  unsold = unsold_after_debts(books, project.issues).get(year) else panic("one of the years")
   unsold
     - new_sales(project, books).filter(sold => sold.year == year).sum(sold => Int(sold.credits))
 }

@@ -382,6 +382,7 @@ pub fn Ledger.record(edit self, entry: Entry) {
   claim if fails { identical(self, old self) }
   claim if succeeds { @journal == old @journal + [entry] }
   claim if succeeds { @follows(old self, entry) }
+  claim if entry is :sell(sale) and (old self).in_stock(sale.year, :unsold) == 0 { fails }
   claim if succeeds {
     if entry is :sell(sale) {
       @accounts.size == old @accounts.size + 1 and @accounts[old @accounts.size].sale == sale

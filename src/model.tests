@@ -2,7 +2,7 @@
 // with the library, so keep it from calling the library's helpers.
 import time { Year }
 import ./histories { Step, history, new_sales, years }
-import ./ledger { Account, Issue, Lot, Origin, Stock }
+import ./ledger { Account, Issue, Ledger, Lot, Origin, Stock }
 
 // Where a credit can come from. With no stock, it's a future issue.
 type Source = (Year, Stock?)
@@ -95,10 +95,10 @@ fn Books.forecast(edit self, year: Year, expected: Int) {
   }
 }
 
-fn books_before_cover(step: Step) -> Books {
-  var books = Books { free: Map(), lots: step.before.lots, accounts: step.before.accounts }
-  for issue in step.project.issues {
-    if step.before.vintages.get(issue.year) is some(vintage) {
+fn books_with_issues(before: Ledger, issues: [Issue]) -> Books {
+  var books = Books { free: Map(), lots: before.lots, accounts: before.accounts }
+  for issue in issues {
+    if before.vintages.get(issue.year) is some(vintage) {
       books.free[(issue.year, Stock.unsold)] = vintage.unsold
       books.free[(issue.year, Stock.reserve)] = vintage.reserve
     } else {
@@ -106,6 +106,40 @@ fn books_before_cover(step: Step) -> Books {
     }
   }
 
+  books
+}
+
+fn in_every_year(stock: Stock) -> List<Source> { years.map(year => (year, stock)) }
+
+// What new sales can have of each year, once the promises are kept and the old debts are paid.
+pub fn unsold_after_debts(before: Ledger, issues: [Issue]) -> Map<Year, Int> {
+  books = books_with_issues(before, issues)
+  sources = in_every_year(:unsold)
+  var left = Map<Year, Int>(), earlier = 0
+  for at, source in sources {
+    so_far = books.most_cover(sources[..at + 1], books.accounts)
+    left[source.0] = books.free_in(source) - (so_far - earlier)
+    earlier = so_far
+  }
+
+  left
+}
+
+// Pays as much as stock can, with the next of the library's lots.
+fn Books.pay_old_debts_as(edit self, lots: [Lot]) {
+  var due = @most_cover(in_every_year(:unsold) + in_every_year(:reserve), @accounts)
+  var end = @lots.size
+  while due > 0 {
+    due -= lots[end].last - lots[end].first + 1
+    end += 1
+  }
+
+  @cover_as(lots[..end], @accounts)
+}
+
+fn books_before_cover(step: Step) -> Books {
+  var books = books_with_issues(step.before, step.project.issues)
+  books.pay_old_debts_as(step.revision.ledger.lots)
   for sale in new_sales(step.project, step.before) {
     credits = books.draw((sale.year, Stock.unsold), sale.credits)
     books.assign(books.accounts.size, sale.year, credits, :purchase)
@@ -139,7 +173,7 @@ fn Books.most_cover(self, sources: [Source], accounts: [Account]) -> Int {
 fn Books.cover_as(edit self, lots: [Lot], accounts: [Account]) {
   uncovered = copy self
   for lot in lots[@lots.size..] {
-    :replacement(stock) = lot.origin else panic("sales come before cover")
+    :replacement(stock) = lot.origin else panic("no sale comes amid the cover")
     credits = @draw((lot.year, stock), lot.last - lot.first + 1)
     @assign(lot.account, lot.year, credits, lot.origin)
     @accounts[lot.account].owed -= credits
@@ -193,4 +227,10 @@ test "over a project's life, each revision agrees with the plain version" (seed:
 
 test "and so does each revision of a project with many small purchases" (seed: u64) {
   for step in history(seed, is_retail: true) { expect_as_modeled(step) }
+}
+
+test "and of one whose debts wait for each new issue" (seed: u64) {
+  for step in history(seed, is_retail: each(false, true), has_future_years: false) {
+    expect_as_modeled(step)
+  }
 }

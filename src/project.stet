@@ -3,6 +3,7 @@ import json { Json }
 import time { Year }
 import ./cover_rules {
   covers_all_it_can, is_awaited, owes_only_those_who_wait, promises_fit, refunds_nothing,
+  stock_is_not_awaited,
 }
 import ./ledger { Issue, Ledger, Refusal, Sale }
 import ./losses { lost_fairly, spared }
@@ -44,8 +45,9 @@ pub ProjectError is Shown {
   }
 }
 
-// `earlier` is the ledger that the last revision left, or `Ledger.new()` for the first. Issues and
-// sales that it doesn't have yet are entered before the survey is applied.
+// `earlier` is the ledger that the last revision left, or `Ledger.new()` for the first. Before the
+// survey is applied, new issues are entered, old debts are paid from stock, and new sales are
+// entered, in that order.
 pub fn Project.revise(self, survey: Survey, earlier: Ledger) -> Revision {
   // The earlier ledger's serial numbers, contracts, refunds and issues are all kept.
   claim if succeeds { result.ledger.extends(earlier) }
@@ -54,9 +56,12 @@ pub fn Project.revise(self, survey: Survey, earlier: Ledger) -> Revision {
   claim if succeeds { result.ledger.has_just_issues(@issues) }
   claim if succeeds { result.ledger.has_just_sales(@sales) }
 
-  // No sale is entered from a year that a buyer who is owed credits at that moment accepts.
+  // No sale is entered from a year that a buyer who is owed credits at that moment accepts. Such a
+  // year has nothing unsold, so the ledger refuses the sale.
   claim before Ledger.record(books, entry) {
-    if entry is :sell(sale) { not is_awaited(books, sale.year) }
+    if entry is :sell(sale) and is_awaited(books, sale.year) {
+      books.in_stock(sale.year, :unsold) == 0
+    }
   }
 
   // The figures are what this survey gives these stoves, for the issued and the future years.
@@ -94,7 +99,12 @@ pub fn Project.revise(self, survey: Survey, earlier: Ledger) -> Revision {
 
   var ledger = copy earlier
   enter_issues(edit ledger, @issues)
+  spec issued = ledger
+  settlement.replace_from_stock(edit ledger)
+  spec repaid = ledger
+  proof losses.spared_twice(earlier, issued, repaid)
   enter_sales(edit ledger, @sales)
+  proof losses.spared_twice(earlier, repaid, ledger)
   for year in @future_years {
     if ledger.vintages.has(year) { fail ProjectError.not_future(year) }
   }
@@ -161,6 +171,8 @@ fn enter_issues(edit ledger: Ledger, issues: [Issue]) {
 }
 
 fn enter_sales(edit ledger: Ledger, sales: [Sale]) {
+  proved require stock_is_not_awaited(ledger)
+
   claim ledger.extends(old ledger) and refunds_nothing(old ledger, ledger)
   claim every year: Year { spared(old ledger, ledger, year) }
   claim if succeeds { ledger.has_just_sales(sales) }
@@ -171,6 +183,7 @@ fn enter_sales(edit ledger: Ledger, sales: [Sale]) {
 
   var unmatched = Map<Text, Sale>.of(ledger.accounts, account => (account.sale.id, account.sale))
   for at, sale in sales {
+    invariant stock_is_not_awaited(ledger)
     invariant ledger.extends(old ledger) and refunds_nothing(old ledger, ledger)
     invariant every year: Year { spared(old ledger, ledger, year) }
     invariant every year: Year {

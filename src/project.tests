@@ -1,4 +1,4 @@
-import ./histories { history, left_to_sell, promised_from, years }
+import ./histories { history, left_to_sell, new_sales, promised_from, years }
 import ./ledger_file
 import ./samples { issue, project_of, sale, survey }
 
@@ -93,10 +93,10 @@ test "over a project's life, a survey that's repeated on the saved ledger change
   }
 }
 
-test "over a project's life, all that's unsold and unpromised can be sold, and no more" (
+test "over a project's life, all that's neither promised nor owed can be sold, and no more" (
   seed: u64,
 ) {
-  for step in history(seed) {
+  for step in history(seed) + history(seed, has_future_years: false) {
     year = step.project.issues.first()?.year else continue
     left = left_to_sell(step.project, step.before, year)
     var project = copy step.project
@@ -127,7 +127,7 @@ fn expect_no_sale_jumps_ahead(before: Ledger, after: Ledger) {
 test "over a project's life, no sale is entered from a year that somebody is waiting for" (
   seed: u64,
 ) {
-  for step in history(seed) {
+  for step in history(seed) + history(seed, has_future_years: false) {
     expect_no_sale_jumps_ahead(step.before, step.revision.ledger)
 
     // The drawn sales are meant to fit, so this tries some that may not.
@@ -165,4 +165,13 @@ test "the drawn histories reach the rare cases" {
   }
 
   for times in [too_small, dropped, trimmed, voided_again, waited] { expect times > 0 }
+}
+
+test "and in some of them, a new sale is of a year that an old debt accepts" {
+  steps =
+    List.filled_by(20, seed => history(u64(seed), has_future_years: false)).flat_map(life => life)
+  expect steps.any(step => {
+    awaited = step.before.accounts.filter(one => one.owed > 0).flat_map(one => one.sale.accepts)
+    new_sales(step.project, step.before).any(sold => awaited.has(sold.year))
+  })
 }

@@ -2,6 +2,7 @@
 import time { Year }
 import ./cover_rules {
   covers_all_it_can, free_in, only_refunds, owes_only_those_who_wait, promises_fit, refunds_nothing,
+  stock_is_not_awaited,
 }
 import ./ledger { Entry, Ledger, Stock, change_in_standing }
 import ./losses {
@@ -109,6 +110,19 @@ pub fn keep_promises(edit ledger: Ledger, year: Year) {
       post(edit ledger, :replace(account, year, :reserve, share - from_unsold))
     }
   }
+}
+
+// Replaces what's owed from unsold stock and then the reserve, as far as the contracts allow.
+pub fn replace_from_stock(edit ledger: Ledger) {
+  claim withdraws_nothing(old ledger, ledger)
+  claim refunds_nothing(old ledger, ledger)
+  claim every year: Year {
+    ledger.promised_from(year) == (old ledger).promised_from(year)
+  }
+
+  claim stock_is_not_awaited(ledger)
+
+  cover_debts(edit ledger, Map())
 }
 
 // Brings an issued year down to the credits that it supports. The project's own stock goes first,
@@ -234,6 +248,7 @@ data Source { year: Year, stock: Stock? }
 // issues, each from its earliest year.
 fn sources(ledger: Ledger, forecast: Map<Year, Credits>) -> List<Source> {
   claim result.all_distinct(source => (source.year, source.stock))
+  claim every source in result { source.stock is not none or forecast.has(source.year) }
   claim every year: Year {
     every stock: Stock? {
       free_in(ledger, forecast, year, stock) <= 0
@@ -297,11 +312,16 @@ fn shares_of_promises(ledger: Ledger, year: Year, credits: Credits) -> List<Int>
 }
 
 fn cover_debts(edit ledger: Ledger, forecast: Map<Year, Credits>) {
-  proved require promises_fit(ledger, forecast)
   claim withdraws_nothing(old ledger, ledger)
   claim refunds_nothing(old ledger, ledger)
-  claim promises_fit(ledger, forecast)
-  claim covers_all_it_can(old ledger, ledger, forecast)
+  claim stock_is_not_awaited(ledger)
+  claim every year: Year {
+    forecast.has(year) or ledger.promised_from(year) == (old ledger).promised_from(year)
+  }
+
+  claim if promises_fit(old ledger, forecast) {
+    promises_fit(ledger, forecast) and covers_all_it_can(old ledger, ledger, forecast)
+  }
 
   free = sources(ledger, forecast)
   supplies =
@@ -323,9 +343,14 @@ fn cover_debts(edit ledger: Ledger, forecast: Map<Year, Credits>) {
 
     invariant every year: Year {
       every stock: Stock? {
-        free_in(ledger, forecast, year, stock) == 0
+        free_in(ledger, forecast, year, stock) == min(free_in(old ledger, forecast, year, stock), 0)
           or free.any(source => source.year == year and source.stock == stock)
       }
+    }
+
+    invariant every year: Year {
+      ledger.promised_from(year) == (old ledger).promised_from(year)
+        or free.any(source => source.year == year and source.stock is none)
     }
 
     source = free[made.supply]
@@ -333,6 +358,15 @@ fn cover_debts(edit ledger: Ledger, forecast: Map<Year, Credits>) {
       post(edit ledger, :replace(made.need, source.year, stock, made.credits))
     } else {
       post(edit ledger, :promise(made.need, source.year, made.credits))
+    }
+  }
+
+  prove every index, account in ledger.accounts {
+    if ledger.owed_to(index) > 0 {
+      every year in account.sale.accepts {
+        free_in(ledger, forecast, year, Stock.unsold) <= 0
+          and free_in(ledger, forecast, year, Stock.reserve) <= 0
+      }
     }
   }
 }
