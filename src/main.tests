@@ -14,6 +14,9 @@ const example_survey: Str = embed "../example/survey.json"
 const later_survey: Str = `{"name": "Later", "usage_by_age": [0.78, 0.6, 0.5, 0.3]}`
 const example_report: Str = embed "../example/report.txt"
 
+// The example as it was settled by a release that didn't record the currency.
+const old_ledger: Str = embed "../test/ledger_without_currency.json"
+
 fn with_tool(scene: fn()) {
   files = [("project", example_project), ("survey", example_survey), ("later", later_survey)]
   scenarios.run(main, autostart: false, files: files.map(x => (x.0, x.1.bytes)), scene)
@@ -192,6 +195,32 @@ test "a ledger is never replaced, started by accident or changed by a refused ru
     expect run_command("settle changed later --ledger books")
       == refused("the ledger's sale D-1 is missing or changed in the project")
     expect read_file("books") == saved
+  })
+}
+
+fn expect_kes_refused() {
+  saved = read_file("books")
+  write_file("changed", example_project.replace("USD", "KES"))
+  for command in ["preview", "settle"] {
+    expect run_command("{command} changed survey --ledger books")
+      == refused(`the ledger's currency is "USD", but the project's is "KES"`)
+    expect read_file("books") == saved
+  }
+}
+
+test "a settled project can't change its currency" with scenarios {
+  with_ledger(() => {
+    _ = run_command("settle project survey --ledger books")
+    expect_kes_refused()
+  })
+}
+
+test "a ledger with no currency still opens, and takes that of its next settlement" with scenarios {
+  with_tool(() => {
+    write_file("books", old_ledger)
+    expect run_command("settle project survey --ledger books")
+      == CommandResult { stdout: example_report }
+    expect_kes_refused()
   })
 }
 
