@@ -1,7 +1,9 @@
 import random
+import ./histories { history }
 import ./ledger { Fallback, Issue, Sale }
+import ./ledger_file
 import ./samples { issue, project_of, sale, survey }
-import ./stoves { Stoves }
+import ./stoves { Name, Stoves }
 
 test "a report shows how each overissued credit is covered" {
   project = project_of(
@@ -96,6 +98,25 @@ test "over several surveys, no serial number reaches two buyers, and none beyond
       expect (valid.get(line.year) else 0) + line.unsold + line.reserve + line.surplus
         == percents[line.year - 2021]
       expect line.surplus >= 0
+    }
+  }
+}
+
+test "over a project's life, money is only ever stated in the currency of its first settlement" (
+  seed: u64,
+  drawn: Name,
+) {
+  for step in history(seed) {
+    saved = ledger_file.decode(ledger_file.encode(step.revision.ledger))
+    currencies: List<Name> = [drawn, "USD", "usd", "USD "]
+    for currency in currencies {
+      changed = Project { ..step.project, currency }
+      is_accepted = changed.revise(step.survey, saved) succeeds
+      expect is_accepted == (currency == "USD")
+
+      // A caller of the library could also pair the changed project with an earlier revision.
+      report = Report.new(changed, step.survey, step.revision)
+      expect report.currency == "USD" and report.statements.all(told => told.currency == "USD")
     }
   }
 }
