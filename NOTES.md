@@ -18,8 +18,6 @@
   that's settled can't be undone, except by going back to a copy of the ledger.
 - **Should a preview be marked as one?** Here it reads just like a settled statement. But its serial
   numbers aren't saved, so a sale that's added before the settlement can get the same ones.
-- **Should the ledger record the currency?** Here it doesn't, so changing USD to KES in the project
-  restates every earlier refund in KES, with the same figures and no warning.
 - **Should the library be a package?** Here it's the command's own modules, which another project
   has to copy, since `stet add` refuses this folder.
 
@@ -31,6 +29,7 @@
 5. Credits are whole units. No year keeps more of them than its stoves saved, or loses more than it must.
 6. Nobody is refunded or left waiting while credits that they accept are neither assigned nor promised.
 7. No new sale is entered from a year that a buyer who is owed credits at that moment accepts.
+8. A ledger's currency never changes once it's recorded.
 
 ## Other rules
 - The program numbers each year's credits from 1, as in 2023-000001. Sales and replacements take the
@@ -46,10 +45,12 @@
   buyers share it in proportion, and are owed the rest.
 - A sale is earlier if the ledger had it first, wherever it's put in the project's list.
 - A project is refused if it changes or drops an issue or a sale that's in the ledger. The ledger
-  doesn't record the stoves, the formula or the currency, so those can be corrected.
+  doesn't record the stoves or the formula, so those can be corrected.
 - Statements show totals to date. The refund to pay now is that total, less what was already paid.
 - Buyers' names that differ only in case or surrounding spaces are one buyer.
-- A project has one currency, and prices have at most two decimal places.
+- A ledger's first settlement records the currency, and one from before that was done takes the
+  currency of its next. A project is then refused unless it has exactly that, so `usd` isn't `USD`.
+- Prices have at most two decimal places.
 - A stove earns from the day that it's installed. One from 29 February turns older on the 28th.
 - A batch's parameter is refused unless the formula or the project's parameters have its name.
 - A batch's negative savings count against the others. A year whose total is negative earns nothing.

@@ -45,6 +45,7 @@ pub fn apply_survey(edit books: Ledger, project_json: Str, survey_json: Str) -> 
 
 | Field | What it holds |
 |-|-|
+| `currency` | The currency of every price. It can't change after the ledger's first settlement |
 | `stoves.formula` | The tonnes that one installed stove saves in a whole year. It has numbers, `+ - * /`, `^` with a whole exponent, `min`, `max`, your `parameters`, `age`, `year` and `usage`, which it has to use |
 | `stoves.batches` | How many stoves were installed on a day, and any parameters that differ for them |
 | `stoves.life_years` | The age from which a stove earns nothing |
@@ -75,12 +76,13 @@ is an older copy, or has had entries removed, and what it lacks may then be assi
 - Every replacement and every promise is from a year that the contract accepts.
 - Every voided credit is replaced, promised or refunded once, or else is owed. Each sale's credits add up to what was bought.
 - No issue or sale is entered twice or changed, a refund is never taken back, and a buyer who waits isn't refunded.
+- The currency never changes once it's recorded.
 - An entry that's refused changes nothing.
 
 These hold whenever `Project.revise` returns, given what the survey supports in each year:
 
-- The earlier ledger's serial numbers, contracts, refunds, issues and journal are all kept.
-- The ledger has every issue and sale in the project, and no others.
+- The earlier ledger's serial numbers, contracts, refunds, issues, currency and journal are all kept.
+- The ledger has the project's currency, and every issue and sale in the project, and no others.
 - No new sale is entered from a year that a buyer who is owed credits at that moment accepts.
 - Each year loses exactly its excess.
 - A year's reserve is canceled only if none of its stock is left unsold, and its buyers lose only if neither is left.
@@ -95,6 +97,7 @@ And these hold of a `Report` and its statements, up to the point where they're t
 - Every sale is listed once, in its own buyer's statement, with the ledger's figures, serial numbers and promises.
 - No serial number is shown under two sales.
 - A sale's refund is its price times the credits refunded, and a statement's refund is the total of its sales'.
+- The report and its statements have the ledger's currency.
 - Every sale that's still owed credits is among the report's debts, with how many.
 
 **Checked on every run:** the figures for the cover in a report add up, and the ledger accepts each

@@ -38,6 +38,7 @@ pub type Entry =
   | promise(account: Size, year: Year, credits: Count)
   | release(account: Size, year: Year, credits: Count)  // takes back a promise
   | refund(account: Size, credits: Count)
+  | currency(Name)  // of every price, including those that were entered before it
 
 pub Entry is Json
 
@@ -75,6 +76,7 @@ pub data Account {
 }
 
 pub type Ledger {
+  pub readonly currency: Name? = none,
   pub readonly vintages: Map<Year, Vintage> = Map(),
   pub readonly accounts: List<Account> = [],
   pub readonly lots: List<Lot> = [],
@@ -153,12 +155,15 @@ pub type Ledger {
   claim every method { keeps_accounts(old @accounts, @accounts) }
   // An issue never changes.
   claim every method { keeps_issues(old @vintages, @vintages) }
+  // The currency never changes once it's recorded.
+  claim every method { old @currency is none or @currency == old @currency }
 
 // Whether all that `earlier` recorded still stands.
 pub spec fn Ledger.extends(self, earlier: Ledger) -> Bool {
   keeps_lots(earlier.lots, @lots)
     and keeps_accounts(earlier.accounts, @accounts)
     and keeps_issues(earlier.vintages, @vintages)
+    and (earlier.currency is none or @currency == earlier.currency)
     and earlier.journal.is_prefix_of(@journal)
 }
 
@@ -233,6 +238,7 @@ pub type Refusal =
   | not_promised
   | not_accepted(Year)
   | not_refundable
+  | repeated_currency
 
 pub Refusal is Shown {
   fn text(self) -> Text {
@@ -247,6 +253,7 @@ pub Refusal is Shown {
       :not_promised => "the buyer wasn't promised that many credits"
       :not_accepted(year) => "the contract doesn't accept credits of {year}"
       :not_refundable => "the contract waits for credits, and takes no refund"
+      :repeated_currency => "the currency is already recorded"
     }
   }
 }
@@ -384,6 +391,10 @@ pub fn Ledger.record(edit self, entry: Entry) {
   claim if succeeds { @follows(old self, entry) }
   claim if entry is :sell(sale) and (old self).in_stock(sale.year, :unsold) == 0 { fails }
   claim if succeeds {
+    @currency == if entry is :currency(name) { name } else { old @currency }
+  }
+
+  claim if succeeds {
     if entry is :sell(sale) {
       @accounts.size == old @accounts.size + 1 and @accounts[old @accounts.size].sale == sale
     } else {
@@ -416,9 +427,15 @@ pub fn Ledger.record(edit self, entry: Entry) {
     :promise(account, year, credits) => @promise(account, year, credits)
     :release(account, year, credits) => @release(account, year, credits)
     :refund(account, credits) => @refund(account, credits)
+    :currency(name) => @set_currency(name)
   }
 
   @journal.push(entry)
+}
+
+fn Ledger.set_currency(edit self, name: Name) {
+  if @currency is not none { fail Refusal.repeated_currency }
+  @currency = name
 }
 
 fn Ledger.issue(edit self, issue: Issue) {

@@ -10,6 +10,7 @@ fn with_every_kind_of_entry() -> Ledger {
     :promise(0, 2024, 3),
     :release(0, 2024, 1),
     :refund(0, 1),
+    :currency("USD"),
   ]
   for entry in entries { ledger.record(entry) }
   ledger
@@ -23,6 +24,11 @@ test "a ledger reads back as it was" {
 test "a file that covers a credit twice is refused" {
   edited = encode(with_every_kind_of_entry()).replace(`"refund":[0,1]`, `"refund":[0,3]`)
   expect decode(edited) fails BadEntry { number: 9, reason: :not_owed }
+}
+
+test "a file with a second currency is refused" {
+  edited = encode(with_every_kind_of_entry()).replace(`"USD"}`, `"USD"},{"currency":"KES"}`)
+  expect decode(edited) fails BadEntry { number: 11, reason: :repeated_currency }
 }
 
 test "a file that's cut short or isn't a ledger is refused" {

@@ -230,6 +230,13 @@ test "two settlements at once act as if one ran after the other" with scenarios 
   })
 }
 
+test "of two first settlements at once in different currencies, one is refused" with scenarios {
+  with_ledger(() => {
+    write_file("changed", example_project.replace("USD", "KES"))
+    check_concurrent("settle project survey --ledger books", "settle changed survey --ledger books")
+  })
+}
+
 test "whatever fails, the ledger is the old one or the new one" with scenarios {
   with_ledger(() => check_all_or_nothing("settle project survey --ledger books"))
 }

@@ -29,6 +29,7 @@ pub data Revision { ledger: Ledger, supported: Map<Year, Credits>, forecast: Map
 pub type ProjectError =
   | bad_issue(year: Year, reason: Refusal)
   | bad_sale(id: Text, reason: Refusal)
+  | changed_currency(recorded: Text, given: Text)
   | changed_issue(Year)
   | changed_sale(Text)
   | not_future(Year)
@@ -38,6 +39,8 @@ pub ProjectError is Shown {
     match self {
       :bad_issue(year, reason) => "the issue for {year} is refused: {reason}"
       :bad_sale(id, reason) => "sale {id} is refused: {reason}"
+      :changed_currency(recorded, given) =>
+        "the ledger's currency is \"{recorded}\", but the project's is \"{given}\""
       :changed_issue(year) => "the ledger's issue for {year} is missing or changed in the project"
       :changed_sale(id) => "the ledger's sale {id} is missing or changed in the project"
       :not_future(year) => "{year} is issued, so it can't be a future year"
@@ -49,8 +52,12 @@ pub ProjectError is Shown {
 // survey is applied, new issues are entered, old debts are paid from stock, and new sales are
 // entered, in that order.
 pub fn Project.revise(self, survey: Survey, earlier: Ledger) -> Revision {
-  // The earlier ledger's serial numbers, contracts, refunds and issues are all kept.
+  // The earlier ledger's serial numbers, contracts, refunds, issues and currency are all kept.
   claim if succeeds { result.ledger.extends(earlier) }
+
+  // The ledger has the project's currency, so a project with another one is refused.
+  claim if succeeds { result.ledger.currency == @currency }
+  claim if earlier.currency is some(recorded) and recorded != @currency { fails }
 
   // The ledger holds the project's issues and sales, and no others.
   claim if succeeds { result.ledger.has_just_issues(@issues) }
@@ -98,8 +105,11 @@ pub fn Project.revise(self, survey: Survey, earlier: Ledger) -> Revision {
   claim if succeeds { owes_only_those_who_wait(result.ledger) }
 
   var ledger = copy earlier
+  enter_currency(edit ledger, @currency)
+  spec priced = ledger
   enter_issues(edit ledger, @issues)
   spec issued = ledger
+  proof losses.spared_twice(earlier, priced, issued)
   settlement.replace_from_stock(edit ledger)
   spec repaid = ledger
   proof losses.spared_twice(earlier, issued, repaid)
@@ -120,6 +130,21 @@ pub fn Project.revise(self, survey: Survey, earlier: Ledger) -> Revision {
 // How many of an issue's credits count as a survey begins.
 spec fn before_survey(earlier: Ledger, issue: Issue) -> Int {
   if earlier.vintages.has(issue.year) { earlier.standing(issue.year) } else { issue.credits }
+}
+
+fn enter_currency(edit ledger: Ledger, currency: Name) {
+  claim ledger.only_settles(old ledger) and refunds_nothing(old ledger, ledger)
+  claim every year: Year {
+    spared(old ledger, ledger, year) and ledger.standing(year) == (old ledger).standing(year)
+  }
+
+  claim if succeeds { ledger.currency == currency }
+
+  if ledger.currency is some(recorded) {
+    if recorded != currency { fail ProjectError.changed_currency(recorded, currency) }
+  } else {
+    ledger.record(:currency(currency)) catch _ { panic("the ledger has no currency yet") }
+  }
 }
 
 fn enter_issues(edit ledger: Ledger, issues: [Issue]) {
@@ -205,7 +230,9 @@ fn enter_sales(edit ledger: Ledger, sales: [Sale]) {
     if unmatched.swap_remove(sale.id) is some(entered) {
       if entered != sale { fail ProjectError.changed_sale(sale.id) }
     } else {
+      spec before = ledger
       ledger.record(:sell(sale)) catch reason { fail ProjectError.bad_sale(sale.id, reason) }
+      proof losses.spared_twice(old ledger, before, ledger)
     }
   }
 

@@ -71,14 +71,16 @@ pub fn Report.new(project: Project, survey: Survey, revision: Revision) -> Repor
   claim result.debts.size == revision.ledger.accounts.count(account => account.owed > 0)
   claim result.debts.sum(debt => debt.credits) == result.cover.owed
 
-  claim result.statements == statement.statements(revision.ledger, project.currency)
+  claim revision.ledger.currency is some(recorded) and result.currency == recorded
+  claim result.statements == statement.statements(revision.ledger, result.currency)
 
   ledger = revision.ledger
+  currency = ledger.currency else panic("a revision records the currency")
   years = revision.supported.map((year, supported) => issued_year(ledger, year, supported))
   Report {
     project: project.name,
     survey: survey.name,
-    currency: project.currency,
+    currency,
     years,
     future_years: revision.forecast.map((year, forecast) => {
       FutureYear {
@@ -89,7 +91,7 @@ pub fn Report.new(project: Project, survey: Survey, revision: Revision) -> Repor
     }),
     cover: cover(ledger, years.sum(year => year.overissued)),
     debts: debts(ledger),
-    statements: statement.statements(ledger, project.currency),
+    statements: statement.statements(ledger, currency),
   }
 }
 

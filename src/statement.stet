@@ -92,6 +92,7 @@ pub fn statements(ledger: Ledger, currency: Str) -> List<Statement> {
 
   // All that it says of a sale is true, and its refund is the total of theirs.
   claim every statement in result { statement.is_true(ledger) and statement.adds_up() }
+  claim every statement in result { statement.currency == currency }
 
   var lots = List.filled(ledger.accounts.size, List<Lot>())
   for at, lot in ledger.lots {
@@ -117,6 +118,7 @@ pub fn statements(ledger: Ledger, currency: Str) -> List<Statement> {
 
     invariant every _, kept in by_buyer { kept.is_true(ledger) }
     invariant every _, kept in by_buyer { kept.adds_up() }
+    invariant every _, kept in by_buyer { kept.currency == currency }
     invariant by_buyer.values().sum(kept => kept.sales.size) == index
 
     buyer = account.sale.buyer
