@@ -1,25 +1,7 @@
 # Notes
 
 ## Open questions about the spec
-- **When is a credit refunded, and when is it still owed?** The spec names both. Here the contract
-  decides: what can't be replaced is refunded, unless the sale says to wait. A refund counts as cover.
-- **Who bears a shortfall, and who gets scarce replacements?** Here a year's holders lose in
-  proportion to what they hold, and replacements go to the earliest sale first.
-- **Does a future issue count as cover before it exists?** Here it does, as a promise against the
-  year's whole forecast. A promise has no serial numbers until that year is issued.
-- **Should a kept promise outrank later sales of its year?** Here they lose alike. If 40 are promised
-  and 40 more are sold from an issue that supports only 40, each buyer is left with 20.
-- **May a promise be moved to another year, to make room for someone else?** Here it isn't. So a
-  buyer who accepts only that year can be refunded for good, though a move would have covered both.
-- **Can a contract be amended?** Not here, so a buyer who waits for a year that has no credits left
-  stays owed for good.
-- **What if a survey raises usage?** Here the surplus is only reported. Nothing is issued for it, no
-  void credit comes back, and it pays off nothing that's owed. So a mistyped or outdated survey
-  that's settled can't be undone, except by going back to a copy of the ledger.
-- **Should a preview be marked as one?** Here it reads just like a settled statement. But its serial
-  numbers aren't saved, so a sale that's added before the settlement can get the same ones.
-- **Should the library be a package?** Here it's the command's own modules, which another project
-  has to copy, since `stet add` refuses this folder.
+None.
 
 ## Rules that must always hold
 1. No serial number is ever assigned to two buyers, even after it has been voided.
@@ -30,8 +12,21 @@
 6. Nobody is refunded or left waiting while credits that they accept are neither assigned nor promised.
 7. No new sale is entered from a year that a buyer who is owed credits at that moment accepts.
 8. A ledger's currency never changes once it's recorded.
+9. Every serial number that the command prints without the preview mark is in the saved ledger, under that sale.
 
 ## Other rules
+- The contract decides between a refund and waiting: what can't be replaced is refunded, unless the
+  sale says to wait. A refund counts as cover.
+- A year's holders lose in proportion to what they hold, and a replacement or a kept promise loses
+  alike with later sales. Scarce replacements go to the earliest sale first.
+- A promise counts as cover, against its year's whole forecast, and has no serial numbers until that
+  year is issued. It isn't moved to another year, even if that would spare someone else a refund.
+- A surplus is only reported. Nothing is issued for it, no void credit comes back, and it pays off
+  nothing that's owed.
+- A settlement can't be undone, even if its survey was mistyped.
+- A contract can't be amended, so a buyer who waits for a year that has no credits left stays owed.
+- A preview is unsettled if it's given no ledger, or if settling would change anything in the ledger
+  but its currency, even something that's only about another buyer. It then carries the preview mark.
 - The program numbers each year's credits from 1, as in 2023-000001. Sales and replacements take the
   lowest free numbers, stock is canceled from the highest, and a buyer loses the last of each run.
 - A loss, or an issue that's too small for its promises, is split among the buyers, and then among
