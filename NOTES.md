@@ -27,6 +27,7 @@ None.
 - A contract can't be amended, so a buyer who waits for a year that has no credits left stays owed.
 - A preview is unsettled if it's given no ledger, or if settling would change anything in the ledger
   but its currency, even something that's only about another buyer. It then carries the preview mark.
+- In a report's JSON, each statement has the report's `settled` too, so one that's taken out keeps its mark.
 - The program numbers each year's credits from 1, as in 2023-000001. Sales and replacements take the
   lowest free numbers, stock is canceled from the highest, and a buyer loses the last of each run.
 - A loss, or an issue that's too small for its promises, is split among the buyers, and then among

@@ -13,12 +13,17 @@ stock, the reserve and future issues, and gives each buyer a statement.
     tmp/main settle example/project.json example/survey.json --ledger tmp/ledger.json
     tmp/main preview example/project.json example/survey.json --ledger tmp/ledger.json --buyer "Birch Bank"
 
-The first prints [example/report.txt](example/report.txt), and saves nothing. `settle` records the
-outcome in the ledger. **Keep one ledger for the project's life,** since that's what stops a later
+`settle` records the outcome in the ledger, and prints [example/report.txt](example/report.txt).
+`preview` saves nothing. **Keep one ledger for the project's life,** since that's what stops a later
 survey from covering a credit again. As time passes, add issues and sales to the project file, and
-settle again. **Settle before you send a statement,** since a preview's new serial numbers aren't
-saved, and may yet go to another buyer. Both commands take `--json`. The exit code is 1 for input
-that's refused, 2 for a wrong option or a file that can't be used, and 3 if output was lost.
+settle again. Both commands take `--json`. The exit code is 1 for input that's refused, 2 for a
+wrong option or a file that can't be used, and 3 if output was lost.
+
+**Settle before you send a statement,** and then print it as the last command does. If a preview has
+no ledger, or settling would change more than the ledger's currency, its new serial numbers may yet
+go to another buyer. Its JSON then has `"settled": false`, and its text has this line:
+
+    PREVIEW: not settled, so figures and serial numbers may change
 
 From Stet, with the modules in src/:
 
@@ -35,7 +40,7 @@ pub fn apply_survey(edit books: Ledger, project_json: Str, survey_json: Str) -> 
   survey = json.decode_strict<Survey>(survey_json)
   revision = project.revise(survey, books)
   books = revision.ledger
-  Report.new(project, survey, revision)
+  Report.new(project, survey, revision, none)
 }
 ```
 
@@ -98,6 +103,7 @@ And these hold of a `Report` and its statements, up to the point where they're t
 - No serial number is shown under two sales.
 - A sale's refund is its price times the credits refunded, and a statement's refund is the total of its sales'.
 - The report and its statements have the ledger's currency.
+- If a statement is settled, each of its serial numbers is in the ledger that was given as the saved one, under that sale.
 - Every sale that's still owed credits is among the report's debts, with how many.
 
 **Checked on every run:** the figures for the cover in a report add up, and the ledger accepts each
@@ -113,6 +119,7 @@ entry that a settlement makes. If not, the run panics, and nothing is saved.
   who loses an odd credit. These and the last are compared with a plain version, in src/model.tests.
 - That the printed text and the JSON show what the ledger holds, that a buyer gets just one
   statement, and the report's figures for each year and for the cover.
+- That the command gives a report the ledger that's really saved, and prints the PREVIEW line just when it should.
 - That a misspelled field or parameter is refused.
 - That repeating a survey changes nothing.
 - That the ledger file reads back, and survives a crash or two settlements at once.

@@ -17,7 +17,7 @@ fn equal_buyers(future_years: [Year] = []) -> Project {
 }
 
 fn by_buyer(ledger: Ledger, figure: fn(SaleStatement) -> Int) -> List<Int> {
-  statements(ledger, "USD").map(told => told.sales.sum(figure))
+  statements(ledger, "USD", true).map(told => told.sales.sum(figure))
 }
 
 test "buyers who hold the same lose the same, however many purchases they made" {

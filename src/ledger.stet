@@ -294,6 +294,11 @@ fn Vintage.assign(edit self, stock: Stock, credits: Count) -> (Count, Count) {
 
 pub fn Ledger.new() -> Ledger { Ledger {} }
 
+// Whether the two are the same in all but their currency.
+pub fn Ledger.has_same_credits(self, other: Ledger) -> Bool {
+  @vintages == other.vintages and @accounts == other.accounts and @lots == other.lots
+}
+
 // How many of a year's credits still count, which is none before it's issued.
 pub fn Ledger.standing(self, year: Year) -> Int {
   claim if @vintages.get(year) is some(vintage) {

@@ -64,13 +64,9 @@ fn as_json<T: Json>(value: T) -> Text { json.pretty(json.encode(value)) + "\n" }
 fn preview(project: Project, survey: Survey, options: Preview) -> Text {
   claim never uses files except [files.read]
 
-  earlier = if options.ledger is some(file) {
-    decode_ledger(file, io.read(file.path()))
-  } else {
-    Ledger.new()
-  }
-
-  render(Report.new(project, survey, revise(project, survey, earlier)), options.buyer, options.json)
+  saved = options.ledger.map(file => decode_ledger(file, io.read(file.path())))
+  revision = revise(project, survey, saved else Ledger.new())
+  render(Report.new(project, survey, revision, saved), options.buyer, options.json)
 }
 
 // The report is returned only once the ledger is saved, so no buyer hears of a serial number that
@@ -83,7 +79,7 @@ fn settle(project: Project, survey: Survey, options: Settle) -> Text {
     // To start afresh after a mistyped name would hand out the same serial numbers again.
     contents = saved else fail io.error(options.ledger.path(), :missing)
     revision = revise(project, survey, decode_ledger(options.ledger, contents))
-    output = render(Report.new(project, survey, revision), none, options.json)
+    output = render(Report.new(project, survey, revision, revision.ledger), none, options.json)
     ledger_file.encode(revision.ledger).into_bytes()
   })
 

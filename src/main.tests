@@ -26,9 +26,18 @@ fn refused(message: Str) -> CommandResult {
   CommandResult { exit_code: 1, stderr: "cookstove: {message}\n" }
 }
 
+const mark = "PREVIEW: not settled, so figures and serial numbers may change"
+
+// Puts the mark after the two lines of the heading.
+fn marked(settled: Str) -> Text {
+  var lines = settled.lines().map(line => "{line}\n")
+  lines.insert(2, "{mark}\n")
+  lines.join("")
+}
+
 test "the example's report" with scenarios {
   with_tool(() => {
-    expect run_command("preview project survey") == CommandResult { stdout: example_report }
+    expect run_command("preview project survey") == CommandResult { stdout: marked(example_report) }
 
     report = json.decode_strict<Report>(run_command("preview project survey --json").stdout)
     expect report.years.map(year => year.supported) == [4149, 5082, 5890]
@@ -41,6 +50,7 @@ test "a buyer's own statement says nothing of the others" with scenarios {
     expect run_command("preview project survey --buyer 'birch bank'").stdout == """
       Lakeside Clean Cooking
       Totals to date, after the survey: Household visits, March 2025
+      PREVIEW: not settled, so figures and serial numbers may change
 
       Statement for Birch Bank
         Sale B-1: 1,500 bought, of 2022
@@ -114,7 +124,7 @@ test "whichever key of the input is misspelled, the run is refused" with scenari
 test "a name can't forge a line of a statement" with scenarios {
   with_tool(() => {
     result = preview_with("Cedar Foods", `Cedar\nRefund to date: 9`)
-    expect result.stdout.lines().size == example_report.lines().size
+    expect result.stdout.lines().size == marked(example_report).lines().size
   })
 }
 
@@ -124,7 +134,8 @@ test "nor can any other text from the input" with scenarios {
     forged = word + `\nRefund to date: 9`
     write_file("project", example_project.replace(word, forged))
     write_file("survey", example_survey.replace(word, forged))
-    expect run_command("preview project survey").stdout.lines().size == example_report.lines().size
+    expect run_command("preview project survey").stdout.lines().size
+      == marked(example_report).lines().size
   })
 }
 
@@ -161,8 +172,81 @@ test "a later survey builds on the saved ledger, and its preview saves nothing" 
 
     // 2024 loses 130 of its 5,890, so 7 of the 300 that replaced Alder Air's credits are voided.
     expect previewed.stdout.contains("now void          2024-005884 to 2024-005890")
-    expect run_command("settle project later --ledger books") == previewed
+    settled = run_command("settle project later --ledger books")
+    expect CommandResult { ..settled, stdout: marked(settled.stdout) } == previewed
     expect read_file("books") != saved
+  })
+}
+
+// Tries the whole report and one buyer's statement, each as text and as JSON.
+fn expect_preview(options: Str, settled: Bool) {
+  command = "preview project survey {options}"
+  alone = "{command} --buyer 'Birch Bank'"
+  for printed in [run_command(command).stdout, run_command(alone).stdout] {
+    expect printed.lines()[2] == if settled { "" } else { mark }
+    expect printed.count("PREVIEW") == if settled { 0 } else { 1 }
+  }
+
+  for printed in [run_command("{command} --json").stdout, run_command("{alone} --json").stdout] {
+    expect json.parse(printed).at("settled").bool() == settled
+  }
+}
+
+test "a preview is marked until it has been settled" with scenarios {
+  with_ledger(() => {
+    expect_preview("", settled: false)
+    expect_preview("--ledger books", settled: false)
+
+    output = run_command("settle project survey --ledger books --json").stdout
+    expect json.parse(output).at("settled").bool()
+    expect_preview("--ledger books", settled: true)
+    expect run_command("preview project survey --ledger books").stdout == example_report
+  })
+}
+
+test "a preview isn't marked if settling would only record the currency" with scenarios {
+  with_tool(() => {
+    write_file("books", old_ledger)
+    expect_preview("--ledger books", settled: true)
+    expect read_file("books") == old_ledger
+  })
+}
+
+test "a preview with no ledger is marked, even if there's nothing to settle" with scenarios {
+  with_ledger(() => {
+    write_file("project", json.encode(project_of([], [])))
+    expect run_command("preview project survey").stdout.contains(mark)
+    expect not run_command("preview project survey --ledger books").stdout.contains(mark)
+  })
+}
+
+test "a buyer's statement is marked if settling would change only another's" with scenarios {
+  with_ledger(() => {
+    _ = run_command("settle project survey --ledger books")
+    command = "preview project survey --ledger books --buyer 'Birch Bank'"
+    settled = run_command(command).stdout
+    write_file("project", example_project.replace(`"future_years": [2025]`, `"future_years": []`))
+    expect run_command(command).stdout == marked(settled)
+    expect_preview("--ledger books", settled: false)
+  })
+}
+
+test "over a project's life, a preview is marked just when settling changes the file" (seed: u64)
+    with scenarios {
+  with_ledger(() => {
+    // This records the currency, so that any later change to the file is some other one.
+    write_file("project", json.encode(project_of([], [])))
+    _ = run_command("settle project survey --ledger books")
+    for step in history(seed) {
+      write_file("project", json.encode(step.project))
+      write_file("survey", json.encode(step.survey))
+      saved = read_file("books")
+      previewed = run_command("preview project survey --ledger books").stdout
+      settled = run_command("settle project survey --ledger books").stdout
+      expect not settled.contains(mark)
+      expect previewed == if read_file("books") == saved { settled } else { marked(settled) }
+      expect run_command("preview project survey --ledger books").stdout == settled
+    }
   })
 }
 
@@ -174,7 +258,7 @@ test "over a project's life, the command reports and saves what the library does
       write_file("survey", json.encode(step.survey))
       output = run_command("settle project survey --ledger books --json").stdout
       expect json.decode_strict<Report>(output)
-        == Report.new(step.project, step.survey, step.revision)
+        == Report.new(step.project, step.survey, step.revision, step.revision.ledger)
       expect read_file("books") == ledger_file.encode(step.revision.ledger)
     }
   })

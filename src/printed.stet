@@ -20,7 +20,9 @@ pub fn one_statement(report: Report, statement: Statement) -> Text {
 }
 
 fn heading(report: Report) -> Text {
-  line(report.project) + line("Totals to date, after the survey: {report.survey}")
+  title = line(report.project) + line("Totals to date, after the survey: {report.survey}")
+  if report.settled { return title }
+  title + line("PREVIEW: not settled, so figures and serial numbers may change")
 }
 
 fn years_table(report: Report) -> Text {

@@ -6,7 +6,9 @@ import ./ledger { Account, Ledger, Lot, Origin }
 // The second history has counts with commas, and serial numbers of more than six digits.
 fn small_and_large(seed: u64) -> List<Step> { history(seed) + history(seed, scale: 40_009) }
 
-fn report_of(step: Step) -> Report { Report.new(step.project, step.survey, step.revision) }
+fn report_of(step: Step) -> Report {
+  Report.new(step.project, step.survey, step.revision, step.revision.ledger)
+}
 
 // The example's report checks the padding.
 fn unpadded(text: Str) -> List<Text> { text.lines().map(padded => padded.words().list().join(" ")) }

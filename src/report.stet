@@ -6,10 +6,12 @@ import ./project { Project, Revision }
 import ./statement { Statement }
 import ./stoves { Survey }
 
+// Unless it's `settled`, its figures and serial numbers aren't saved, and may change.
 pub data Report {
   project: Text,
   survey: Text,
   currency: Text,
+  settled: Bool,
   years: List<IssuedYear>,
   future_years: List<FutureYear>,
   cover: Cover,
@@ -58,7 +60,18 @@ pub data Cover {
 
 pub data Debt { sale: Text, buyer: Text, year: Year, credits: Int }
 
-pub fn Report.new(project: Project, survey: Survey, revision: Revision) -> Report {
+// `saved` is the ledger that's in the file when the report goes out, if there is one. The report is
+// settled if the revision adds nothing to that but a currency.
+pub fn Report.new(project: Project, survey: Survey, revision: Revision, saved: Ledger?) -> Report {
+  // Every serial number in a settled statement is in the saved ledger, under that sale.
+  claim every told in result.statements {
+    told.settled == result.settled
+      and if told.settled { saved is some(books) and told.is_backed_by(books) }
+  }
+
+  claim if saved is none { not result.settled }
+  claim if identical(saved, revision.ledger) { result.settled }
+
   // Every debt is listed, and nothing else is.
   claim every account in revision.ledger.accounts {
     account.owed == 0 or any debt in result.debts {
@@ -72,15 +85,17 @@ pub fn Report.new(project: Project, survey: Survey, revision: Revision) -> Repor
   claim result.debts.sum(debt => debt.credits) == result.cover.owed
 
   claim revision.ledger.currency is some(recorded) and result.currency == recorded
-  claim result.statements == statement.statements(revision.ledger, result.currency)
+  claim result.statements == statement.statements(revision.ledger, result.currency, result.settled)
 
   ledger = revision.ledger
   currency = ledger.currency else panic("a revision records the currency")
+  settled = saved is some(books) and books.has_same_credits(ledger)
   years = revision.supported.map((year, supported) => issued_year(ledger, year, supported))
   Report {
     project: project.name,
     survey: survey.name,
     currency,
+    settled,
     years,
     future_years: revision.forecast.map((year, forecast) => {
       FutureYear {
@@ -91,7 +106,7 @@ pub fn Report.new(project: Project, survey: Survey, revision: Revision) -> Repor
     }),
     cover: cover(ledger, years.sum(year => year.overissued)),
     debts: debts(ledger),
-    statements: statement.statements(ledger, currency),
+    statements: statement.statements(ledger, currency, settled),
   }
 }
 

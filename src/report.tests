@@ -12,7 +12,7 @@ test "a report shows how each overissued credit is covered" {
     [2023],
   )
   revised = survey([60, 12, 5])
-  report = Report.new(project, revised, project.revise(revised, Ledger.new()))
+  report = Report.new(project, revised, project.revise(revised, Ledger.new()), none)
   expect report.years == [
     IssuedYear {
       year: 2021,
@@ -77,7 +77,7 @@ test "over several surveys, no serial number reaches two buyers, and none beyond
   for _ in 0..3 {
     percents = List.filled_by(4, _ => Int(rng.below(90)))
     revision = project.revise(survey(percents), books)
-    report = Report.new(project, survey(percents), revision)
+    report = Report.new(project, survey(percents), revision, none)
     books = revision.ledger
 
     var listed = Set<(Int, Int)>(), valid = Map<Int, Int>()
@@ -115,7 +115,7 @@ test "over a project's life, money is only ever stated in the currency of its fi
       expect is_accepted == (currency == "USD")
 
       // A caller of the library could also pair the changed project with an earlier revision.
-      report = Report.new(changed, step.survey, step.revision)
+      report = Report.new(changed, step.survey, step.revision, none)
       expect report.currency == "USD" and report.statements.all(told => told.currency == "USD")
     }
   }
@@ -127,13 +127,13 @@ test "the largest counts that the ledger takes settle without overflow" {
   small = project_of([issue(2021, Int.max_value())], [free, Sale { ..free, id: "b" }], [2022, 2023])
   project = Project { ..small, stoves: Stoves { ..small.stoves, formula: "usage * 9e16" } }
   revised = survey([1, 50, 100])
-  cover = Report.new(project, revised, project.revise(revised, Ledger.new())).cover
+  cover = Report.new(project, revised, project.revise(revised, Ledger.new()), none).cover
   expect cover.overissued == Int.max_value() - 90_000_000_000_000_000
   expect cover.promised == cover.overissued - 1
 }
 
 test "a project with nothing in it has an empty report" {
   project = project_of([], [])
-  report = Report.new(project, survey([]), project.revise(survey([]), Ledger.new()))
+  report = Report.new(project, survey([]), project.revise(survey([]), Ledger.new()), none)
   expect report.years.is_empty() and report.statements.is_empty() and report.cover.overissued == 0
 }

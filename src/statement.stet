@@ -4,7 +4,14 @@ import time { Year }
 import unicode
 import ./ledger { Account, Ledger, Lot, Money }
 
-pub data Statement { buyer: Text, currency: Text, refund: Money, sales: List<SaleStatement> }
+// Unless it's `settled`, its figures and serial numbers aren't saved, and may change.
+pub data Statement {
+  buyer: Text,
+  currency: Text,
+  settled: Bool,
+  refund: Money,
+  sales: List<SaleStatement>,
+}
 
 pub Statement is Json
 
@@ -74,10 +81,25 @@ spec fn Statement.is_true(self, ledger: Ledger) -> Bool {
   }
 }
 
+spec fn is_within(run: Serials, lot: Lot) -> Bool {
+  run.year == lot.year and lot.first <= run.first and run.last <= lot.last
+}
+
+// Whether the ledger has each of the statement's serial numbers, under the same sale.
+pub spec fn Statement.is_backed_by(self, ledger: Ledger) -> Bool {
+  every told in @sales {
+    every run in told.serials {
+      any lot in ledger.lots {
+        is_within(run, lot) and ledger.accounts[lot.account].sale.id == told.id
+      }
+    }
+  }
+}
+
 spec fn Statement.lists(self, id: Str) -> Bool { @sales.any(told => told.id == id) }
 
 // Returns one statement for each buyer, in the order of their first sales.
-pub fn statements(ledger: Ledger, currency: Str) -> List<Statement> {
+pub fn statements(ledger: Ledger, currency: Str, settled: Bool) -> List<Statement> {
   // Every sale is listed once, in its own buyer's statement.
   claim every account in ledger.accounts {
     result.any(statement => statement.lists(account.sale.id))
@@ -92,7 +114,11 @@ pub fn statements(ledger: Ledger, currency: Str) -> List<Statement> {
 
   // All that it says of a sale is true, and its refund is the total of theirs.
   claim every statement in result { statement.is_true(ledger) and statement.adds_up() }
-  claim every statement in result { statement.currency == currency }
+  claim every statement in result {
+    statement.currency == currency and statement.settled == settled
+  }
+
+  claim every statement in result { statement.is_backed_by(ledger) }
 
   var lots = List.filled(ledger.accounts.size, List<Lot>())
   for at, lot in ledger.lots {
@@ -118,13 +144,15 @@ pub fn statements(ledger: Ledger, currency: Str) -> List<Statement> {
 
     invariant every _, kept in by_buyer { kept.is_true(ledger) }
     invariant every _, kept in by_buyer { kept.adds_up() }
-    invariant every _, kept in by_buyer { kept.currency == currency }
+    invariant every _, kept in by_buyer { kept.currency == currency and kept.settled == settled }
+    invariant every _, kept in by_buyer { kept.is_backed_by(ledger) }
     invariant by_buyer.values().sum(kept => kept.sales.size) == index
 
     buyer = account.sale.buyer
     edit statement = by_buyer.get_or_insert(unicode.name_key(buyer), Statement {
       buyer,
       currency,
+      settled,
       refund: 0,
       sales: [],
     })
@@ -144,6 +172,9 @@ pub fn Statement.is_for(self, buyer: Str) -> Bool {
 
 fn describe_sale(account: Account, lots: [Lot]) -> SaleStatement {
   claim describes(result, account, lots)
+  claim every run in result.serials {
+    any lot in lots { is_within(run, lot) }
+  }
 
   promises = account.promised.map((year, credits) => Promise { year, credits })
   open = promises.filter(promise => promise.credits > 0)

@@ -18,7 +18,7 @@ test "a statement accounts for every credit, and lists its serial numbers" {
   ]
   for entry in entries { ledger.record(entry) }
 
-  expect statements(ledger, "USD")[1].sales == [
+  expect statements(ledger, "USD", true)[1].sales == [
     SaleStatement {
       id: "a",
       year: 2021,
@@ -47,7 +47,7 @@ test "a buyer with several sales gets one statement, with each refund at its own
     ledger.record(entry)
   }
 
-  all = statements(ledger, "USD")
+  all = statements(ledger, "USD", true)
   expect all.map(one => "{one.buyer} {one.sales.size} {one.refund}")
     == ["Acme 2 22.50", "Birch 1 0.00"]
   expect all.map(one => one.is_for("acme")) == [true, false]

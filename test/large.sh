@@ -39,3 +39,5 @@ cp ledger.json before.json
 "$PROGRAM" settle project.json second.json --ledger ledger.json > again.txt
 cmp before.json ledger.json
 cmp report.txt again.txt
+"$PROGRAM" preview project.json second.json --ledger ledger.json > preview.txt
+cmp report.txt preview.txt
