@@ -25,24 +25,58 @@ go to another buyer. Its JSON then has `"settled": false`, and its text has this
 
     PREVIEW: not settled, so figures and serial numbers may change
 
-From Stet, with the modules in src/:
+## Using the library
+
+Another Stet project can add this folder, and then use all that's in [cookstove.stet](cookstove.stet).
+To try it, set `COOKSTOVE` to this folder's full path, and start a project somewhere else:
+
+```sh
+stet new credits tool empty
+cd credits
+stet add "$COOKSTOVE" carbon/cookstove
+cp "$COOKSTOVE/example/project.json" "$COOKSTOVE/example/survey.json" .
+```
+
+Put this in its src/main.stet:
 
 ```stet
+import io
 import json
-import ./ledger { Ledger }
-import ./project { Project }
-import ./report { Report }
-import ./stoves { Survey }
+import carbon/cookstove { Ledger, Project, Report, Survey }
 
-// `books` is `Ledger.new()` at first. Keep it between runs with src/ledger_file.stet.
-pub fn apply_survey(edit books: Ledger, project_json: Str, survey_json: Str) -> Report {
-  project = json.decode_strict<Project>(project_json)
-  survey = json.decode_strict<Survey>(survey_json)
-  revision = project.revise(survey, books)
-  books = revision.ledger
-  Report.new(project, survey, revision, none)
+fn main() {
+  if Env.args() is [word] and word == "init" {
+    return io.save_new("ledger.json", cookstove.encode_ledger(Ledger.new()))
+  }
+
+  project = json.decode_strict<Project>(io.read("project.json"))
+  survey = json.decode_strict<Survey>(io.read("survey.json"))
+
+  // `update` keeps other runs from changing the ledger between the read and the save.
+  var output = ""
+  io.update("ledger.json", saved => {
+    // To start afresh here would hand out the same serial numbers again.
+    contents = saved else fail io.error("ledger.json", :missing)
+    revision = project.revise(survey, cookstove.decode_ledger(contents))
+    output = cookstove.report_text(Report.new(project, survey, revision, saved: revision.ledger))
+    cookstove.encode_ledger(revision.ledger).into_bytes()
+  })
+
+  // The report says that it's settled, so it goes out only once the ledger is saved.
+  io.write_stdout(output)
 }
 ```
+
+Then let it use those files, create the ledger, and settle the survey, which prints the example's report:
+
+```sh
+stet needs --fix
+stet run -- init
+stet run
+```
+
+For a preview, save nothing, and give `Report.new` the ledger that you read as `saved`, or `none` if
+there's no ledger. `json.encode(report)` gives the JSON. The command and the library share one ledger format.
 
 ## The input
 
@@ -122,6 +156,7 @@ entry that a settlement makes. If not, the run panics, and nothing is saved.
 - That the command gives a report the ledger that's really saved, and prints the PREVIEW line just when it should.
 - That a misspelled field or parameter is refused.
 - That repeating a survey changes nothing.
+- That the example of using the library works as it's shown above.
 - That the ledger file reads back, and survives a crash or two settlements at once.
 
 One survey of 100,000 sales and 3,000 batches takes a second or two, and about 400 MB.

@@ -295,7 +295,7 @@ fn Vintage.assign(edit self, stock: Stock, credits: Count) -> (Count, Count) {
 pub fn Ledger.new() -> Ledger { Ledger {} }
 
 // Whether the two are the same in all but their currency.
-pub fn Ledger.has_same_credits(self, other: Ledger) -> Bool {
+internal fn Ledger.has_same_credits(self, other: Ledger) -> Bool {
   @vintages == other.vintages and @accounts == other.accounts and @lots == other.lots
 }
 
@@ -390,7 +390,7 @@ pub spec fn Ledger.follows(self, was: Ledger, entry: Entry) -> Bool {
     }
 }
 
-pub fn Ledger.record(edit self, entry: Entry) {
+internal fn Ledger.record(edit self, entry: Entry) {
   claim if fails { identical(self, old self) }
   claim if succeeds { @journal == old @journal + [entry] }
   claim if succeeds { @follows(old self, entry) }

@@ -8,7 +8,7 @@ import ./cover_rules {
 import ./ledger { Issue, Ledger, Refusal, Sale }
 import ./losses { lost_fairly, spared }
 import ./settlement
-import ./stoves { Credits, Name, Stoves, Survey }
+import ./stoves { Credits, Name, Stoves, StovesError, Survey }
 
 // `sales` are in the order that they were made. `future_years` aren't issued yet, and their
 // credits may be promised as replacements.
@@ -51,7 +51,8 @@ pub ProjectError is Shown {
 // `earlier` is the ledger that the last revision left, or `Ledger.new()` for the first. Before the
 // survey is applied, new issues are entered, old debts are paid from stock, and new sales are
 // entered, in that order.
-pub fn Project.revise(self, survey: Survey, earlier: Ledger) -> Revision {
+pub fn Project.revise(self, survey: Survey, earlier: Ledger) -> Revision
+    fails ProjectError | StovesError {
   // The earlier ledger's serial numbers, contracts, refunds, issues and currency are all kept.
   claim if succeeds { result.ledger.extends(earlier) }
 

@@ -63,7 +63,8 @@ fn is_share(value: Fraction) -> Bool {
 }
 
 // Returns the whole credits that the survey supports in each of the years.
-pub fn Stoves.earnings(self, survey: Survey, years: [Year]) -> Map<Year, Credits> {
+pub fn Stoves.earnings(self, survey: Survey, years: [Year]) -> Map<Year, Credits>
+    fails StovesError {
   claim if succeeds {
     every year in years { result.has(year) }
   }

@@ -1,0 +1,74 @@
+// Recalculates cookstove carbon credits after a survey, and covers the shortfall.
+//
+// This is all that another project sees. Read a Project and a Survey with `json.decode_strict`,
+// call `Project.revise`, save the revision's ledger, and hand out a `Report.new`.
+pub module
+
+import json
+import ./src/formula
+import ./src/fraction
+import ./src/ledger
+import ./src/ledger_file
+import ./src/printed
+import ./src/project
+import ./src/report
+import ./src/statement
+import ./src/stoves
+
+// The input.
+pub type Project = project.Project
+pub type Survey = stoves.Survey
+pub type Stoves = stoves.Stoves
+pub type Batch = stoves.Batch
+pub type Issue = ledger.Issue
+pub type Sale = ledger.Sale
+pub type Fallback = ledger.Fallback
+pub type Name = stoves.Name
+pub type Credits = stoves.Credits
+pub type Count = ledger.Count
+pub type Money = ledger.Money
+pub type Price = ledger.Price
+pub type Usage = stoves.Usage
+pub type Fraction = fraction.Fraction
+
+// The ledger, which callers can read, but can change only by a revision.
+pub type Revision = project.Revision
+pub type Ledger = ledger.Ledger
+pub type Vintage = ledger.Vintage
+pub type Account = ledger.Account
+pub type Lot = ledger.Lot
+pub type Origin = ledger.Origin
+pub type Stock = ledger.Stock
+pub type Entry = ledger.Entry
+
+// The report.
+pub type Report = report.Report
+pub type IssuedYear = report.IssuedYear
+pub type FutureYear = report.FutureYear
+pub type Cover = report.Cover
+pub type Debt = report.Debt
+pub type Statement = statement.Statement
+pub type SaleStatement = statement.SaleStatement
+pub type Serials = statement.Serials
+pub type Status = statement.Status
+pub type Promise = statement.Promise
+
+// The failures.
+pub type ProjectError = project.ProjectError
+pub type StovesError = stoves.StovesError
+pub type FormulaError = formula.FormulaError
+pub type BadEntry = ledger_file.BadEntry
+pub type Refusal = ledger.Refusal
+
+// Reads the contents of a ledger's file, whether the command saved it or `encode_ledger` did.
+pub fn decode_ledger(contents: [u8]) -> Ledger fails json.Error | BadEntry {
+  ledger_file.decode(contents)
+}
+
+pub fn encode_ledger(books: Ledger) -> Text { ledger_file.encode(books) }
+
+// The project's summary and every buyer's statement, as the command prints them.
+pub fn report_text(whole: Report) -> Text { printed.whole_report(whole) }
+
+// One of the report's statements, with nothing about the other buyers.
+pub fn statement_text(whole: Report, told: Statement) -> Text { printed.one_statement(whole, told) }
