@@ -36,7 +36,8 @@ None.
 - Within unsold stock, the reserve or future issues, the earliest year is used first.
 - A replacement can itself be voided by a later survey, and is then covered again.
 - A promise stands until its year's forecast falls short or the year leaves `future_years`. The
-  buyers then lose in proportion, and are covered afresh.
+  buyers then lose in proportion, and are covered afresh. That's part of applying the survey, so the
+  same settlement's new sales come first.
 - A new issue keeps its promises from its unsold stock and then its reserve. If it's too small, the
   buyers share it in proportion, and are owed the rest.
 - A sale is earlier if the ledger had it first, wherever it's put in the project's list.
@@ -44,7 +45,7 @@ None.
   doesn't record the stoves or the formula, so those can be corrected.
 - Statements show totals to date. The refund to pay now is that total, less what was already paid.
 - Buyers' names that differ only in case or surrounding spaces are one buyer.
-- A ledger's first settlement records the currency, and one from before that was done takes the
+- A ledger's first settlement records the currency, and an older ledger that has none takes the
   currency of its next. A project is then refused unless it has exactly that, so `usd` isn't `USD`.
 - Prices have at most two decimal places.
 - A stove earns from the day that it's installed. One from 29 February turns older on the 28th.

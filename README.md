@@ -104,7 +104,7 @@ there's no ledger. `json.encode(report)` gives the JSON. The command and the lib
    Earlier replacements and promises aren't moved to make room.
 7. The rest are refunded at the price paid, or listed as still owed if the buyer waits.
 
-NOTES.md has the finer rules and the open questions.
+NOTES.md has the finer rules.
 
 ## What's proved
 
