@@ -12,7 +12,12 @@ None.
 6. Nobody is refunded or left waiting while credits that they accept are neither assigned nor promised.
 7. No new sale is entered from a year that a buyer who is owed credits at that moment accepts.
 8. A ledger's currency never changes once it's recorded.
-9. Every serial number that the command prints without the preview mark is in the saved ledger, under that sale.
+9. Every serial number that the command prints without the preview mark is in the saved ledger, under that sale,
+   or is listed as canceled stock and is canceled in the saved ledger.
+10. A sale's notices 1 to N add up to its statement N. So each serial number is given in just one notice
+    and voided in one at most, and each refund is paid just once.
+11. A settlement's notice and statements never change, whatever is settled later.
+12. A serial number that's listed as canceled is listed so only once, and never goes to a buyer.
 
 ## Other rules
 - The contract decides between a refund and waiting: what can't be replaced is refunded, unless the
@@ -43,7 +48,18 @@ None.
 - A sale is earlier if the ledger had it first, wherever it's put in the project's list.
 - A project is refused if it changes or drops an issue or a sale that's in the ledger. The ledger
   doesn't record the stoves or the formula, so those can be corrected.
-- Statements show totals to date. The refund to pay now is that total, less what was already paid.
+- Statements show totals to date. The refund to pay for one settlement is in its notice.
+- A settlement gets the next number, from 1, if it changes more than the ledger's currency. Only then
+  are the project's and the survey's names stored.
+- All that a ledger held before settlements were numbered is settlement 1, unless it held no issue. Both
+  its names are "not recorded", in JSON too. If it has no currency, `history`, `notice` and `statement` refuse it.
+- A notice lists issues, canceled stock and promises by year. Its buyers, their names, their sales and
+  their serial numbers are as in the statements, even if a buyer's first sale didn't change.
+- A serial number that's given and voided in one settlement is listed both ways. Promises and debts
+  show only the net change.
+- In a notice's JSON, each buyer's part repeats the heading, so one that's taken out keeps its number and its mark.
+- A buyer who had bought nothing by a settlement is refused its notice and its statement. But if settling
+  would get no number, `preview --changes` says just that, with no preview mark, whoever the buyer is.
 - Buyers' names that differ only in case or surrounding spaces are one buyer.
 - A ledger's first settlement records the currency, and an older ledger that has none takes the
   currency of its next. A project is then refused unless it has exactly that, so `usd` isn't `USD`.
