@@ -1,5 +1,5 @@
-// The record of who holds each serial number. It changes only by `record`, which refuses an entry
-// that would break a rule, so the code that plans a settlement needn't be trusted.
+// The record of who holds each serial number. Its credits change only by `record`, which refuses an
+// entry that would break a rule, so the code that plans a settlement needn't be trusted.
 import json { Json }
 import time { Year }
 import unicode
@@ -39,6 +39,7 @@ pub type Entry =
   | release(account: Size, year: Year, credits: Count)  // takes back a promise
   | refund(account: Size, credits: Count)
   | currency(Name)  // of every price, including those that were entered before it
+  | settlement(project: Name, survey: Name)  // begins the next numbered settlement
 
 pub Entry is Json
 
@@ -433,9 +434,21 @@ internal fn Ledger.record(edit self, entry: Entry) {
     :release(account, year, credits) => @release(account, year, credits)
     :refund(account, credits) => @refund(account, credits)
     :currency(name) => @set_currency(name)
+    :settlement(..) => {}
   }
 
   @journal.push(entry)
+}
+
+// Makes a numbered settlement of the entries from `start` on, unless they only record the currency.
+// That isn't known until they've all been made, so its own entry is put in front of them
+// afterwards.
+internal fn Ledger.number_from(edit self, start: Size, project: Name, survey: Name) {
+  require start <= @journal.size
+
+  if @journal[start..].any(entry => entry is not :currency(_)) {
+    @journal.insert(start, :settlement(project, survey))
+  }
 }
 
 fn Ledger.set_currency(edit self, name: Name) {

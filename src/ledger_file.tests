@@ -11,6 +11,7 @@ fn with_every_kind_of_entry() -> Ledger {
     :release(0, 2024, 1),
     :refund(0, 1),
     :currency("USD"),
+    :settlement("Lakeside", "March"),
   ]
   for entry in entries { ledger.record(entry) }
   ledger

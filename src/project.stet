@@ -50,7 +50,7 @@ pub ProjectError is Shown {
 
 // `earlier` is the ledger that the last revision left, or `Ledger.new()` for the first. Before the
 // survey is applied, new issues are entered, old debts are paid from stock, and new sales are
-// entered, in that order.
+// entered, in that order. If more than the currency has changed, the settlement gets a number.
 pub fn Project.revise(self, survey: Survey, earlier: Ledger) -> Revision
     fails ProjectError | StovesError {
   // The earlier ledger's serial numbers, contracts, refunds, issues and currency are all kept.
@@ -125,6 +125,7 @@ pub fn Project.revise(self, survey: Survey, earlier: Ledger) -> Revision
   spec entered = ledger
   settlement.settle(edit ledger, supported, forecast)
   proof losses.fairness_lasts(earlier, entered, ledger)
+  ledger.number_from(earlier.journal.size, @name, survey.name)
   Revision { ledger, supported, forecast }
 }
 

@@ -1,4 +1,5 @@
 import ./histories { history, left_to_sell, new_sales, promised_from, years }
+import ./ledger { Entry }
 import ./ledger_file
 import ./samples { issue, project_of, sale, survey }
 
@@ -21,6 +22,32 @@ test "a survey is applied to the issued years, and forecasts the future ones" {
 test "the same survey again enters nothing" {
   expect first_project().revise(survey([50, 40]), first_ledger()).ledger.journal
     == first_ledger().journal
+}
+
+test "a settlement that changes something begins with its names" {
+  first = first_ledger().journal
+  expect first[0] == :settlement("Test", "test")
+
+  renamed = Project { ..first_project(), name: "Renamed" }
+  lower = Survey { ..survey([49, 40]), name: "Lower" }
+  expect renamed.revise(lower, first_ledger()).ledger.journal
+    == first + [Entry.settlement("Renamed", "Lower"), :void(0, 1), :promise(0, 2022, 1)]
+}
+
+test "a settlement that changes only the currency, or nothing, stores no names" {
+  expect project_of([], []).revise(survey([]), Ledger.new()).ledger.journal == [:currency("USD")]
+
+  higher = Survey { ..survey([90, 90]), name: "Higher" }
+  expect first_project().revise(higher, first_ledger()).ledger == first_ledger()
+}
+
+test "over a project's life, a settlement is numbered just when some credits change" (seed: u64) {
+  for step in history(seed) {
+    after = step.revision.ledger
+    added = after.journal[step.before.journal.size..]
+    expect added.count(entry => entry is :settlement(..))
+      == if after.has_same_credits(step.before) { 0 } else { 1 }
+  }
 }
 
 test "a new issue keeps its promises before it's sold" {
