@@ -3,6 +3,7 @@ import cli
 import io
 import json { Json }
 import system
+import ./archive { ArchiveError }
 import ./ledger { Ledger }
 import ./ledger_file
 import ./printed
@@ -15,6 +16,7 @@ type Command =
   | init(Init)                                             // create an empty ledger
   | preview(project: cli.File, survey: cli.File, Preview)  // show what a survey would change
   | settle(project: cli.File, survey: cli.File, Settle)    // apply a survey, and save the ledger
+  | history(History)                                       // list the settlements
 
 data Init {
   ledger: cli.File,  // the file to create
@@ -31,10 +33,16 @@ data Settle {
   json: Bool,        // print JSON
 }
 
+data History {
+  ledger: cli.File,  // the ledger to read
+  json: Bool,        // print JSON
+}
+
 Command is cli.Cli
 Init is cli.Cli
 Preview is cli.Cli { buyer as "--buyer NAME" }
 Settle is cli.Cli
+History is cli.Cli
 
 // The input was read, but can't be used.
 type Refused { message: Text }
@@ -47,6 +55,8 @@ fn read<T: Json + Owned>(file: cli.File) -> T {
 fn decode_ledger(file: cli.File, contents: [u8]) -> Ledger {
   ledger_file.decode(contents) catch e { fail Refused { message: "{file.text()}: {e}" } }
 }
+
+fn read_ledger(file: cli.File) -> Ledger { decode_ledger(file, io.read(file.path())) }
 
 fn revise(project: Project, survey: Survey, earlier: Ledger) -> Revision {
   project.revise(survey, earlier) catch e { fail Refused { message: "{e}" } }
@@ -64,7 +74,7 @@ fn as_json<T: Json>(value: T) -> Text { json.pretty(json.encode(value)) + "\n" }
 fn preview(project: Project, survey: Survey, options: Preview) -> Text {
   claim never uses files except [files.read]
 
-  saved = options.ledger.map(file => decode_ledger(file, io.read(file.path())))
+  saved = options.ledger.map(file => read_ledger(file))
   revision = revise(project, survey, saved else Ledger.new())
   render(Report.new(project, survey, revision, saved), options.buyer, options.json)
 }
@@ -86,6 +96,13 @@ fn settle(project: Project, survey: Survey, options: Settle) -> Text {
   output
 }
 
+fn show_history(options: History) -> Text {
+  claim never uses files except [files.read]
+
+  summaries = archive.summaries(read_ledger(options.ledger))
+  if options.json { as_json(summaries) } else { printed.history_table(summaries) }
+}
+
 // Returns what to print.
 fn run(command: Command) -> Text {
   match command {
@@ -97,6 +114,7 @@ fn run(command: Command) -> Text {
       preview(read<Project>(project), read<Survey>(survey), options)
     :settle(project, survey, options) =>
       settle(read<Project>(project), read<Survey>(survey), options)
+    :history(options) => show_history(options)
   }
 }
 
@@ -105,6 +123,7 @@ fn main() -> u8 {
   output = run(command) catch e {
     return match e {
       Refused(refused) => io.report(1, "cookstove: {system.unquoted_line(refused.message)}")
+      ArchiveError(reason) => io.report(1, "cookstove: {system.unquoted_line("{reason}")}")
       io.Error(reason) => io.report(2, "cookstove: {reason}")
     }
   }

@@ -443,3 +443,105 @@ test "what a small issue fails to keep of a promise comes before a new sale too"
     ]
   })
 }
+
+// The example, and then year two, as they were settled by a release that didn't number them.
+const unnumbered_ledger: Str = embed "../test/ledger_without_numbers.json"
+
+// Writes the next year's project as "two" and its survey as "march". "more" has one more sale.
+fn write_year_two() {
+  var project = json.decode_strict<Project>(example_project)
+  project.issues.push(issue(2025, 4500, reserve: 225))
+  project.future_years = [2026]
+  project.sales.push(Sale { ..sale("E-1", 2025, 3000, [2026]), buyer: "Elm Energy", price: 6.50 })
+  write_file("two", json.encode(project))
+  project.sales.push(Sale { ..sale("F-1", 2025, 100), buyer: "Fir Freight", price: 6.50 })
+  write_file("more", json.encode(project))
+  write_file("march", `{"name": "March 2026", "usage_by_age": [0.76, 0.6, 0.48, 0.35, 0.25]}`)
+}
+
+fn run_on_books(command: Str) -> CommandResult { run_command("{command} --ledger books") }
+
+fn output_of(command: Str) -> Text {
+  result = run_on_books(command)
+  expect (result.exit_code, result.stderr) == (0, "")
+  result.stdout
+}
+
+fn with_year_one(scene: fn()) {
+  with_ledger(() => {
+    write_year_two()
+    _ = output_of("settle project survey")
+    scene()
+  })
+}
+
+fn with_year_two(scene: fn()) {
+  with_year_one(() => {
+    _ = output_of("settle two march")
+    scene()
+  })
+}
+
+test "the history lists each settlement's totals" with scenarios {
+  with_year_two(() => {
+    expect output_of("history") == """
+      Settlement  Survey                        Canceled  Voided  Replaced        Refund
+               1  Household visits, March 2025       690   1,669       890  1,053.00 USD
+               2  March 2026                         329     535       713  1,012.00 USD
+
+      """
+
+    expect json.decode_strict<List<archive.Summary>>(output_of("history --json"))[1..] == [
+      archive.Summary {
+        number: 2,
+        survey: "March 2026",
+        currency: "USD",
+        canceled: 329,
+        voided: 535,
+        replaced: 713,
+        refund: 1012,
+      },
+    ]
+  })
+}
+
+test "an empty ledger has no history, and a missing one isn't taken for it" with scenarios {
+  with_ledger(() => {
+    expect output_of("history") == "No settlements yet\n"
+    expect output_of("history --json") == "[]\n"
+    expect run_command("history --ledger boks").exit_code == 2
+  })
+}
+
+test "all that an older ledger holds is its first settlement" with scenarios {
+  with_tool(() => {
+    write_year_two()
+    write_file("books", unnumbered_ledger)
+    expect output_of("history") == """
+      Settlement  Survey        Canceled  Voided  Replaced        Refund
+               1  not recorded     1,019   2,204     1,603  2,065.00 USD
+
+      """
+
+    expect not output_of("preview two march").contains(mark)
+    _ = output_of("settle two march")
+    expect read_file("books") == unnumbered_ledger
+
+    _ = output_of("settle more march")
+    expect output_of("history").lines()[1..] == [
+      "         1  not recorded     1,019   2,204     1,603  2,065.00 USD",
+      "         2  March 2026           0       0         0      0.00 USD",
+    ]
+  })
+}
+
+test "a ledger with no currency has to be settled once, which needs no new number" with scenarios {
+  with_tool(() => {
+    write_file("books", old_ledger)
+    expect run_on_books("history")
+      == refused("the ledger has no currency yet, so settle once first")
+    _ = output_of("settle project survey")
+    expect output_of("history").lines()[1..]
+      == ["         1  not recorded       690   1,669       890  1,053.00 USD"]
+  })
+}

@@ -1,6 +1,8 @@
-// Reports and statements as text, for people to read.
+// Reports, statements and the history as text, for people to read.
 import printf { replace_control_chars }
 import unicode { Align }
+import ./archive { Summary }
+import ./ledger { Money }
 import ./report { Cover, Report }
 import ./statement { SaleStatement, Serials, Statement }
 
@@ -17,6 +19,26 @@ pub fn whole_report(report: Report) -> Text {
 // One buyer's statement, with nothing about the others.
 pub fn one_statement(report: Report, statement: Statement) -> Text {
   "{heading(report)}\n{statement_body(statement)}"
+}
+
+pub fn history_table(summaries: [Summary]) -> Text {
+  if summaries.is_empty() { return line("No settlements yet") }
+
+  var rows: List<List<Text>> = [
+    ["Settlement", "Survey", "Canceled", "Voided", "Replaced", "Refund"],
+  ]
+  for summary in summaries {
+    rows.push([
+      "{summary.number}",
+      summary.survey,
+      summary.canceled.with_commas(),
+      summary.voided.with_commas(),
+      summary.replaced.with_commas(),
+      money(summary.refund, summary.currency),
+    ])
+  }
+
+  unicode.format_table(rows, [:right, :left, :right, :right, :right, :right])
 }
 
 fn heading(report: Report) -> Text {
@@ -63,7 +85,7 @@ fn cover_table(cover: Cover, currency: Str) -> Text {
     row("  replaced from unsold stock", [cover.replaced_from_unsold]),
     row("  replaced from the reserve", [cover.replaced_from_reserve]),
     row("  promised from future issues", [cover.promised]),
-    row("  refunded, for {cover.refund.text().with_commas()} {currency}", [cover.refunded]),
+    row("  refunded, for {money(cover.refund, currency)}", [cover.refunded]),
     row("  still owed", [cover.owed]),
   ])
 }
@@ -82,7 +104,7 @@ fn statement_body(statement: Statement) -> Text {
     text.add(unicode.format_table(sale_rows(sale, currency), [:left, :right]))
   }
 
-  text + line("  Refund to date: {statement.refund.text().with_commas()} {currency}")
+  text + line("  Refund to date: {money(statement.refund, currency)}")
 }
 
 fn sale_rows(sale: SaleStatement, currency: Str) -> List<List<Text>> {
@@ -101,7 +123,7 @@ fn sale_rows(sale: SaleStatement, currency: Str) -> List<List<Text>> {
     rows.push(item("promised", promise.credits, "from the issue for {promise.year}"))
   }
 
-  refund = "{sale.refund.text().with_commas()} {currency}"
+  refund = money(sale.refund, currency)
   if sale.refunded > 0 { rows.push(item("refunded", sale.refunded, refund)) }
   if sale.owed > 0 { rows.push(item("still owed", sale.owed, "")) }
 
@@ -121,6 +143,8 @@ fn serials(run: Serials) -> Text {
   first = "{run.year}-{run.first.zero_pad(6)}"
   if run.first == run.last { first } else { "{first} to {run.year}-{run.last.zero_pad(6)}" }
 }
+
+fn money(amount: Money, currency: Str) -> Text { "{amount.text().with_commas()} {currency}" }
 
 // A name with a line break in it could otherwise forge a line of a statement.
 fn line(text: Str) -> Text { "{replace_control_chars(text)}\n" }
