@@ -1,16 +1,24 @@
 // The numbered settlements that a ledger holds. All that's said of them comes from its journal.
 import json { Json }
 import ./ledger { Entry, Ledger, Money }
+import ./statement { Statement }
 
 // What stands for both names of a settlement that was made before they were kept.
 const not_recorded = "not recorded"
 
-pub type ArchiveError = no_currency
+pub type ArchiveError =
+  | no_currency
+  | no_settlement(number: Int, settlements: Int)
+  | no_buyer(name: Text, number: Int)
 
 pub ArchiveError is Shown {
   fn text(self) -> Text {
     match self {
       :no_currency => "the ledger has no currency yet, so settle once first"
+      :no_settlement(number, 1) => "there's no settlement {number}: there is 1 settlement"
+      :no_settlement(number, count) =>
+        "there's no settlement {number}: there are {count} settlements"
+      :no_buyer(name, number) => "nothing was sold to {name} up to settlement {number}"
     }
   }
 }
@@ -69,4 +77,41 @@ pub fn summaries(saved: Ledger) -> List<Summary> fails ArchiveError {
   }
 
   listed
+}
+
+// One numbered settlement, with the ledger as it stood afterwards.
+pub type Settlement {
+  pub readonly number: Int,
+  pub readonly project: Text,
+  pub readonly survey: Text,
+  pub readonly currency: Text,
+  pub readonly settled: Bool,
+  pub readonly after: Ledger,
+}
+
+// `saved` is the ledger that's in the file, since what's said of the result has no preview mark.
+pub fn Settlement.recorded(saved: Ledger, number: Int) -> Settlement fails ArchiveError {
+  all = spans(saved.journal)
+  if saved.currency is none and not all.is_empty() { fail ArchiveError.no_currency }
+  if not (1 <= number <= all.size) { fail ArchiveError.no_settlement(number, all.size) }
+
+  // An older ledger's first settlement may end before the currency was recorded.
+  currency = saved.currency else panic("a ledger with none was refused")
+  span = all[number - 1]
+  after = replayed(Ledger.new(), saved.journal[..span.end])
+  Settlement { number, project: span.project, survey: span.survey, currency, settled: true, after }
+}
+
+fn replayed(take ledger: Ledger, entries: [Entry]) -> Ledger {
+  for entry in entries {
+    ledger.record(entry) catch refusal { panic("the ledger took this entry before: {refusal}") }
+  }
+
+  ledger
+}
+
+// The buyer's totals to date, as they stood after this settlement.
+pub fn Settlement.statement_for(self, buyer: Str) -> Statement fails ArchiveError {
+  statement.statements(@after, @currency, @settled).first_where(told => told.is_for(buyer))
+    else fail ArchiveError.no_buyer(buyer, @number)
 }

@@ -37,3 +37,25 @@ test "an older ledger is one settlement, unless it holds no issue" {
   expect summaries(books) == [Summary { number: 1, survey: "not recorded", currency: "USD" }]
   expect summaries(ledger_of([issue(2021, 0)], [])) fails :no_currency
 }
+
+test "over a project's life, each settlement's ledger can be had again at any later time" (
+  seed: u64,
+) {
+  steps = numbered(history(seed))
+  for done, later in steps {
+    for index, step in steps[..done + 1] {
+      past = Settlement.recorded(later.revision.ledger, index + 1)
+      expect past.after == step.revision.ledger
+    }
+  }
+}
+
+test "a number that the ledger doesn't have is refused" {
+  number = each(Int.min_value(), -1, 0, 2, Int.max_value())
+  var books = Ledger.new()
+  expect Settlement.recorded(books, 1) fails :no_settlement(1, 0)
+  books.record(:issue(issue(2021, 5)))
+  expect Settlement.recorded(books, number) fails :no_currency
+  books.record(:currency("USD"))
+  expect Settlement.recorded(books, number) fails :no_settlement(_, 1)
+}

@@ -3,7 +3,7 @@ import cli
 import io
 import json { Json }
 import system
-import ./archive { ArchiveError }
+import ./archive { ArchiveError, Settlement }
 import ./ledger { Ledger }
 import ./ledger_file
 import ./printed
@@ -13,10 +13,11 @@ import ./stoves { Survey }
 
 // Recalculates cookstove carbon credits after a survey, and covers the shortfall.
 type Command =
-  | init(Init)                                             // create an empty ledger
+  | init(Init)  // create an empty ledger
   | preview(project: cli.File, survey: cli.File, Preview)  // show what a survey would change
-  | settle(project: cli.File, survey: cli.File, Settle)    // apply a survey, and save the ledger
-  | history(History)                                       // list the settlements
+  | settle(project: cli.File, survey: cli.File, Settle)  // apply a survey, and save the ledger
+  | history(History)  // list the settlements
+  | statement(number: Int, PastStatement)  // print a buyer's totals after a settlement
 
 data Init {
   ledger: cli.File,  // the file to create
@@ -38,11 +39,18 @@ data History {
   json: Bool,        // print JSON
 }
 
+data PastStatement {
+  ledger: cli.File,  // the ledger to read
+  buyer: Text,       // whose statement to print
+  json: Bool,        // print JSON
+}
+
 Command is cli.Cli
 Init is cli.Cli
 Preview is cli.Cli { buyer as "--buyer NAME" }
 Settle is cli.Cli
 History is cli.Cli
+PastStatement is cli.Cli { buyer as "--buyer NAME" }
 
 // The input was read, but can't be used.
 type Refused { message: Text }
@@ -103,6 +111,14 @@ fn show_history(options: History) -> Text {
   if options.json { as_json(summaries) } else { printed.history_table(summaries) }
 }
 
+fn show_statement(number: Int, options: PastStatement) -> Text {
+  claim never uses files except [files.read]
+
+  settlement = Settlement.recorded(read_ledger(options.ledger), number)
+  statement = settlement.statement_for(options.buyer)
+  if options.json { as_json(statement) } else { printed.past_statement(settlement, statement) }
+}
+
 // Returns what to print.
 fn run(command: Command) -> Text {
   match command {
@@ -115,6 +131,7 @@ fn run(command: Command) -> Text {
     :settle(project, survey, options) =>
       settle(read<Project>(project), read<Survey>(survey), options)
     :history(options) => show_history(options)
+    :statement(number, options) => show_statement(number, options)
   }
 }
 

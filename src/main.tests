@@ -545,3 +545,74 @@ test "a ledger with no currency has to be settled once, which needs no new numbe
       == ["         1  not recorded       690   1,669       890  1,053.00 USD"]
   })
 }
+
+test "a statement can be printed again as it stood" with scenarios {
+  with_year_two(() => {
+    expect output_of("statement 1 --buyer 'birch bank'") == """
+      Lakeside Clean Cooking
+      Totals to date, after the survey: Household visits, March 2025
+
+      Statement for Birch Bank
+        Sale B-1: 1,500 bought, of 2022
+          confirmed  1,383  2022-003001 to 2022-004383
+          refunded     117  1,053.00 USD
+          now void          2022-004384 to 2022-004500
+        Refund to date: 1,053.00 USD
+
+      """
+
+    expect output_of("statement 2 --buyer 'birch bank'") == """
+      Lakeside Clean Cooking
+      Totals to date, after the survey: March 2026
+
+      Statement for Birch Bank
+        Sale B-1: 1,500 bought, of 2022
+          confirmed  1,348  2022-003001 to 2022-004348
+          refunded     152  1,368.00 USD
+          now void          2022-004349 to 2022-004500
+        Refund to date: 1,368.00 USD
+
+      """
+
+    expect run_on_books("statement 1 --buyer 'Elm Energy'")
+      == refused("nothing was sold to Elm Energy up to settlement 1")
+    expect run_on_books("statement 3 --buyer 'Elm Energy'")
+      == refused("there's no settlement 3: there are 2 settlements")
+  })
+}
+
+test "over a project's life, a statement is what a preview printed straight afterwards" (seed: u64)
+    with scenarios {
+  with_ledger(() => {
+    var previews = Map<Text, Text>(), number = 0
+    for index, step in history(seed) {
+      write_file("project", json.encode(Project { ..step.project, name: "Project {index}" }))
+      write_file("survey", json.encode(Survey { ..step.survey, name: "Survey {index}" }))
+      _ = output_of("settle project survey")
+      if step.revision.ledger.has_same_credits(step.before) { continue }
+
+      number += 1
+      buyer = step.project.sales.last()?.buyer else continue
+      for options in ["--buyer '{buyer}'", "--buyer '{buyer}' --json"] {
+        previews["statement {number} {options}"] = output_of("preview project survey {options}")
+      }
+    }
+
+    for command, previewed in previews { expect output_of(command) == previewed }
+  })
+}
+
+test "an older ledger's statement has the currency that a later settlement recorded"
+    with scenarios {
+  with_tool(() => {
+    write_year_two()
+    write_file("books", old_ledger)
+    command = "statement 1 --buyer 'Birch Bank'"
+    expect run_on_books(command) == refused("the ledger has no currency yet, so settle once first")
+
+    _ = output_of("settle two march")
+    lines = output_of(command).lines().map(line => "{line}")
+    expect lines[..3] == ["not recorded", "Totals to date, after the survey: not recorded", ""]
+    expect lines.last() == "  Refund to date: 1,053.00 USD"
+  })
+}

@@ -1,7 +1,7 @@
 // Reports, statements and the history as text, for people to read.
 import printf { replace_control_chars }
 import unicode { Align }
-import ./archive { Summary }
+import ./archive { Settlement, Summary }
 import ./ledger { Money }
 import ./report { Cover, Report }
 import ./statement { SaleStatement, Serials, Statement }
@@ -19,6 +19,12 @@ pub fn whole_report(report: Report) -> Text {
 // One buyer's statement, with nothing about the others.
 pub fn one_statement(report: Report, statement: Statement) -> Text {
   "{heading(report)}\n{statement_body(statement)}"
+}
+
+// The same, as it stood after a numbered settlement.
+pub fn past_statement(settlement: Settlement, statement: Statement) -> Text {
+  title = totals_heading(settlement.project, settlement.survey, settlement.settled)
+  "{title}\n{statement_body(statement)}"
 }
 
 pub fn history_table(summaries: [Summary]) -> Text {
@@ -42,8 +48,12 @@ pub fn history_table(summaries: [Summary]) -> Text {
 }
 
 fn heading(report: Report) -> Text {
-  title = line(report.project) + line("Totals to date, after the survey: {report.survey}")
-  if report.settled { return title }
+  totals_heading(report.project, report.survey, report.settled)
+}
+
+fn totals_heading(project: Str, survey: Str, settled: Bool) -> Text {
+  title = line(project) + line("Totals to date, after the survey: {survey}")
+  if settled { return title }
   title + line("PREVIEW: not settled, so figures and serial numbers may change")
 }
 
