@@ -79,13 +79,14 @@ pub fn summaries(saved: Ledger) -> List<Summary> fails ArchiveError {
   listed
 }
 
-// One numbered settlement, with the ledger as it stood afterwards.
+// One numbered settlement, with the ledger as it stood before and after it.
 pub type Settlement {
   pub readonly number: Int,
   pub readonly project: Text,
   pub readonly survey: Text,
   pub readonly currency: Text,
   pub readonly settled: Bool,
+  pub readonly before: Ledger,
   pub readonly after: Ledger,
 }
 
@@ -98,8 +99,17 @@ pub fn Settlement.recorded(saved: Ledger, number: Int) -> Settlement fails Archi
   // An older ledger's first settlement may end before the currency was recorded.
   currency = saved.currency else panic("a ledger with none was refused")
   span = all[number - 1]
-  after = replayed(Ledger.new(), saved.journal[..span.end])
-  Settlement { number, project: span.project, survey: span.survey, currency, settled: true, after }
+  before = replayed(Ledger.new(), saved.journal[..span.start])
+  after = replayed(before, saved.journal[span.start..span.end])
+  Settlement {
+    number,
+    project: span.project,
+    survey: span.survey,
+    currency,
+    settled: true,
+    before,
+    after,
+  }
 }
 
 fn replayed(take ledger: Ledger, entries: [Entry]) -> Ledger {

@@ -2,7 +2,7 @@ import ./histories { Step, history }
 import ./samples { issue, ledger_of }
 
 // The steps that got a number.
-pub fn numbered(steps: [Step]) -> List<Step> {
+fn numbered(steps: [Step]) -> List<Step> {
   steps.filter(step => not step.revision.ledger.has_same_credits(step.before))
 }
 
@@ -46,6 +46,7 @@ test "over a project's life, each settlement's ledger can be had again at any la
     for index, step in steps[..done + 1] {
       past = Settlement.recorded(later.revision.ledger, index + 1)
       expect past.after == step.revision.ledger
+      expect past.before.has_same_credits(step.before)
     }
   }
 }

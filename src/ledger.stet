@@ -273,6 +273,8 @@ pub fn Vintage.in_stock(self, stock: Stock) -> Credits {
   }
 }
 
+pub fn Vintage.canceled(self) -> Int { @canceled_unsold + @canceled_reserve }
+
 // How many of the year's credits still count, whether in stock or with buyers.
 pub fn Vintage.standing(self) -> Int { @unsold + @reserve + (@assigned - @voided) }
 

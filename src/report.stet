@@ -117,7 +117,7 @@ fn issued_year(ledger: Ledger, year: Year, supported: Int) -> IssuedYear {
     issued: vintage.issue.credits,
     supported,
     overissued: vintage.issue.credits - vintage.standing(),
-    canceled: vintage.canceled_unsold + vintage.canceled_reserve,
+    canceled: vintage.canceled(),
     voided: vintage.voided,
     surplus: supported - vintage.standing(),
     unsold: vintage.unsold,
