@@ -6,6 +6,7 @@ import system
 import ./archive { ArchiveError, Settlement }
 import ./ledger { Ledger }
 import ./ledger_file
+import ./notice { BuyerNotice, Notice }
 import ./printed
 import ./project { Project, Revision }
 import ./report { Report }
@@ -17,6 +18,7 @@ type Command =
   | preview(project: cli.File, survey: cli.File, Preview)  // show what a survey would change
   | settle(project: cli.File, survey: cli.File, Settle)  // apply a survey, and save the ledger
   | history(History)  // list the settlements
+  | notice(number: Int, PastNotice)  // show what a settlement changed
   | statement(number: Int, PastStatement)  // print a buyer's totals after a settlement
 
 data Init {
@@ -39,6 +41,12 @@ data History {
   json: Bool,        // print JSON
 }
 
+data PastNotice {
+  ledger: cli.File,  // the ledger to read
+  buyer: Text?,      // print only this buyer's part
+  json: Bool,        // print JSON
+}
+
 data PastStatement {
   ledger: cli.File,  // the ledger to read
   buyer: Text,       // whose statement to print
@@ -50,6 +58,7 @@ Init is cli.Cli
 Preview is cli.Cli { buyer as "--buyer NAME" }
 Settle is cli.Cli
 History is cli.Cli
+PastNotice is cli.Cli { buyer as "--buyer NAME" }
 PastStatement is cli.Cli { buyer as "--buyer NAME" }
 
 // The input was read, but can't be used.
@@ -75,6 +84,16 @@ fn render(report: Report, buyer: Text?, is_json: Bool) -> Text {
   statement = report.statements.first_where(statement => statement.is_for(name))
     else fail Refused { message: "nothing was sold to {name}" }
   if is_json { as_json(statement) } else { printed.one_statement(report, statement) }
+}
+
+fn render_notice(settlement: Settlement, buyer: Text?, is_json: Bool) -> Text {
+  if buyer is some(name) {
+    told = BuyerNotice.new(settlement, name)
+    if is_json { as_json(told) } else { printed.one_notice(told) }
+  } else {
+    whole = Notice.new(settlement)
+    if is_json { as_json(whole) } else { printed.whole_notice(whole) }
+  }
 }
 
 fn as_json<T: Json>(value: T) -> Text { json.pretty(json.encode(value)) + "\n" }
@@ -111,6 +130,13 @@ fn show_history(options: History) -> Text {
   if options.json { as_json(summaries) } else { printed.history_table(summaries) }
 }
 
+fn show_notice(number: Int, options: PastNotice) -> Text {
+  claim never uses files except [files.read]
+
+  settlement = Settlement.recorded(read_ledger(options.ledger), number)
+  render_notice(settlement, options.buyer, options.json)
+}
+
 fn show_statement(number: Int, options: PastStatement) -> Text {
   claim never uses files except [files.read]
 
@@ -131,6 +157,7 @@ fn run(command: Command) -> Text {
     :settle(project, survey, options) =>
       settle(read<Project>(project), read<Survey>(survey), options)
     :history(options) => show_history(options)
+    :notice(number, options) => show_notice(number, options)
     :statement(number, options) => show_statement(number, options)
   }
 }

@@ -527,7 +527,9 @@ test "all that an older ledger holds is its first settlement" with scenarios {
     _ = output_of("settle two march")
     expect read_file("books") == unnumbered_ledger
 
+    first = output_of("notice 1")
     _ = output_of("settle more march")
+    expect output_of("notice 1") == first
     expect output_of("history").lines()[1..] == [
       "         1  not recorded     1,019   2,204     1,603  2,065.00 USD",
       "         2  March 2026           0       0         0      0.00 USD",
@@ -608,11 +610,181 @@ test "an older ledger's statement has the currency that a later settlement recor
     write_year_two()
     write_file("books", old_ledger)
     command = "statement 1 --buyer 'Birch Bank'"
-    expect run_on_books(command) == refused("the ledger has no currency yet, so settle once first")
+    expect run_on_books(each(command, "notice 1"))
+      == refused("the ledger has no currency yet, so settle once first")
 
     _ = output_of("settle two march")
     lines = output_of(command).lines().map(line => "{line}")
     expect lines[..3] == ["not recorded", "Totals to date, after the survey: not recorded", ""]
     expect lines.last() == "  Refund to date: 1,053.00 USD"
+  })
+}
+
+const second_notice: Str = """
+  Lakeside Clean Cooking
+  Changes in settlement 2, after the survey: March 2026
+
+  Stock
+    issued    4,500  for 2025, with 225 in the reserve
+    canceled    329  2025-004172 to 2025-004500
+  Total refund to pay: 1,012.00 USD
+
+  Notice for Alder Air
+    Sale A-1
+      now void  71  2022-002696 to 2022-002766
+      now void  11  2024-005224 to 2024-005234
+      refunded  82  697.00 USD
+    Sale A-2
+      replaced  333  2025-000001 to 2025-000333, from unsold stock
+      replaced  145  2025-003334 to 2025-003478, from unsold stock
+      now void  114  2023-003698 to 2023-003811
+      now void   17  2024-005574 to 2024-005590
+      now void   14  2024-005877 to 2024-005890
+      promised    0  from the issue for 2025, was 333
+    Refund to pay: 697.00 USD
+
+  Notice for Birch Bank
+    Sale B-1
+      now void  35  2022-004349 to 2022-004383
+      refunded  35  315.00 USD
+    Refund to pay: 315.00 USD
+
+  Notice for Cedar Foods
+    Sale C-1
+      now void     38  2023-006034 to 2023-006071
+      still owed  367  was 329
+    Refund to pay: 0.00 USD
+
+  Notice for Dune Travel
+    Sale D-1
+      replaced  235  2025-003479 to 2025-003713, from unsold stock
+      now void  235  2024-004766 to 2024-005000
+    Refund to pay: 0.00 USD
+
+  Notice for Elm Energy
+    Sale E-1
+      bought  3,000  2025-000334 to 2025-003333
+    Refund to pay: 0.00 USD
+
+  """
+
+test "a notice says what its settlement changed" with scenarios {
+  with_year_two(() => {
+    expect output_of("notice 2") == second_notice
+    expect printed.whole_notice(json.decode_strict<Notice>(output_of("notice 2 --json")))
+      == second_notice
+  })
+}
+
+test "a buyer's own notice says nothing of the stock or the others" with scenarios {
+  with_year_two(() => {
+    expected = """
+      Lakeside Clean Cooking
+      Changes in settlement 2, after the survey: March 2026
+
+      Notice for Birch Bank
+        Sale B-1
+          now void  35  2022-004349 to 2022-004383
+          refunded  35  315.00 USD
+        Refund to pay: 315.00 USD
+
+      """
+    expect output_of("notice 2 --buyer 'birch bank'") == expected
+    as_data = output_of("notice 2 --buyer 'birch bank' --json")
+    expect printed.one_notice(json.decode_strict<BuyerNotice>(as_data)) == expected
+    expect run_on_books("notice 1 --buyer 'Elm Energy'")
+      == refused("nothing was sold to Elm Energy up to settlement 1")
+  })
+}
+
+test "a notice stays as it was after the next settlement" with scenarios {
+  with_year_one(() => {
+    (text, as_data) = (output_of("notice 1"), output_of("notice 1 --json"))
+    _ = output_of("settle two march")
+    expect (output_of("notice 1"), output_of("notice 1 --json")) == (text, as_data)
+
+    expect text.contains("""
+      Stock
+        issued    4,780  for 2022, with 240 in the reserve
+        issued    6,800  for 2023, with 340 in the reserve
+        issued    5,900  for 2024, with 300 in the reserve
+        canceled    280  2022-004501 to 2022-004780
+        canceled    400  2023-006401 to 2023-006800
+        canceled     10  2024-005891 to 2024-005900
+      Total refund to pay: 1,053.00 USD
+      """)
+    expect text.contains("""
+          replaced    300  2024-005591 to 2024-005890, from the reserve
+          now void    989  2023-003812 to 2023-004800
+          promised    333  from the issue for 2025, was 0
+        Refund to pay: 0.00 USD
+
+      Notice for Birch Bank
+        Sale B-1
+          bought    1,500  2022-003001 to 2022-004500
+          now void    117  2022-004384 to 2022-004500
+          refunded    117  1,053.00 USD
+        Refund to pay: 1,053.00 USD
+      """)
+  })
+}
+
+test "a settlement that only enters a sale has no stock, and no other buyer" with scenarios {
+  with_year_two(() => {
+    _ = output_of("settle more march")
+    expect output_of("notice 3") == """
+      Lakeside Clean Cooking
+      Changes in settlement 3, after the survey: March 2026
+
+      Total refund to pay: 0.00 USD
+
+      Notice for Fir Freight
+        Sale F-1
+          bought  100  2025-003714 to 2025-003813
+        Refund to pay: 0.00 USD
+
+      """
+
+    expect output_of("notice 3 --buyer 'Birch Bank'").lines()[2..]
+      == ["", "Notice for Birch Bank", "  No change", "  Refund to pay: 0.00 USD"]
+  })
+}
+
+test "what's given and voided in one settlement is listed both ways" with scenarios {
+  with_elm_owed_30(() => {
+    _ = settle_with([issue(2023, 40)], [elm_waits, to_fir(2023, 10)], [70, 20])
+    expect output_of("notice 2") == """
+      Test
+      Changes in settlement 2, after the survey: test
+
+      Stock
+        issued  40  for 2023, with 0 in the reserve
+      Total refund to pay: 30.00 USD
+
+      Notice for Elm
+        Sale S-1
+          replaced    30  2023-000001 to 2023-000030, from unsold stock
+          now void    15  2023-000016 to 2023-000030
+          still owed  15  was 30
+        Refund to pay: 0.00 USD
+
+      Notice for Fir
+        Sale S-2
+          bought    10  2023-000031 to 2023-000040
+          now void   5  2023-000036 to 2023-000040
+          refunded   5  30.00 USD
+        Refund to pay: 30.00 USD
+
+      """
+  })
+}
+
+test "no name can forge a line of the history, a notice or a past statement" with scenarios {
+  with_year_one(() => {
+    word = each("Lakeside", "USD", "B-1", "Cedar", "Household")
+    commands = ["history", "notice 1", "statement 1 --buyer 'Birch Bank'"]
+    sizes = commands.map(command => output_of(command).lines().size)
+    write_file("books", (read_file("books") else "").replace(word, word + `\nRefund to pay: 9`))
+    expect commands.map(command => output_of(command).lines().size) == sizes
   })
 }

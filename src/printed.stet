@@ -1,10 +1,11 @@
-// Reports, statements and the history as text, for people to read.
+// Reports, statements, notices and the history as text, for people to read.
 import printf { replace_control_chars }
 import unicode { Align }
 import ./archive { Settlement, Summary }
 import ./ledger { Money }
+import ./notice { BuyerNotice, Notice, SaleNotice }
 import ./report { Cover, Report }
-import ./statement { SaleStatement, Serials, Statement }
+import ./statement { SaleStatement, Statement }
 
 // The project's summary, and then every buyer's statement.
 pub fn whole_report(report: Report) -> Text {
@@ -25,6 +26,21 @@ pub fn one_statement(report: Report, statement: Statement) -> Text {
 pub fn past_statement(settlement: Settlement, statement: Statement) -> Text {
   title = totals_heading(settlement.project, settlement.survey, settlement.settled)
   "{title}\n{statement_body(statement)}"
+}
+
+// What a settlement changed in the stock, and then for each buyer.
+pub fn whole_notice(notice: Notice) -> Text {
+  var sections: List<Text> = [
+    changes_heading(notice.number, notice.project, notice.survey, notice.settled),
+    stock_table(notice) + line("Total refund to pay: {money(notice.refund, notice.currency)}"),
+  ]
+  for told in notice.buyers { sections.push(notice_body(told)) }
+  sections.join("\n")
+}
+
+// One buyer's notice, with nothing about the stock or the others.
+pub fn one_notice(told: BuyerNotice) -> Text {
+  "{changes_heading(told.number, told.project, told.survey, told.settled)}\n{notice_body(told)}"
 }
 
 pub fn history_table(summaries: [Summary]) -> Text {
@@ -52,7 +68,17 @@ fn heading(report: Report) -> Text {
 }
 
 fn totals_heading(project: Str, survey: Str, settled: Bool) -> Text {
-  title = line(project) + line("Totals to date, after the survey: {survey}")
+  marked(line(project) + line("Totals to date, after the survey: {survey}"), settled)
+}
+
+fn changes_heading(number: Int, project: Str, survey: Str, settled: Bool) -> Text {
+  marked(
+    line(project) + line("Changes in settlement {number}, after the survey: {survey}"),
+    settled,
+  )
+}
+
+fn marked(title: Str, settled: Bool) -> Text {
   if settled { return title }
   title + line("PREVIEW: not settled, so figures and serial numbers may change")
 }
@@ -121,10 +147,11 @@ fn sale_rows(sale: SaleStatement, currency: Str) -> List<List<Text>> {
   var rows = List<List<Text>>()
   for run in sale.serials {
     credits = run.last - run.first + 1
+    range = serials(run.year, run.first, run.last)
     match run.status {
-      :confirmed => rows.push(item("confirmed", credits, serials(run)))
-      :from_unsold => rows.push(item("replaced", credits, "{serials(run)}, from unsold stock"))
-      :from_reserve => rows.push(item("replaced", credits, "{serials(run)}, from the reserve"))
+      :confirmed => rows.push(item("confirmed", credits, range))
+      :from_unsold => rows.push(item("replaced", credits, "{range}, from unsold stock"))
+      :from_reserve => rows.push(item("replaced", credits, "{range}, from the reserve"))
       :void => {}
     }
   }
@@ -139,7 +166,67 @@ fn sale_rows(sale: SaleStatement, currency: Str) -> List<List<Text>> {
 
   // These have no count, so that the column adds up to what was bought.
   for run in sale.serials {
-    if run.status is :void { rows.push(["    now void", "", serials(run)]) }
+    if run.status is :void {
+      rows.push(["    now void", "", serials(run.year, run.first, run.last)])
+    }
+  }
+
+  rows
+}
+
+fn stock_table(notice: Notice) -> Text {
+  var rows = List<List<Text>>()
+  for issue in notice.issued {
+    detail = "for {issue.year}, with {issue.reserve.with_commas()} in the reserve"
+    rows.push(["  issued", issue.credits.with_commas(), detail])
+  }
+
+  for run in notice.canceled {
+    credits = run.last - run.first + 1
+    rows.push(["  canceled", credits.with_commas(), serials(run.year, run.first, run.last)])
+  }
+
+  if rows.is_empty() { "" } else { line("Stock") + unicode.format_table(rows, [:left, :right]) }
+}
+
+fn notice_body(told: BuyerNotice) -> Text {
+  var text = line("Notice for {told.buyer}")
+  if told.sales.is_empty() { text.add(line("  No change")) }
+  for sale in told.sales {
+    text.add(line("  Sale {sale.id}"))
+    text.add(unicode.format_table(change_rows(sale, told.currency), [:left, :right]))
+  }
+
+  text + line("  Refund to pay: {money(told.refund, told.currency)}")
+}
+
+fn change_rows(sale: SaleNotice, currency: Str) -> List<List<Text>> {
+  var rows = List<List<Text>>()
+  for run in sale.given {
+    credits = run.last - run.first + 1
+    range = serials(run.year, run.first, run.last)
+    rows.push(match run.how {
+      :bought => item("bought", credits, range)
+      :from_unsold => item("replaced", credits, "{range}, from unsold stock")
+      :from_reserve => item("replaced", credits, "{range}, from the reserve")
+    })
+  }
+
+  for run in sale.voided {
+    rows.push(item("now void", run.last - run.first + 1, serials(run.year, run.first, run.last)))
+  }
+
+  for promise in sale.promises {
+    detail = "from the issue for {promise.year}, was {promise.before.with_commas()}"
+    rows.push(item("promised", promise.after, detail))
+  }
+
+  if sale.refunded > 0 {
+    rows.push(item("refunded", sale.refunded, money(sale.refund, currency)))
+  }
+
+  if sale.owed is some(debt) {
+    rows.push(item("still owed", debt.after, "was {debt.before.with_commas()}"))
   }
 
   rows
@@ -149,9 +236,9 @@ fn item(label: Str, credits: Int, detail: Str) -> List<Text> {
   ["    {label}", credits.with_commas(), detail]
 }
 
-fn serials(run: Serials) -> Text {
-  first = "{run.year}-{run.first.zero_pad(6)}"
-  if run.first == run.last { first } else { "{first} to {run.year}-{run.last.zero_pad(6)}" }
+fn serials(year: Int, first: Int, last: Int) -> Text {
+  start = "{year}-{first.zero_pad(6)}"
+  if first == last { start } else { "{start} to {year}-{last.zero_pad(6)}" }
 }
 
 fn money(amount: Money, currency: Str) -> Text { "{amount.text().with_commas()} {currency}" }
