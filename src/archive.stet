@@ -1,7 +1,9 @@
 // The numbered settlements that a ledger holds. All that's said of them comes from its journal.
 import json { Json }
 import ./ledger { Entry, Ledger, Money }
+import ./project { Project, ProjectError }
 import ./statement { Statement }
+import ./stoves { StovesError, Survey }
 
 // What stands for both names of a settlement that was made before they were kept.
 const not_recorded = "not recorded"
@@ -79,7 +81,8 @@ pub fn summaries(saved: Ledger) -> List<Summary> fails ArchiveError {
   listed
 }
 
-// One numbered settlement, with the ledger as it stood before and after it.
+// One numbered settlement, with the ledger as it stood before and after it. Unless it's `settled`,
+// it's only a preview.
 pub type Settlement {
   pub readonly number: Int,
   pub readonly project: Text,
@@ -108,6 +111,23 @@ pub fn Settlement.recorded(saved: Ledger, number: Int) -> Settlement fails Archi
     currency,
     settled: true,
     before,
+    after,
+  }
+}
+
+// What settling the survey on `earlier` would record, or none if that would get no number.
+pub fn Settlement.preview(project: Project, survey: Survey, earlier: Ledger) -> Settlement?
+    fails ProjectError | StovesError {
+  after = project.revise(survey, earlier).ledger
+  number = spans(after.journal).size
+  if number == spans(earlier.journal).size { return none }
+  Settlement {
+    number,
+    project: project.name,
+    survey: survey.name,
+    currency: project.currency,
+    settled: false,
+    before: earlier,
     after,
   }
 }

@@ -27,7 +27,8 @@ data Init {
 
 data Preview {
   ledger: cli.File?,  // start from this ledger, if a survey was settled before
-  buyer: Text?,       // print only this buyer's statement
+  buyer: Text?,       // print only this buyer's statement or notice
+  changes: Bool,      // print the notice that settling would record
   json: Bool,         // print JSON
 }
 
@@ -102,8 +103,19 @@ fn preview(project: Project, survey: Survey, options: Preview) -> Text {
   claim never uses files except [files.read]
 
   saved = options.ledger.map(file => read_ledger(file))
+  if options.changes {
+    return preview_changes(project, survey, saved else Ledger.new(), options)
+  }
+
   revision = revise(project, survey, saved else Ledger.new())
   render(Report.new(project, survey, revision, saved), options.buyer, options.json)
+}
+
+fn preview_changes(project: Project, survey: Survey, earlier: Ledger, options: Preview) -> Text {
+  planned = Settlement.preview(project, survey, earlier) catch e { fail Refused { message: "{e}" } }
+  settlement = planned
+    else return if options.json { "null\n" } else { "Settling would change nothing\n" }
+  render_notice(settlement, options.buyer, options.json)
 }
 
 // The report is returned only once the ledger is saved, so no buyer hears of a serial number that

@@ -788,3 +788,77 @@ test "no name can forge a line of the history, a notice or a past statement" wit
     expect commands.map(command => output_of(command).lines().size) == sizes
   })
 }
+
+test "a preview of the changes is the notice with the mark, and saves nothing" with scenarios {
+  with_year_one(() => {
+    saved = read_file("books")
+    command = "preview two march --changes"
+    expect output_of(command) == marked(second_notice)
+    expect not json.parse(output_of("{command} --json")).at("settled").bool()
+    expect run_on_books("{command} --buyer Fir")
+      == refused("nothing was sold to Fir up to settlement 2")
+    expect read_file("books") == saved
+
+    write_file("changed", example_project.replace("Dune Travel", "Elm"))
+    expect run_on_books("preview changed march --changes")
+      == refused("the ledger's sale D-1 is missing or changed in the project")
+  })
+}
+
+test "the changes can be previewed with no ledger, or on one with no currency" with scenarios {
+  with_year_one(() => {
+    expect run_command("preview project survey --changes").stdout == marked(output_of("notice 1"))
+
+    write_file("books", old_ledger)
+    expect output_of("preview project survey --changes") == "Settling would change nothing\n"
+    expect output_of("preview two march --changes") == marked(second_notice)
+  })
+}
+
+test "a settlement that changes nothing gets no number" with scenarios {
+  with_year_two(() => {
+    saved = read_file("books")
+    write_file("higher", `{"name": "Higher", "usage_by_age": [0.9, 0.9, 0.9, 0.9, 0.9]}`)
+    for files in ["two march", "two higher"] {
+      for options in ["--changes", "--changes --buyer 'Birch Bank'"] {
+        expect output_of("preview {files} {options}") == "Settling would change nothing\n"
+        expect output_of("preview {files} {options} --json") == "null\n"
+      }
+
+      _ = output_of("settle {files}")
+      expect read_file("books") == saved
+    }
+
+    for number in [3, 0, -1] {
+      expect run_on_books("notice {number}")
+        == refused("there's no settlement {number}: there are 2 settlements")
+    }
+  })
+}
+
+test "over a project's life, the previewed changes are what settling then records" (seed: u64)
+    with scenarios {
+  with_ledger(() => {
+    var number = 0
+    for step in history(seed) {
+      write_file("project", json.encode(step.project))
+      write_file("survey", json.encode(step.survey))
+      alone = step.project.sales.last().map(one => "--buyer '{one.buyer}'") else ""
+      forms: List<Text> = ["", alone, "--json", "{alone} --json"]
+      previews = forms.map(form => output_of("preview project survey --changes {form}"))
+      _ = output_of("settle project survey")
+      if step.revision.ledger.has_same_credits(step.before) {
+        expect previews[0] == "Settling would change nothing\n"
+        continue
+      }
+
+      number += 1
+      notices = forms.map(form => output_of("notice {number} {form}"))
+      expect previews[..2] == notices[..2].map(text => marked(text))
+      for at in 2..4 {
+        expect not notices[at].contains(`"settled": false`)
+        expect previews[at] == notices[at].replace(`"settled": true`, `"settled": false`)
+      }
+    }
+  })
+}
