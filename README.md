@@ -16,7 +16,7 @@ stock, the reserve and future issues, and gives each buyer a statement.
 `settle` records the outcome in the ledger, and prints [example/report.txt](example/report.txt).
 `preview` saves nothing. **Keep one ledger for the project's life,** since that's what stops a later
 survey from covering a credit again. As time passes, add issues and sales to the project file, and
-settle again. Both commands take `--json`. The exit code is 1 for input that's refused, 2 for a
+settle again. Every command but `init` takes `--json`. The exit code is 1 for input that's refused, 2 for a
 wrong option or a file that can't be used, and 3 if output was lost.
 
 **Settle before you send a statement,** and then print it as the last command does. If a preview has
@@ -24,6 +24,26 @@ no ledger, or settling would change more than the ledger's currency, its new ser
 go to another buyer. Its JSON then has `"settled": false`, and its text has this line:
 
     PREVIEW: not settled, so figures and serial numbers may change
+
+### What each settlement changed
+
+A settlement that changes more than the ledger's currency gets the next number, from 1. These three
+commands read the ledger alone, and never change it:
+
+    tmp/main history --ledger tmp/ledger.json
+    tmp/main notice 1 --ledger tmp/ledger.json
+    tmp/main statement 1 --ledger tmp/ledger.json --buyer "Birch Bank"
+
+- `history` lists the settlements, with the credits that each canceled, voided and replaced, and its refund.
+- `notice` has the refunds to pay for one settlement, and the serial numbers to transfer, void or
+  cancel. With `--buyer`, it has nothing about the stock or the other buyers.
+- `statement` prints a buyer's totals to date, as they stood after that settlement.
+
+A settlement can't be undone, so look at its notice first, with `preview --changes`. That has the
+PREVIEW line, or else says "Settling would change nothing", which is `null` in JSON.
+
+All that an older ledger holds counts as settlement 1, whose names are "not recorded". Its notice
+covers all the earlier surveys, so **it includes any refunds that you've already paid.**
 
 ## Using the library
 
@@ -77,6 +97,25 @@ stet run
 
 For a preview, save nothing, and give `Report.new` the ledger that you read as `saved`, or `none` if
 there's no ledger. `json.encode(report)` gives the JSON. The command and the library share one ledger format.
+
+`Project.revise` numbers the settlement. `cookstove.history(saved)` lists those in a saved ledger, and
+`Settlement.recorded(saved, number)` gives one of them. `Settlement.preview(project, survey, saved)` gives
+the one that settling would record, if any. Either has a `Notice.new`, a `BuyerNotice.new` and a
+`statement_for`. This src/main.stet prints what the three commands above do:
+
+```stet
+import io
+import carbon/cookstove { Notice, Settlement }
+
+fn main() {
+  saved = cookstove.decode_ledger(io.read("ledger.json"))
+  io.write_stdout(cookstove.history_text(cookstove.history(saved)))
+
+  first = Settlement.recorded(saved, 1)
+  io.write_stdout(cookstove.notice_text(Notice.new(first)))
+  io.write_stdout(cookstove.past_statement_text(first, first.statement_for("Birch Bank")))
+}
+```
 
 ## The input
 

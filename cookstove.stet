@@ -2,13 +2,16 @@
 //
 // This is all that another project sees. Read a Project and a Survey with `json.decode_strict`,
 // call `Project.revise`, save the revision's ledger, and hand out a `Report.new`.
+// `history` and `Settlement.recorded` tell of the settlements in a ledger that's saved.
 pub module
 
 import json
+import ./src/archive
 import ./src/formula
 import ./src/fraction
 import ./src/ledger
 import ./src/ledger_file
+import ./src/notice
 import ./src/printed
 import ./src/project
 import ./src/report
@@ -53,12 +56,25 @@ pub type Serials = statement.Serials
 pub type Status = statement.Status
 pub type Promise = statement.Promise
 
+// The numbered settlements, and what each one changed.
+pub type Summary = archive.Summary
+pub type Settlement = archive.Settlement
+pub type Notice = notice.Notice
+pub type BuyerNotice = notice.BuyerNotice
+pub type SaleNotice = notice.SaleNotice
+pub type Run = notice.Run
+pub type Given = notice.Given
+pub type How = notice.How
+pub type PromiseChange = notice.PromiseChange
+pub type DebtChange = notice.DebtChange
+
 // The failures.
 pub type ProjectError = project.ProjectError
 pub type StovesError = stoves.StovesError
 pub type FormulaError = formula.FormulaError
 pub type BadEntry = ledger_file.BadEntry
 pub type Refusal = ledger.Refusal
+pub type ArchiveError = archive.ArchiveError
 
 // Reads the contents of a ledger's file, whether the command saved it or `encode_ledger` did.
 pub fn decode_ledger(contents: [u8]) -> Ledger fails json.Error | BadEntry {
@@ -72,3 +88,18 @@ pub fn report_text(whole: Report) -> Text { printed.whole_report(whole) }
 
 // One of the report's statements, with nothing about the other buyers.
 pub fn statement_text(whole: Report, told: Statement) -> Text { printed.one_statement(whole, told) }
+
+// Each settlement's totals, oldest first.
+pub fn history(saved: Ledger) -> List<Summary> fails ArchiveError { archive.summaries(saved) }
+
+pub fn history_text(summaries: [Summary]) -> Text { printed.history_table(summaries) }
+
+pub fn notice_text(whole: Notice) -> Text { printed.whole_notice(whole) }
+
+// One buyer's notice, with nothing about the stock or the other buyers.
+pub fn buyer_notice_text(told: BuyerNotice) -> Text { printed.one_notice(told) }
+
+// A statement from `Settlement.statement_for`, under that settlement's heading.
+pub fn past_statement_text(settlement: Settlement, told: Statement) -> Text {
+  printed.past_statement(settlement, told)
+}

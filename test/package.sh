@@ -27,3 +27,12 @@ sed s/USD/KES/ "$COOKSTOVE/example/project.json" > project.json
 if stet run 2> error; then exit 1; fi
 grep -q 'USD.*KES' error
 cmp before.json ledger.json
+
+# The last example prints what the three commands do.
+block 4 > src/main.stet
+stet run > output
+{
+  "$PROGRAM" history --ledger ledger.json
+  "$PROGRAM" notice 1 --ledger ledger.json
+  "$PROGRAM" statement 1 --ledger ledger.json --buyer "Birch Bank"
+} | diff output -
