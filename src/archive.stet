@@ -1,4 +1,6 @@
 // The numbered settlements that a ledger holds. All that's said of them comes from its journal.
+part proofs/archive
+
 import json { Json }
 import ./ledger { Entry, Ledger, Money }
 import ./project { Project, ProjectError }
@@ -30,8 +32,12 @@ data Span { project: Text, survey: Text, start: Size, end: Size }
 
 // Entries that come before any settlement's own are an older ledger's, and count as the first.
 fn spans(journal: [Entry]) -> List<Span> {
+  claim are_spans_of(result, journal)
+
   var found = List<Span>()
   for at, entry in journal {
+    invariant are_spans_of(found, journal[..at])
+
     match entry {
       :settlement(project, survey) => found.push(Span { project, survey, start: at, end: at + 1 })
       :currency(_) => {}
@@ -130,6 +136,16 @@ pub fn Settlement.preview(project: Project, survey: Survey, earlier: Ledger) -> 
     before: earlier,
     after,
   }
+}
+
+// A settlement is the same whatever is settled later, and so are its notice and its statements.
+pub proof fn settlements_last(earlier: Ledger, later: Ledger, number: Int) {
+  require later.extends(earlier) and later.begins_anew(earlier)
+  claim if Settlement.recorded(earlier, number) succeeds {
+    identical(Settlement.recorded(later, number), Settlement.recorded(earlier, number))
+  }
+
+  bounds_last(earlier.journal, later.journal)
 }
 
 fn replayed(take ledger: Ledger, entries: [Entry]) -> Ledger {

@@ -176,6 +176,12 @@ pub spec fn Ledger.only_settles(self, earlier: Ledger) -> Bool {
     and every year: Year { @vintages.has(year) == earlier.vintages.has(year) }
 }
 
+// Whether all that it adds to `earlier`'s journal is a currency, or else begins a new settlement.
+pub spec fn Ledger.begins_anew(self, earlier: Ledger) -> Bool {
+  @journal.get(earlier.journal.size) is some(:settlement(..))
+    or every at in earlier.journal.size..@journal.size { @journal[at] is :currency(_) }
+}
+
 // Whether it has each of these issues, and no other.
 pub spec fn Ledger.has_just_issues(self, issues: [Issue]) -> Bool {
   every issue in issues { @vintages.get(issue.year)?.issue == issue } and every year: Year {

@@ -56,6 +56,9 @@ pub fn Project.revise(self, survey: Survey, earlier: Ledger) -> Revision
   // The earlier ledger's serial numbers, contracts, refunds, issues and currency are all kept.
   claim if succeeds { result.ledger.extends(earlier) }
 
+  // No entry is added to an earlier settlement.
+  claim if succeeds { result.ledger.begins_anew(earlier) }
+
   // The ledger has the project's currency, so a project with another one is refused.
   claim if succeeds { result.ledger.currency == @currency }
   claim if earlier.currency is some(recorded) and recorded != @currency { fails }
@@ -125,6 +128,11 @@ pub fn Project.revise(self, survey: Survey, earlier: Ledger) -> Revision
   spec entered = ledger
   settlement.settle(edit ledger, supported, forecast)
   proof losses.fairness_lasts(earlier, entered, ledger)
+  prove every issue in @issues {
+    supported.get(issue.year) is some(credits)
+      and ledger.standing(issue.year) == min(before_survey(earlier, issue), credits)
+  }
+
   ledger.number_from(earlier.journal.size, @name, survey.name)
   Revision { ledger, supported, forecast }
 }
