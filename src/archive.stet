@@ -98,6 +98,7 @@ pub type Settlement {
   pub readonly before: Ledger,
   pub readonly after: Ledger,
 }
+  claim @after.extends(@before)
 
 // `saved` is the ledger that's in the file, since what's said of the result has no preview mark.
 pub fn Settlement.recorded(saved: Ledger, number: Int) -> Settlement fails ArchiveError {
@@ -149,6 +150,8 @@ pub proof fn settlements_last(earlier: Ledger, later: Ledger, number: Int) {
 }
 
 fn replayed(take ledger: Ledger, entries: [Entry]) -> Ledger {
+  claim result.extends(old ledger)
+
   for entry in entries {
     ledger.record(entry) catch refusal { panic("the ledger took this entry before: {refusal}") }
   }

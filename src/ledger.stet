@@ -156,6 +156,8 @@ pub type Ledger {
   claim every method { keeps_accounts(old @accounts, @accounts) }
   // An issue never changes.
   claim every method { keeps_issues(old @vintages, @vintages) }
+  // Stock that's canceled stays so.
+  claim every method { keeps_canceled(old @vintages, @vintages) }
   // The currency never changes once it's recorded.
   claim every method { old @currency is none or @currency == old @currency }
 
@@ -164,6 +166,7 @@ pub spec fn Ledger.extends(self, earlier: Ledger) -> Bool {
   keeps_lots(earlier.lots, @lots)
     and keeps_accounts(earlier.accounts, @accounts)
     and keeps_issues(earlier.vintages, @vintages)
+    and keeps_canceled(earlier.vintages, @vintages)
     and (earlier.currency is none or @currency == earlier.currency)
     and earlier.journal.is_prefix_of(@journal)
 }
@@ -215,6 +218,15 @@ spec fn keeps_issues(was: Map<Year, Vintage>, now: Map<Year, Vintage>) -> Bool {
   every year: Year {
     if was.get(year) is some(vintage) { now.get(year)?.issue == vintage.issue }
   }
+}
+
+spec fn keeps_canceled(was: Map<Year, Vintage>, now: Map<Year, Vintage>) -> Bool {
+  every year: Year { canceled_in(was, year) <= canceled_in(now, year) }
+}
+
+pub spec fn canceled_in(vintages: Map<Year, Vintage>, year: Year) -> Int {
+  vintage = vintages.get(year) else return 0
+  vintage.canceled_unsold + vintage.canceled_reserve
 }
 
 spec fn keeps_accounts(was: [Account], now: [Account]) -> Bool {

@@ -1,9 +1,11 @@
 // What one settlement changed, which is found by comparing the ledger before it and after it.
+part proofs/notice
+
 import json { Json }
 import time { Year }
 import unicode
 import ./archive { ArchiveError, Settlement }
-import ./ledger { Account, Issue, Ledger, Lot, Money, Vintage }
+import ./ledger { Account, Issue, Ledger, Lot, Money, canceled_in }
 
 // Unless it's `settled`, its figures and serial numbers aren't saved, and may change. `canceled`
 // has a run for each year that lost stock, and `buyers` leaves out those with nothing to show.
@@ -52,8 +54,22 @@ pub data PromiseChange { year: Year, before: Int, after: Int }
 pub data DebtChange { before: Int, after: Int }
 
 pub fn Notice.new(settlement: Settlement) -> Notice {
+  // A serial number is listed as canceled, once, just if this settlement canceled it.
+  claim every year: Year {
+    every serial: Int {
+      times_listed(result.canceled, year, serial)
+        == times_canceled(settlement.after, year, serial)
+          - times_canceled(settlement.before, year, serial)
+    }
+  }
+
+  // No buyer has ever had one of those.
+  claim every run in result.canceled {
+    every lot in settlement.after.lots { lot.year != run.year or lot.last < run.first }
+  }
+
   before = settlement.before
-  vintages = settlement.after.vintages.values().sorted_by(vintage => vintage.issue.year)
+  issues = settlement.after.vintages.values().map(vintage => vintage.issue)
   buyers = buyer_notices(settlement).filter(told => not told.sales.is_empty())
   Notice {
     number: settlement.number,
@@ -61,10 +77,10 @@ pub fn Notice.new(settlement: Settlement) -> Notice {
     survey: settlement.survey,
     currency: settlement.currency,
     settled: settlement.settled,
-    issued: vintages
-      .map(vintage => vintage.issue)
-      .filter(issue => not before.vintages.has(issue.year)),
-    canceled: vintages.filter_map(vintage => newly_canceled(before, vintage)),
+    issued: issues
+      .filter(issue => not before.vintages.has(issue.year))
+      .sorted_by(issue => issue.year),
+    canceled: newly_canceled(before, settlement.after),
     refund: buyers.sum(told => told.refund),
     buyers,
   }
@@ -78,11 +94,37 @@ pub fn BuyerNotice.new(settlement: Settlement, buyer: Str) -> BuyerNotice fails 
 }
 
 // Stock is canceled from the highest number down, whether it's unsold or in the reserve.
-fn newly_canceled(before: Ledger, vintage: Vintage) -> Run? {
-  Issue { year, credits, .. } = vintage.issue
-  earlier = before.vintages.get(year)?.canceled() else 0
-  if vintage.canceled() == earlier { return none }
-  Run { year, first: credits - vintage.canceled() + 1, last: credits - earlier }
+fn newly_canceled(before: Ledger, after: Ledger) -> List<Run> {
+  proved require after.extends(before)
+
+  claim every year: Year {
+    every serial: Int {
+      times_listed(result, year, serial)
+        == times_canceled(after, year, serial) - times_canceled(before, year, serial)
+    }
+  }
+
+  var runs = List<Run>()
+  for year, vintage in after.vintages {
+    invariant every other: Year {
+      every serial: Int {
+        times_listed(runs, other, serial)
+          == if _rest.has(other) {
+            0
+          } else {
+            times_canceled(after, other, serial) - times_canceled(before, other, serial)
+          }
+      }
+    }
+
+    issued = vintage.issue.credits
+    earlier = before.vintages.get(year)?.canceled() else 0
+    if vintage.canceled() > earlier {
+      runs.push(Run { year, first: issued - vintage.canceled() + 1, last: issued - earlier })
+    }
+  }
+
+  runs.sorted_by(run => run.year)
 }
 
 // Returns one for each buyer, in the order of their first sales, even if nothing of theirs changed.
