@@ -154,12 +154,14 @@ is an older copy, or has had entries removed, and what it lacks may then be assi
 - Every replacement and every promise is from a year that the contract accepts.
 - Every voided credit is replaced, promised or refunded once, or else is owed. Each sale's credits add up to what was bought.
 - No issue or sale is entered twice or changed, a refund is never taken back, and a buyer who waits isn't refunded.
+- Stock that's canceled stays so, and no buyer has any of its serial numbers.
 - The currency never changes once it's recorded.
 - An entry that's refused changes nothing.
 
 These hold whenever `Project.revise` returns, given what the survey supports in each year:
 
 - The earlier ledger's serial numbers, contracts, refunds, issues, currency and journal are all kept.
+- Each earlier settlement reads back just as it did, and so do its notice and its statements.
 - The ledger has the project's currency, and every issue and sale in the project, and no others.
 - No new sale is entered from a year that a buyer who is owed credits at that moment accepts.
 - Each year loses exactly its excess.
@@ -179,6 +181,15 @@ And these hold of a `Report` and its statements, up to the point where they're t
 - If a statement is settled, each of its serial numbers is in the ledger that was given as the saved one, under that sale.
 - Every sale that's still owed credits is among the report's debts, with how many.
 
+These hold of a `Notice`, up to the same point, given the ledger before its settlement and after it.
+That those two are the ledgers that were saved at the time is only tested.
+
+- Each sale that changed is listed once, under its own buyer.
+- A sale lists each serial number that it gained or that became void, once, and no other. Its refund,
+  its promises and its debt are the difference between the two ledgers.
+- A buyer's refund is the total of their sales', and the total to pay is all that the settlement added to the refunds.
+- Each serial number that the settlement canceled is listed once, and no other. No buyer has had any of them.
+
 **Checked on every run:** the figures for the cover in a report add up, and the ledger accepts each
 entry that a settlement makes. If not, the run panics, and nothing is saved.
 
@@ -193,9 +204,19 @@ entry that a settlement makes. If not, the run panics, and nothing is saved.
 - That the printed text and the JSON show what the ledger holds, that a buyer gets just one
   statement, and the report's figures for each year and for the cover.
 - That the command gives a report the ledger that's really saved, and prints the PREVIEW line just when it should.
+- That a sale's notices add up to its statement, that no serial number is given, voided or canceled in two
+  notices, and that those of a notice or a past statement are in the saved ledger.
+- Which settlements get a number, the history's totals, a notice's issues and its order, whether a run
+  is shown as bought or replaced, and that a notice for one buyer leaves none of theirs out.
+- That a past statement is what a preview printed at the time, that `preview --changes` prints what
+  settling then records, and that older ledgers open.
 - That a misspelled field or parameter is refused.
 - That repeating a survey changes nothing.
-- That the example of using the library works as it's shown above.
+- That the examples of using the library work as they're shown above.
 - That the ledger file reads back, and survives a crash or two settlements at once.
 
 One survey of 100,000 sales and 3,000 batches takes a second or two, and about 400 MB.
+
+With 100,000 sales and 200 settlements, `history`, `notice` and `statement` take about a second and
+1 GB, on a ledger of 80 MB. Time and memory grow with the file. If every one of those settlements voids
+and refunds credits of every sale, it's 810 MB, and they take 6 to 9 seconds and up to 12 GB.

@@ -54,6 +54,18 @@ pub data PromiseChange { year: Year, before: Int, after: Int }
 pub data DebtChange { before: Int, after: Int }
 
 pub fn Notice.new(settlement: Settlement) -> Notice {
+  // Each sale that changed is listed once, with just what changed.
+  claim every told in result.buyers { told.is_true(settlement) }
+  claim every index, account in settlement.after.accounts {
+    times_told(result.buyers, account.sale.id) == 1 or is_unchanged(settlement, index)
+  }
+
+  claim every id: Text { times_told(result.buyers, id) <= 1 }
+
+  // The total is all that the settlement added to the refunds.
+  claim result.refund.units == newly_refunded(settlement, settlement.after.accounts.size)
+  claim result.settled == settlement.settled
+
   // A serial number is listed as canceled, once, just if this settlement canceled it.
   claim every year: Year {
     every serial: Int {
@@ -88,6 +100,10 @@ pub fn Notice.new(settlement: Settlement) -> Notice {
 
 // It has no sales if none of the buyer's changed.
 pub fn BuyerNotice.new(settlement: Settlement, buyer: Str) -> BuyerNotice fails ArchiveError {
+  claim if succeeds {
+    result.is_true(settlement) and unicode.name_key(result.buyer) == unicode.name_key(buyer)
+  }
+
   key = unicode.name_key(buyer)
   buyer_notices(settlement).first_where(told => unicode.name_key(told.buyer) == key)
     else fail ArchiveError.no_buyer(buyer, settlement.number)
@@ -102,6 +118,10 @@ fn newly_canceled(before: Ledger, after: Ledger) -> List<Run> {
       times_listed(result, year, serial)
         == times_canceled(after, year, serial) - times_canceled(before, year, serial)
     }
+  }
+
+  claim every run in result {
+    after.vintages.get(run.year) is some(vintage) and vintage.assigned < run.first
   }
 
   var runs = List<Run>()
@@ -129,36 +149,89 @@ fn newly_canceled(before: Ledger, after: Ledger) -> List<Run> {
 
 // Returns one for each buyer, in the order of their first sales, even if nothing of theirs changed.
 fn buyer_notices(settlement: Settlement) -> List<BuyerNotice> {
-  given = newly_given(settlement.before, settlement.after)
-  voided = newly_voided(settlement.before, settlement.after)
+  claim every told in result { told.is_true(settlement) }
+  claim every index, account in settlement.after.accounts {
+    times_told(result, account.sale.id) == 1 or is_unchanged(settlement, index)
+  }
+
+  claim every id: Text { times_told(result, id) <= 1 }
+
+  claim result.sum(told => told.refund.units)
+    == newly_refunded(settlement, settlement.after.accounts.size)
+
+  sales = sale_notices(settlement)
   var by_buyer = Map<Text, BuyerNotice>()
-  for index, account in settlement.after.accounts {
-    edit told = by_buyer.get_or_insert(account.sale.buyer_key(), BuyerNotice {
+  for index, sale in sales {
+    invariant every key, told in by_buyer { key == unicode.name_key(told.buyer) }
+    invariant every _, told in by_buyer { told.is_true(settlement) }
+    invariant every id: Text {
+      times_told(by_buyer.values(), id)
+        == sales[..index].count(done => done.id == id and not done.is_empty())
+    }
+
+    invariant by_buyer.values().sum(told => told.refund.units)
+      == sales[..index].sum(done => done.refund.units)
+
+    buyer = settlement.after.accounts[index].sale.buyer
+    edit told = by_buyer.get_or_insert(unicode.name_key(buyer), BuyerNotice {
       number: settlement.number,
       project: settlement.project,
       survey: settlement.survey,
       currency: settlement.currency,
       settled: settlement.settled,
-      buyer: account.sale.buyer,
+      buyer,
       refund: 0,
       sales: [],
     })
 
-    earlier = settlement.before.accounts.get(index) else Account { sale: account.sale }
-    sale = describe_change(earlier, account, given[index], voided[index])
-    if not sale.is_empty() {
-      told.refund += sale.refund
-      told.sales.push(sale)
-    }
+    told.refund += sale.refund
+    if not sale.is_empty() { told.sales.push(sale) }
   }
 
   by_buyer.values()
 }
 
+// Returns one for each account, even if it didn't change.
+fn sale_notices(settlement: Settlement) -> List<SaleNotice> {
+  claim result.size == settlement.after.accounts.size
+  claim every index, told in result {
+    is_change_in(told, settlement, index) and told.id == settlement.after.accounts[index].sale.id
+  }
+
+  claim every index, told in result {
+    if told.is_empty() { is_unchanged(settlement, index) and told.refund == 0 }
+  }
+
+  claim every id: Text { result.count(told => told.id == id) <= 1 }
+  claim result.sum(told => told.refund.units) == newly_refunded(settlement, result.size)
+
+  given = newly_given(settlement.before, settlement.after)
+  voided = newly_voided(settlement.before, settlement.after)
+  var sales = List<SaleNotice>()
+  for index, account in settlement.after.accounts {
+    invariant sales.sum(told => told.refund.units) == newly_refunded(settlement, index)
+
+    earlier = settlement.before.accounts.get(index) else Account { sale: account.sale }
+    sales.push(describe_change(earlier, account, given[index], voided[index]))
+  }
+
+  sales
+}
+
 // The serial numbers that each account was given.
 fn newly_given(before: Ledger, after: Ledger) -> List<List<Given>> {
+  proved require after.extends(before)
+
+  claim result.size == after.accounts.size
+  claim every account, runs in result { are_given(runs, before.lots, after.lots, account) }
+
   var runs = List.filled(after.accounts.size, List<Given>())
-  for lot in after.lots[before.lots.size..] {
+  for index in before.lots.size..after.lots.size {
+    invariant every account, own in runs {
+      are_given(own, after.lots[..before.lots.size], after.lots[..index], account)
+    }
+
+    lot = after.lots[index]
     runs[lot.account].push(Given {
       year: lot.year,
       first: lot.first,
@@ -180,8 +253,17 @@ fn how(lot: Lot) -> How {
 
 // The serial numbers of each account that became void. A lot is voided from its last one down.
 fn newly_voided(before: Ledger, after: Ledger) -> List<List<Run>> {
+  proved require after.extends(before)
+
+  claim result.size == after.accounts.size
+  claim every account, runs in result { are_voided(runs, before.lots, after.lots, account) }
+
   var runs = List.filled(after.accounts.size, List<Run>())
   for index, lot in after.lots {
+    invariant every account, own in runs {
+      are_voided(own, before.lots[..min(index, before.lots.size)], after.lots[..index], account)
+    }
+
     earlier = before.lots.get(index)?.voided else 0
     if lot.voided > earlier {
       run = Run { year: lot.year, first: lot.last - lot.voided + 1, last: lot.last - earlier }
@@ -193,9 +275,10 @@ fn newly_voided(before: Ledger, after: Ledger) -> List<List<Run>> {
 }
 
 fn describe_change(was: Account, now: Account, given: [Given], voided: [Run]) -> SaleNotice {
-  // A year stays in an account's promises even when none of them are left.
-  promises = now.promised.map((year, after) => {
-    PromiseChange { year, before: was.promised_from(year), after }
+  claim result.given == given and result.voided == voided and compares(result, was, now)
+
+  promises = Set.of(was.promised.keys() + now.promised.keys()).map(year => {
+    PromiseChange { year, before: was.promised_from(year), after: now.promised_from(year) }
   })
 
   refunded = now.refunded - was.refunded
