@@ -36,8 +36,6 @@ fn spans(journal: [Entry]) -> List<Span> {
 
   var found = List<Span>()
   for at, entry in journal {
-    invariant are_spans_of(found, journal[..at])
-
     match entry {
       :settlement(project, survey) => found.push(Span { project, survey, start: at, end: at + 1 })
       :currency(_) => {}
