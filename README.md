@@ -219,4 +219,4 @@ One survey of 100,000 sales and 3,000 batches takes a second or two, and about 4
 
 With 100,000 sales and 200 settlements, `history`, `notice` and `statement` take about a second and
 1 GB, on a ledger of 80 MB. Time and memory grow with the file. If every one of those settlements voids
-and refunds credits of every sale, it's 810 MB, and they take 6 to 9 seconds and up to 12 GB.
+and refunds credits of every sale, it's 810 MB, and they take 6 to 11 seconds and up to 12 GB.
