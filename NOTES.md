@@ -1,11 +1,14 @@
 # Notes
 
 ## Open questions about the spec
-None.
+- What becomes of a promise when an amendment drops its year? The ticket keeps serial numbers and
+  refunds, and doesn't mention promises. To keep this one would break rule 2 once the year is issued,
+  so it's released and covered afresh, which can end in a refund.
 
 ## Rules that must always hold
 1. No serial number is ever assigned to two buyers, even after it has been voided.
-2. A replacement comes only from a year that the buyer's contract accepts.
+2. A replacement comes only from a year that the buyer's contract accepts when it's given.
+   A promise is always from a year that the contract still accepts.
 3. Every overissued credit is either covered once or listed as still owed, however many surveys follow.
 4. Every credit that a buyer paid for is confirmed, replaced, promised, refunded or owed, and only one of those.
 5. Credits are whole units. No year keeps more of them than its stoves saved, or loses more than it must.
@@ -18,6 +21,8 @@ None.
     and voided in one at most, and each refund is paid just once.
 11. A settlement's notice and statements never change, whatever is settled later.
 12. A serial number that's listed as canceled is listed so only once, and never goes to a buyer.
+13. A sale's buyer, year, credits and price never change, and it never goes from `refund` to `wait`.
+14. An amendment never takes back a serial number or a refund.
 
 ## Other rules
 - The contract decides between a refund and waiting: what can't be replaced is refunded, unless the
@@ -29,7 +34,12 @@ None.
 - A surplus is only reported. Nothing is issued for it, no void credit comes back, and it pays off
   nothing that's owed.
 - A settlement can't be undone, even if its survey was mistyped.
-- A contract can't be amended, so a buyer who waits for a year that has no credits left stays owed.
+- A sale is amended by changing the years that it accepts, or from `wait` to `refund`. The order of
+  its years and any repeats are no change. It keeps its place among the sales.
+- Amendments come first in a settlement. So a promise from a dropped year is owed again before that
+  year's issue is entered, and is an old debt, which stock pays before any new sale.
+- An amendment leaves a sale's other promises standing, even if it stops waiting or adds a year that's
+  in stock. A buyer who stops waiting is refunded only what can't be replaced or promised.
 - A preview is unsettled if it's given no ledger, or if settling would change anything in the ledger
   but its currency, even something that's only about another buyer. It then carries the preview mark.
 - In a report's JSON, each statement has the report's `settled` too, so one that's taken out keeps its mark.
@@ -40,23 +50,25 @@ None.
   odd credit, even if it's a loss, goes to the buyer who first bought anything, and to their earlier run.
 - Within unsold stock, the reserve or future issues, the earliest year is used first.
 - A replacement can itself be voided by a later survey, and is then covered again.
-- A promise stands until its year's forecast falls short or the year leaves `future_years`. The
-  buyers then lose in proportion, and are covered afresh. That's part of applying the survey, so the
-  same settlement's new sales come first.
+- A promise from a year that's still accepted stands until that year's forecast falls short or it leaves
+  `future_years`. The buyers then lose in proportion, and are covered afresh. That's part of applying
+  the survey, so the same settlement's new sales come first.
 - A new issue keeps its promises from its unsold stock and then its reserve. If it's too small, the
   buyers share it in proportion, and are owed the rest.
 - A sale is earlier if the ledger had it first, wherever it's put in the project's list.
-- A project is refused if it changes or drops an issue or a sale that's in the ledger. The ledger
-  doesn't record the stoves or the formula, so those can be corrected.
+- Amendments aside, a project is refused if it changes or drops an issue or a sale that's in the
+  ledger. The ledger doesn't record the stoves or the formula, so those can be corrected.
 - Statements show totals to date. The refund to pay for one settlement is in its notice.
-- A settlement gets the next number, from 1, if it changes more than the ledger's currency. Only then
-  are the project's and the survey's names stored.
+- A settlement gets the next number, from 1, if it changes more than the ledger's currency, even if
+  it only amends a sale. Only then are the project's and the survey's names stored.
 - All that a ledger held before settlements were numbered is settlement 1, unless it held no issue. Both
   its names are "not recorded", in JSON too. If it has no currency, `history`, `notice` and `statement` refuse it.
 - A notice lists issues, canceled stock and promises by year. Its buyers, their names, their sales and
   their serial numbers are as in the statements, even if a buyer's first sale didn't change.
 - A serial number that's given and voided in one settlement is listed both ways. Promises and debts
   show only the net change.
+- In a notice, an amended sale begins with its new and old years, each in order and once, and then with
+  whether it stopped waiting. In JSON that's `amended`, which other sales leave out.
 - In a notice's JSON, each buyer's part repeats the heading, so one that's taken out keeps its number and its mark.
 - A buyer who had bought nothing by a settlement is refused its notice and its statement. But if settling
   would get no number, `preview --changes` says just that, with no preview mark, whoever the buyer is.
