@@ -75,7 +75,8 @@ pub fn summaries(saved: Ledger) -> List<Summary> fails ArchiveError {
         :void(_, credits) => summary.voided += credits
         :replace(_, _, _, credits) => summary.replaced += credits
         :refund(account, credits) => summary.refund += saved.accounts[account].sale.price * credits
-        :issue(_) | :sell(_) | :promise(..) | :release(..) | :currency(_) | :settlement(..) => {}
+        :issue(_) | :sell(_) | :amend(..) | :promise(..) | :release(..) => {}
+        :currency(_) | :settlement(..) => {}
       }
     }
 

@@ -40,6 +40,7 @@ pub type Entry =
   | refund(account: Size, credits: Count)
   | currency(Name)  // of every price, including those that were entered before it
   | settlement(project: Name, survey: Name)  // begins the next numbered settlement
+  | amend(account: Size, accepts: List<Year>, if_not_replaced: Fallback)  // a sale's new terms
 
 pub Entry is Json
 
@@ -68,7 +69,7 @@ pub data Lot {
 
 pub type Origin = purchase | replacement(Stock)
 
-// A sale, and what became of the credits that its lots are short of.
+// A sale on its latest terms, and what became of the credits that its lots are short of.
 pub data Account {
   sale: Sale,
   promised: Map<Year, Credits> = Map(),
@@ -136,15 +137,15 @@ pub type Ledger {
         + account.refunded
         + account.owed
   }
-  // A buyer gets the year that was bought, or a replacement from a year that the contract accepts.
+  // A buyer gets the year that was bought, or a replacement from a year that the contract accepts
+  // at the time.
   claim every lot in @lots {
-    match lot.origin {
-      :purchase => lot.year == @accounts[lot.account].sale.year
-      :replacement(_) => @accounts[lot.account].sale.accepts.has(lot.year)
-    }
+    if lot.origin is :purchase { lot.year == @accounts[lot.account].sale.year }
   }
+  claim every method { replaces_as_accepted(old @lots, @lots, @accounts) }
+  // Nobody is left with a promise from a year that they no longer accept.
   claim every account in @accounts {
-    every year, _ in account.promised { account.sale.accepts.has(year) }
+    every year, credits in account.promised { credits == 0 or account.sale.accepts.has(year) }
   }
   // A buyer who chose to wait isn't refunded instead.
   claim every account in @accounts {
@@ -152,7 +153,7 @@ pub type Ledger {
   }
   // A serial number never changes hands, and a void one never comes back.
   claim every method { keeps_lots(old @lots, @lots) }
-  // A contract never changes, and a refund is never taken back.
+  // A contract changes only as an amendment may change it, and a refund is never taken back.
   claim every method { keeps_accounts(old @accounts, @accounts) }
   // An issue never changes.
   claim every method { keeps_issues(old @vintages, @vintages) }
@@ -171,9 +172,16 @@ pub spec fn Ledger.extends(self, earlier: Ledger) -> Bool {
     and earlier.journal.is_prefix_of(@journal)
 }
 
-// The same, and it has no issue or sale that `earlier` hadn't.
-pub spec fn Ledger.only_settles(self, earlier: Ledger) -> Bool {
+// The same, and no sale has been amended since, or given a replacement that it doesn't accept.
+pub spec fn Ledger.keeps_terms(self, earlier: Ledger) -> Bool {
   @extends(earlier)
+    and replaces_as_accepted(earlier.lots, @lots, @accounts)
+    and every i in 0..earlier.accounts.size { @accounts[i].sale == earlier.accounts[i].sale }
+}
+
+// The same again, and it has no issue or sale that `earlier` hadn't.
+pub spec fn Ledger.only_settles(self, earlier: Ledger) -> Bool {
+  @keeps_terms(earlier)
     and @accounts.size == earlier.accounts.size
     and @vintages.keys() == earlier.vintages.keys()
     and every year: Year { @vintages.has(year) == earlier.vintages.has(year) }
@@ -231,7 +239,26 @@ pub spec fn canceled_in(vintages: Map<Year, Vintage>, year: Year) -> Int {
 
 spec fn keeps_accounts(was: [Account], now: [Account]) -> Bool {
   was.size <= now.size and every i in 0..was.size {
-    now[i].sale == was[i].sale and now[i].refunded >= was[i].refunded
+    keeps_contract(was[i].sale, now[i].sale) and now[i].refunded >= was[i].refunded
+  }
+}
+
+// Only the years that it accepts may differ, and it may have stopped waiting.
+spec fn keeps_contract(was: Sale, now: Sale) -> Bool {
+  now.id == was.id
+    and now.buyer == was.buyer
+    and now.year == was.year
+    and now.credits == was.credits
+    and now.price == was.price
+    and (was.if_not_replaced is :wait or now.if_not_replaced is :refund)
+}
+
+// Whether each replacement that's been added to the lots is from a year that its account accepts.
+pub spec fn replaces_as_accepted(was: [Lot], now: [Lot], accounts: [Account]) -> Bool {
+  every i in was.size..now.size {
+    if now[i].origin is :replacement(_) {
+      accounts.get(now[i].account) is some(account) and account.sale.accepts.has(now[i].year)
+    }
   }
 }
 
@@ -258,6 +285,9 @@ pub type Refusal =
   | not_accepted(Year)
   | not_refundable
   | repeated_currency
+  | not_sold
+  | still_promised(Year)
+  | not_waiting
 
 pub Refusal is Shown {
   fn text(self) -> Text {
@@ -273,6 +303,9 @@ pub Refusal is Shown {
       :not_accepted(year) => "the contract doesn't accept credits of {year}"
       :not_refundable => "the contract waits for credits, and takes no refund"
       :repeated_currency => "the currency is already recorded"
+      :not_sold => "there's no such sale"
+      :still_promised(year) => "the buyer is still promised credits of {year}"
+      :not_waiting => "the contract takes a refund, and can't begin to wait"
     }
   }
 }
@@ -428,6 +461,10 @@ internal fn Ledger.record(edit self, entry: Entry) {
     }
   }
 
+  // Only an amendment changes a sale, and it leaves every serial number as it was.
+  claim entry is :amend(..) or @keeps_terms(old self)
+  claim if entry is :amend(..) { @lots == old @lots }
+
   claim if succeeds {
     every year: Year {
       if entry is :issue(issue) and issue.year == year {
@@ -455,6 +492,7 @@ internal fn Ledger.record(edit self, entry: Entry) {
     :refund(account, credits) => @refund(account, credits)
     :currency(name) => @set_currency(name)
     :settlement(..) => {}
+    :amend(account, accepts, if_not_replaced) => @amend(account, accepts, if_not_replaced)
   }
 
   @journal.push(entry)
@@ -496,6 +534,22 @@ fn Ledger.sell(edit self, sale: Sale) {
   @accounts.push(Account { sale })
   @sale_ids.add(sale.id)
   @total_paid = total_paid
+}
+
+// A promise from a dropped year has to be released first, or it would become a replacement that the
+// buyer doesn't accept.
+fn Ledger.amend(edit self, index: Size, accepts: [Year], if_not_replaced: Fallback) {
+  edit account = @accounts.get(index) else fail Refusal.not_sold
+  if account.sale.if_not_replaced is :refund and if_not_replaced is :wait {
+    fail Refusal.not_waiting
+  }
+
+  for year, credits in account.promised {
+    if credits > 0 and not accepts.has(year) { fail Refusal.still_promised(year) }
+  }
+
+  account.sale.accepts = copy accepts
+  account.sale.if_not_replaced = if_not_replaced
 }
 
 fn Ledger.cancel(edit self, year: Year, stock: Stock, credits: Count) {

@@ -86,3 +86,32 @@ test "a promise that's taken back is owed again" {
   expect (ledger.accounts[0].promised_from(2024), ledger.accounts[0].owed) == (1, 2)
   expect ledger.record(:release(0, 2024, 2)) fails :not_promised
 }
+
+test "after an amendment, cover follows the new terms, and what was given stays" {
+  var ledger = ledger_with_debt(:wait)
+  ledger.record(:replace(0, 2022, :reserve, 1))
+  lots = copy ledger.lots
+  ledger.record(:amend(0, [2021], :refund))
+  expect ledger.accounts[0].sale == sale("a", 2021, 4, [2021], :refund)
+  expect ledger.lots == lots
+
+  expect ledger.record(:replace(0, 2022, :reserve, 1)) fails :not_accepted(2022)
+  ledger.record(:replace(0, 2021, :unsold, 1))
+  ledger.record(:refund(0, 1))
+  expect ledger.accounts[0].owed == 0
+}
+
+test "an amendment can't begin to wait, or drop a year until all its promise is released" {
+  var ledger = ledger_with_debt(:refund)
+  expect ledger.record(:amend(2, [], :refund)) fails :not_sold
+  expect ledger.record(:amend(0, [2022, 2024], :wait)) fails :not_waiting
+
+  ledger.record(:promise(0, 2024, 2))
+  for _ in 0..2 {
+    expect ledger.record(:amend(0, [2022], :refund)) fails :still_promised(2024)
+    ledger.record(:release(0, 2024, 1))
+  }
+
+  ledger.record(:amend(0, [2022], :refund))
+  expect ledger.record(:promise(0, 2024, 1)) fails :not_accepted(2024)
+}

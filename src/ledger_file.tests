@@ -12,6 +12,7 @@ fn with_every_kind_of_entry() -> Ledger {
     :refund(0, 1),
     :currency("USD"),
     :settlement("Lakeside", "March"),
+    :amend(0, [2024, 2025], :refund),
   ]
   for entry in entries { ledger.record(entry) }
   ledger
@@ -30,6 +31,11 @@ test "a file that covers a credit twice is refused" {
 test "a file with a second currency is refused" {
   edited = encode(with_every_kind_of_entry()).replace(`"USD"}`, `"USD"},{"currency":"KES"}`)
   expect decode(edited) fails BadEntry { number: 11, reason: :repeated_currency }
+}
+
+test "a file whose amendment drops a year that's still promised is refused" {
+  edited = encode(with_every_kind_of_entry()).replace("[2024,2025]", "[2025]")
+  expect decode(edited) fails BadEntry { number: 12, reason: :still_promised(2024) }
 }
 
 test "a file that's cut short or isn't a ledger is refused" {

@@ -119,7 +119,7 @@ fn expected_cover(ledger: Ledger) -> List<Text> {
   var canceled = [0, 0], replaced = [0, 0], voided = 0, promised = 0, refunded = 0
   for entry in ledger.journal {
     match entry {
-      :issue(_) | :sell(_) | :currency(_) | :settlement(..) => {}
+      :issue(_) | :sell(_) | :amend(..) | :currency(_) | :settlement(..) => {}
       :cancel(_, stock, credits) => canceled[Int(stock)] += credits
       :void(_, credits) => voided += credits
       :replace(_, _, stock, credits) => replaced[Int(stock)] += credits

@@ -392,7 +392,7 @@ fn refund_debts(edit ledger: Ledger) {
 // Every entry here is worked out from the ledger itself, so only a bug can get one refused.
 fn post(edit ledger: Ledger, entry: Entry) {
   claim ledger.follows(old ledger, entry)
-  claim entry is :issue(_) | :sell(_) or ledger.only_settles(old ledger)
+  claim entry is :issue(_) | :sell(_) | :amend(..) or ledger.only_settles(old ledger)
   claim every year: Year {
     ledger.standing(year)
       == (old ledger).standing(year) + change_in_standing(entry, (old ledger).lots, year)
