@@ -69,3 +69,12 @@ pub spec fn only_refunds(was: Ledger, now: Ledger) -> Bool {
         and every stock: Stock { now.in_stock(year, stock) == was.in_stock(year, stock) }
     }
 }
+
+// No serial number, stock or refund changed, and no sale was added.
+pub spec fn only_amends(was: Ledger, now: Ledger) -> Bool {
+  now.extends(was)
+    and now.lots == was.lots
+    and identical(now.vintages, was.vintages)
+    and now.accounts.size == was.accounts.size
+    and refunds_nothing(was, now)
+}

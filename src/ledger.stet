@@ -202,8 +202,15 @@ pub spec fn Ledger.has_just_issues(self, issues: [Issue]) -> Bool {
 
 // Whether it has each of these sales, and no other.
 pub spec fn Ledger.has_just_sales(self, sales: [Sale]) -> Bool {
-  every sale in sales { @accounts.any(account => account.sale == sale) }
-    and every account in @accounts { sales.has(account.sale) }
+  every sale in sales { @accounts.any(account => says_the_same(account.sale, sale)) }
+    and every account in @accounts { sales.any(sale => says_the_same(account.sale, sale)) }
+}
+
+// The order of the years that a sale accepts doesn't matter, and nor do repeats.
+pub spec fn says_the_same(one: Sale, other: Sale) -> Bool {
+  keeps_contract(one, other)
+    and one.if_not_replaced == other.if_not_replaced
+    and every year: Year { one.accepts.has(year) == other.accepts.has(year) }
 }
 
 pub spec fn valid_in_year(lots: [Lot], year: Int) -> Int {
@@ -312,6 +319,22 @@ pub Refusal is Shown {
 
 // This is the same for all of a buyer's sales, however the name was typed.
 pub fn Sale.buyer_key(self) -> Text { unicode.name_key(@buyer) }
+
+// Whether the two accept the same years, in whatever order and however often they list them.
+pub fn Sale.accepts_same_years(self, other: Sale) -> Bool {
+  @accepts == other.accepts or Set.of(@accepts) == Set.of(other.accepts)
+}
+
+// Whether `edited` differs from this sale only as an amendment may, if at all.
+pub fn Sale.may_become(self, edited: Sale) -> Bool {
+  (@id == edited.id and @buyer == edited.buyer and @year == edited.year)
+    and (@credits == edited.credits and @price == edited.price)
+    and (@if_not_replaced is :wait or edited.if_not_replaced is :refund)
+}
+
+pub fn Sale.is_same_as(self, other: Sale) -> Bool {
+  @may_become(other) and @if_not_replaced == other.if_not_replaced and @accepts_same_years(other)
+}
 
 pub fn Lot.size(self) -> Int { @last - @first + 1 }
 

@@ -862,3 +862,78 @@ test "over a project's life, the previewed changes are what settling then record
     }
   })
 }
+
+// Edits one sale of year two's project.
+fn edit_sale(id: Str, change: fn(edit Sale)) {
+  var project = json.decode_strict<Project>(read_file("two") else panic("year two is written"))
+  edit sold = project.sales.first_where(one => one.id == id) else panic("there's such a sale")
+  change(edit sold)
+  write_file("two", json.encode(project))
+}
+
+test "a waiting buyer who adds a future year is promised it" with scenarios {
+  with_year_two(() => {
+    edit_sale("C-1", sold => sold.accepts = [2023, 2026])
+    expect not output_of("settle two march").contains("Still owed to")
+    expect statement_lines(run_on_books("statement 3 --buyer 'Cedar Foods'")) == [
+      "Statement for Cedar Foods",
+      "Sale C-1: 1,600 bought, of 2023",
+      "confirmed 1,233 2023-004801 to 2023-006033",
+      "promised 367 from the issue for 2026",
+      "now void 2023-006034 to 2023-006400",
+      "Refund to date: 0.00 USD",
+    ]
+  })
+}
+
+test "the order of a sale's years, and any repeats, are no change" with scenarios {
+  with_year_two(() => {
+    saved = read_file("books")
+    edit_sale("A-1", sold => sold.accepts = [2024, 2023, 2024])
+    expect output_of("preview two march --changes") == "Settling would change nothing\n"
+    expect output_of("preview two march") == output_of("settle two march")
+    expect read_file("books") == saved
+  })
+}
+
+fn expect_two_refused(message: Str) {
+  saved = read_file("books")
+  for command in ["preview two march", "preview two march --changes", "settle two march"] {
+    expect run_on_books(command) == refused(message)
+    expect read_file("books") == saved
+  }
+}
+
+test "one refused change refuses the other sales' amendments too" with scenarios {
+  with_year_two(() => {
+    edit_sale("C-1", sold => sold.accepts = [2023, 2025])
+    if each(true, false) {
+      edit_sale("B-1", sold => sold.if_not_replaced = :wait)
+    } else {
+      edit_sale("B-1", sold => sold.price = 8)
+    }
+
+    expect_two_refused("the ledger's sale B-1 is missing or changed in the project")
+  })
+}
+
+test "an amended sale's debt comes before a new sale" with scenarios {
+  with_year_two(() => {
+    write_file("two", read_file("more") else panic("it's written with year two"))
+    edit_sale("C-1", sold => sold.accepts = [2023, 2025])
+    expect_two_refused("sale F-1 is refused: 2025 has only 0 credits left")
+  })
+}
+
+test "two amendments of one sale at once act as if one ran after the other" with scenarios {
+  with_year_two(() => {
+    edit_sale("C-1", sold => sold.accepts = [2023, 2025])
+    write_file("other", read_file("two") else panic("it was just written"))
+    edit_sale("C-1", sold => {
+      sold.accepts = [2023]
+      sold.if_not_replaced = :refund
+    })
+
+    check_concurrent("settle two march --ledger books", "settle other march --ledger books")
+  })
+}

@@ -2,10 +2,10 @@
 import json { Json }
 import time { Year }
 import ./cover_rules {
-  covers_all_it_can, is_awaited, owes_only_those_who_wait, promises_fit, refunds_nothing,
-  stock_is_not_awaited,
+  covers_all_it_can, is_awaited, only_amends, owes_only_those_who_wait, promises_fit,
+  refunds_nothing, stock_is_not_awaited,
 }
-import ./ledger { Issue, Ledger, Refusal, Sale }
+import ./ledger { Issue, Ledger, Refusal, Sale, replaces_as_accepted, says_the_same }
 import ./losses { lost_fairly, spared }
 import ./settlement
 import ./stoves { Credits, Name, Stoves, StovesError, Survey }
@@ -49,11 +49,13 @@ pub ProjectError is Shown {
 }
 
 // `earlier` is the ledger that the last revision left, or `Ledger.new()` for the first. Before the
-// survey is applied, new issues are entered, old debts are paid from stock, and new sales are
-// entered, in that order. If more than the currency has changed, the settlement gets a number.
+// survey is applied, sales are amended, new issues are entered, old debts are paid from stock, and
+// new sales are entered, in that order. If more than the currency has changed, the settlement gets
+// a number.
 pub fn Project.revise(self, survey: Survey, earlier: Ledger) -> Revision
     fails ProjectError | StovesError {
-  // The earlier ledger's serial numbers, contracts, refunds, issues and currency are all kept.
+  // The earlier ledger's serial numbers, refunds, issues and currency are all kept, and so are its
+  // contracts, except as they may be amended.
   claim if succeeds { result.ledger.extends(earlier) }
 
   // No entry is added to an earlier settlement.
@@ -66,6 +68,11 @@ pub fn Project.revise(self, survey: Survey, earlier: Ledger) -> Revision
   // The ledger holds the project's issues and sales, and no others.
   claim if succeeds { result.ledger.has_just_issues(@issues) }
   claim if succeeds { result.ledger.has_just_sales(@sales) }
+
+  // Amendments come first, so nobody is given a year that they drop in the same settlement.
+  claim if succeeds {
+    replaces_as_accepted(earlier.lots, result.ledger.lots, result.ledger.accounts)
+  }
 
   // No sale is entered from a year that a buyer who is owed credits at that moment accepts. Such a
   // year has nothing unsold, so the ledger refuses the sale.
@@ -110,10 +117,11 @@ pub fn Project.revise(self, survey: Survey, earlier: Ledger) -> Revision
 
   var ledger = copy earlier
   enter_currency(edit ledger, @currency)
-  spec priced = ledger
+  enter_amendments(edit ledger, @sales)
+  spec amended = ledger
   enter_issues(edit ledger, @issues)
   spec issued = ledger
-  proof losses.spared_twice(earlier, priced, issued)
+  proof losses.spared_twice(earlier, amended, issued)
   settlement.replace_from_stock(edit ledger)
   spec repaid = ledger
   proof losses.spared_twice(earlier, issued, repaid)
@@ -157,8 +165,24 @@ fn enter_currency(edit ledger: Ledger, currency: Name) {
   }
 }
 
+// Any other change to a sale is left for `enter_sales` to refuse, and so is a repeated one.
+fn enter_amendments(edit ledger: Ledger, sales: [Sale]) {
+  // An amendment never takes back a serial number or a refund.
+  claim only_amends(old ledger, ledger)
+
+  var unmatched = Map<Text, Size>()
+  for index, account in ledger.accounts { unmatched[account.sale.id] = index }
+  for sale in sales {
+    index = unmatched.swap_remove(sale.id) else continue
+    entered = ledger.accounts[index].sale
+    if entered.may_become(sale) and not entered.is_same_as(sale) {
+      settlement.amend(edit ledger, index, sale)
+    }
+  }
+}
+
 fn enter_issues(edit ledger: Ledger, issues: [Issue]) {
-  claim ledger.extends(old ledger) and refunds_nothing(old ledger, ledger)
+  claim ledger.keeps_terms(old ledger) and refunds_nothing(old ledger, ledger)
   claim every year: Year { spared(old ledger, ledger, year) }
   claim if succeeds { ledger.has_just_issues(issues) }
   claim if succeeds {
@@ -170,7 +194,7 @@ fn enter_issues(edit ledger: Ledger, issues: [Issue]) {
   var unmatched =
     Map<Year, Issue>.of(ledger.vintages.values(), kept => (kept.issue.year, kept.issue))
   for at, issue in issues {
-    invariant ledger.extends(old ledger) and refunds_nothing(old ledger, ledger)
+    invariant ledger.keeps_terms(old ledger) and refunds_nothing(old ledger, ledger)
     invariant every year: Year { spared(old ledger, ledger, year) }
     invariant every year: Year {
       if unmatched.get(year) is some(kept) { (old ledger).vintages.get(year)?.issue == kept }
@@ -208,7 +232,7 @@ fn enter_issues(edit ledger: Ledger, issues: [Issue]) {
 fn enter_sales(edit ledger: Ledger, sales: [Sale]) {
   proved require stock_is_not_awaited(ledger)
 
-  claim ledger.extends(old ledger) and refunds_nothing(old ledger, ledger)
+  claim ledger.keeps_terms(old ledger) and refunds_nothing(old ledger, ledger)
   claim every year: Year { spared(old ledger, ledger, year) }
   claim if succeeds { ledger.has_just_sales(sales) }
   claim every year: Year {
@@ -219,7 +243,7 @@ fn enter_sales(edit ledger: Ledger, sales: [Sale]) {
   var unmatched = Map<Text, Sale>.of(ledger.accounts, account => (account.sale.id, account.sale))
   for at, sale in sales {
     invariant stock_is_not_awaited(ledger)
-    invariant ledger.extends(old ledger) and refunds_nothing(old ledger, ledger)
+    invariant ledger.keeps_terms(old ledger) and refunds_nothing(old ledger, ledger)
     invariant every year: Year { spared(old ledger, ledger, year) }
     invariant every year: Year {
       ledger.vintages.has(year) == (old ledger).vintages.has(year)
@@ -232,13 +256,17 @@ fn enter_sales(edit ledger: Ledger, sales: [Sale]) {
       }
     }
 
-    invariant every done in sales[..at] { ledger.accounts.any(account => account.sale == done) }
+    invariant every done in sales[..at] {
+      ledger.accounts.any(account => says_the_same(account.sale, done))
+    }
+
     invariant every account in ledger.accounts {
-      unmatched.get(account.sale.id) == account.sale or sales.has(account.sale)
+      unmatched.get(account.sale.id) == account.sale
+        or sales.any(one => says_the_same(account.sale, one))
     }
 
     if unmatched.swap_remove(sale.id) is some(entered) {
-      if entered != sale { fail ProjectError.changed_sale(sale.id) }
+      if not entered.is_same_as(sale) { fail ProjectError.changed_sale(sale.id) }
     } else {
       spec before = ledger
       ledger.record(:sell(sale)) catch reason { fail ProjectError.bad_sale(sale.id, reason) }

@@ -72,7 +72,7 @@ test "a project can't rewrite what the ledger has" {
   Project { issues, sales, .. } = first_project()
   expect refusal(project_of(each([], [issue(2021, 91, reserve: 10)]), sales))
     == "the ledger's issue for 2021 is missing or changed in the project"
-  expect refusal(project_of(issues, each([], [sale("a", 2021, 80, [2023])])))
+  expect refusal(project_of(issues, each([], [sale("a", 2021, 79, [2022])])))
     == "the ledger's sale a is missing or changed in the project"
 }
 
@@ -83,6 +83,63 @@ test "a project that contradicts itself is refused" {
   expect refusal(project_of(issues, sales + sales)) == "sale a is refused: there's already a sale a"
   expect refusal(project_of(issues, sales, [2021]))
     == "2021 is issued, so it can't be a future year"
+}
+
+test "a change that isn't an amendment is refused, even along with one that is" {
+  amended = sale("a", 2021, 80, each([2022], [2022, 2023]))
+  changed = each(
+    Sale { ..amended, buyer: "A" },
+    Sale { ..amended, year: 2022 },
+    Sale { ..amended, credits: 81 },
+    Sale { ..amended, price: 2.51 },
+    Sale { ..amended, if_not_replaced: :wait },
+  )
+  expect refusal(Project { ..first_project(), sales: [changed] })
+    == "the ledger's sale a is missing or changed in the project"
+}
+
+test "a sale can't be listed on both its old terms and its new ones" {
+  both = first_project().sales + [sale("a", 2021, 80, [2023])]
+  expect refusal(Project { ..first_project(), sales: each(both, both.reversed()) })
+    == "sale a is refused: there's already a sale a"
+}
+
+// What a settlement enters after its names, if it follows the first and has the same survey.
+fn entries_after_first(project: Project) -> List<Entry> {
+  journal = project.revise(survey([50, 40, 40]), first_ledger()).ledger.journal
+  copy journal[first_ledger().journal.size + 1..]
+}
+
+test "a promise stands if its year is still accepted, even though another is in stock" {
+  issues = first_project().issues + [issue(2023, 40)]
+  expect entries_after_first(project_of(issues, [sale("a", 2021, 80, [2022, 2023])], [2022]))
+    == [:amend(0, [2022, 2023], :refund), :issue(issue(2023, 40))]
+}
+
+test "a promise from a dropped year is covered afresh" {
+  moved = project_of(first_project().issues, [sale("a", 2021, 80, [2023])], [2022, 2023])
+  expect entries_after_first(moved)
+    == [:release(0, 2022, 30), :amend(0, [2023], :refund), :promise(0, 2023, 30)]
+}
+
+test "a promise isn't kept if its year is dropped in the settlement that issues it" {
+  issues = first_project().issues + [issue(2022, 40)]
+  expect entries_after_first(project_of(issues, [sale("a", 2021, 80)]))
+    == [:release(0, 2022, 30), :amend(0, [], :refund), :issue(issue(2022, 40)), :refund(0, 30)]
+}
+
+test "what a dropped promise leaves owed comes before a new sale" {
+  issues = first_project().issues + [issue(2023, 40)]
+  greedy = project_of(issues, [sale("b", 2023, 11), sale("a", 2021, 80, [2023])], [2022])
+  expect entries_after_first(greedy) fails ProjectError.bad_sale("b", :out_of_stock(2023, 10))
+}
+
+test "putting the old terms back is another amendment, and undoes no refund" {
+  dropped = Project { ..first_project(), sales: [sale("a", 2021, 80)] }
+  refunded = dropped.revise(survey([50, 40]), first_ledger()).ledger
+  expect refunded.accounts[0].refunded == 30
+  expect first_project().revise(survey([50, 40]), refunded).ledger.journal
+    == refunded.journal + [Entry.settlement("Test", "test"), :amend(0, [2022], :refund)]
 }
 
 test "over a project's life, nobody goes without while credits that they accept are free" (

@@ -1,10 +1,10 @@
 // Decides which credits to withdraw and how to cover them, and enters that in the ledger.
 import time { Year }
 import ./cover_rules {
-  covers_all_it_can, free_in, only_refunds, owes_only_those_who_wait, promises_fit, refunds_nothing,
-  stock_is_not_awaited,
+  covers_all_it_can, free_in, only_amends, only_refunds, owes_only_those_who_wait, promises_fit,
+  refunds_nothing, stock_is_not_awaited,
 }
-import ./ledger { Entry, Ledger, Stock, change_in_standing }
+import ./ledger { Entry, Ledger, Sale, Stock, change_in_standing }
 import ./losses {
   lost_by_lot, lost_fairly, lost_in_proportion, lost_in_year, spared, stock_went_first,
   voids_nothing, withdraws_nothing,
@@ -81,6 +81,20 @@ fn cover_buyers(edit ledger: Ledger, forecast: Map<Year, Credits>) {
   trim_promises(edit ledger, forecast)
   cover_debts(edit ledger, forecast)
   refund_debts(edit ledger)
+}
+
+// Puts an account on the terms of `edited`. What it was promised from a year that it no longer
+// accepts is owed again.
+pub fn amend(edit ledger: Ledger, account: Size, edited: Sale) {
+  claim only_amends(old ledger, ledger)
+
+  for year, credits in copy ledger.accounts[account].promised {
+    if credits > 0 and not edited.accepts.has(year) {
+      post(edit ledger, :release(account, year, credits))
+    }
+  }
+
+  post(edit ledger, :amend(account, edited.accepts, edited.if_not_replaced))
 }
 
 // Turns the promises for a year that has just been issued into serial numbers. If the issue is too
