@@ -62,6 +62,8 @@ pub type Settlement = archive.Settlement
 pub type Notice = notice.Notice
 pub type BuyerNotice = notice.BuyerNotice
 pub type SaleNotice = notice.SaleNotice
+pub type Amendment = notice.Amendment
+pub type YearsChange = notice.YearsChange
 pub type Run = notice.Run
 pub type Given = notice.Given
 pub type How = notice.How

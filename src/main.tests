@@ -937,3 +937,129 @@ test "two amendments of one sale at once act as if one ran after the other" with
     check_concurrent("settle two march --ledger books", "settle other march --ledger books")
   })
 }
+
+const third_notice: Str = """
+  Lakeside Clean Cooking
+  Changes in settlement 3, after the survey: March 2026
+
+  Total refund to pay: 0.00 USD
+
+  Notice for Cedar Foods
+    Sale C-1
+      amended          accepts 2023, 2025 (was 2023)
+      replaced    233  2025-003714 to 2025-003946, from unsold stock
+      replaced    134  2025-003947 to 2025-004080, from the reserve
+      still owed    0  was 367
+    Refund to pay: 0.00 USD
+
+  """
+
+// Notices 1 and 2, and Cedar's statements after them, as text and as JSON.
+fn earlier_papers() -> List<Text> {
+  cedar = "--buyer 'Cedar Foods'"
+  commands: List<Text> = ["notice 1", "notice 2", "statement 1 {cedar}", "statement 2 {cedar}"]
+  commands.map(command => output_of(command) + output_of("{command} --json"))
+}
+
+test "a waiting buyer who adds a year that's in stock is served, and the past stays as it was"
+    with scenarios {
+  with_year_two(() => {
+    earlier = earlier_papers()
+    expect not earlier.any(text => text.contains("amended"))
+    edit_sale("C-1", sold => sold.accepts = [2025, 2023])
+    expect output_of("preview two march --changes") == marked(third_notice)
+
+    _ = output_of("settle two march")
+    expect output_of("notice 3") == third_notice
+    expect earlier_papers() == earlier
+
+    saved = read_file("books")
+    _ = output_of("settle two march")
+    expect read_file("books") == saved
+  })
+}
+
+test "a buyer who stops waiting is refunded" with scenarios {
+  with_year_two(() => {
+    edit_sale("C-1", sold => sold.if_not_replaced = :refund)
+    _ = output_of("settle two march")
+    expect output_of("notice 3").lines()[3..] == [
+      "Total refund to pay: 2,569.00 USD",
+      "",
+      "Notice for Cedar Foods",
+      "  Sale C-1",
+      "    amended          no longer waits",
+      "    refunded    367  2,569.00 USD",
+      "    still owed    0  was 367",
+      "  Refund to pay: 2,569.00 USD",
+    ]
+  })
+}
+
+test "one who also adds a year is given that instead" with scenarios {
+  with_year_two(() => {
+    edit_sale("C-1", sold => sold.if_not_replaced = :refund)
+    edit_sale("C-1", sold => sold.accepts = [2023, 2025])
+    _ = output_of("settle two march")
+    expect output_of("notice 3")
+      == third_notice.replace("(was 2023)\n", "(was 2023)\n    amended          no longer waits\n")
+
+    told = json.parse(output_of("notice 3 --buyer 'Cedar Foods' --json"))
+    expect told.at("sales").item(0).at("amended").json().words().list().join("")
+      == `{"accepts":{"before":[2023],"after":[2023,2025]},"no_longer_waits":true}`
+  })
+}
+
+test "an amendment that moves no credit gets a number, and undoes no refund" with scenarios {
+  with_year_two(() => {
+    edit_sale("B-1", sold => sold.accepts = [2022, 2023, 2025])
+    previewed = output_of("preview two march")
+    expect previewed == marked(output_of("settle two march"))
+    expect output_of("notice 3").lines()[3..] == [
+      "Total refund to pay: 0.00 USD",
+      "",
+      "Notice for Birch Bank",
+      "  Sale B-1",
+      "    amended    accepts 2022, 2023, 2025 (was 2022, 2023)",
+      "  Refund to pay: 0.00 USD",
+    ]
+
+    statement = output_of("statement 3 --buyer 'Birch Bank'")
+    expect statement.contains("refunded     152  1,368.00 USD")
+    expect statement == output_of("statement 2 --buyer 'Birch Bank'")
+    expect output_of("history").lines().last()?.words().list().join(" ")
+      == "3 March 2026 0 0 0 0.00 USD"
+  })
+}
+
+test "a buyer who drops every year is refunded what the same settlement voids" with scenarios {
+  with_year_one(() => {
+    edit_sale("D-1", sold => sold.accepts = [])
+    _ = output_of("settle two march")
+    expect output_of("notice 2").lines().has("Total refund to pay: 2,422.00 USD")
+    expect output_of("notice 2 --buyer 'Dune Travel'").lines()[4..] == [
+      "  Sale D-1",
+      "    amended        accepts none (was 2025)",
+      "    now void  235  2024-004766 to 2024-005000",
+      "    refunded  235  1,410.00 USD",
+      "  Refund to pay: 1,410.00 USD",
+    ]
+  })
+}
+
+test "a buyer who drops a year loses its promise, and keeps its serial numbers" with scenarios {
+  with_year_one(() => {
+    edit_sale("A-2", sold => sold.accepts = [])
+    write_file("survey", example_survey.replace("0.4]", "0.4, 0.3]"))
+    _ = output_of("settle two survey")
+    expect output_of("notice 2 --buyer 'Alder Air'").lines()[4..] == [
+      "  Sale A-2",
+      "    amended        accepts none (was 2024, 2025)",
+      "    promised    0  from the issue for 2025, was 333",
+      "    refunded  333  2,414.25 USD",
+      "  Refund to pay: 2,414.25 USD",
+    ]
+    expect statement_lines(run_on_books("statement 2 --buyer 'Alder Air'"))
+      .has("replaced 300 2024-005591 to 2024-005890, from the reserve")
+  })
+}

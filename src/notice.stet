@@ -5,7 +5,7 @@ import json { Json }
 import time { Year }
 import unicode
 import ./archive { ArchiveError, Settlement }
-import ./ledger { Account, Issue, Ledger, Lot, Money, canceled_in }
+import ./ledger { Account, Issue, Ledger, Lot, Money, Sale, canceled_in }
 
 // Unless it's `settled`, its figures and serial numbers aren't saved, and may change. `canceled`
 // has a run for each year that lost stock, and `buyers` leaves out those with nothing to show.
@@ -36,9 +36,11 @@ pub data BuyerNotice {
 pub Notice is Json
 pub BuyerNotice is Json
 
-// A serial number can be both `given` and `voided`. `owed` is none if it didn't change.
+// A serial number can be both `given` and `voided`. `amended` is none if the terms didn't change,
+// and `owed` if the debt didn't.
 pub data SaleNotice {
   id: Text,
+  amended: Amendment? = none,
   given: List<Given>,
   voided: List<Run>,
   promises: List<PromiseChange>,
@@ -46,6 +48,10 @@ pub data SaleNotice {
   refund: Money,
   owed: DebtChange?,
 }
+
+// `accepts` is none if the years didn't change. They're listed in order, once each.
+pub data Amendment { accepts: YearsChange?, no_longer_waits: Bool }
+pub data YearsChange { before: List<Year>, after: List<Year> }
 
 pub data Run { year: Year, first: Int, last: Int }
 pub data Given { year: Year, first: Int, last: Int, how: How }
@@ -284,6 +290,7 @@ fn describe_change(was: Account, now: Account, given: [Given], voided: [Run]) ->
   refunded = now.refunded - was.refunded
   SaleNotice {
     id: now.sale.id,
+    amended: amendment(was.sale, now.sale),
     given: copy given,
     voided: copy voided,
     promises: promises.filter(one => one.before != one.after).sorted_by(one => one.year),
@@ -297,8 +304,23 @@ fn describe_change(was: Account, now: Account, given: [Given], voided: [Run]) ->
   }
 }
 
+fn amendment(was: Sale, now: Sale) -> Amendment? {
+  claim compares_terms(result, was, now)
+
+  no_longer_waits = was.if_not_replaced is :wait and now.if_not_replaced is :refund
+  if not was.accepts_same_years(now) {
+    accepts = YearsChange { before: in_order(was.accepts), after: in_order(now.accepts) }
+    return Amendment { accepts, no_longer_waits }
+  }
+
+  if no_longer_waits { Amendment { accepts: none, no_longer_waits } } else { none }
+}
+
+fn in_order(years: [Year]) -> List<Year> { Set.of(years).keys().sorted() }
+
 fn SaleNotice.is_empty(self) -> Bool {
-  @given.is_empty()
+  @amended is none
+    and @given.is_empty()
     and @voided.is_empty()
     and @promises.is_empty()
     and @refunded == 0

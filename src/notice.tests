@@ -56,6 +56,17 @@ test "promises and debts show only the net change" {
   ]
 }
 
+test "an amendment lists the years in order and once each, however the contract has them" {
+  books = ledger_of([issue(2021, 9)], [sale("a", 2021, 9, [2024, 2022, 2024])])
+  amended = second_settlement(books, [:amend(0, [2025, 2023, 2023], :refund)])
+  expect Notice.new(amended).buyers[0].sales[0].amended == Amendment {
+    accepts: YearsChange { before: [2022, 2024], after: [2023, 2025] },
+    no_longer_waits: false,
+  }
+
+  expect Notice.new(second_settlement(books, [:amend(0, [2022, 2024], :refund)])).buyers == []
+}
+
 fn notices(books: Ledger) -> List<Notice> {
   archive.summaries(books).map(summary => Notice.new(Settlement.recorded(books, summary.number)))
 }

@@ -1,5 +1,6 @@
 // Reports, statements, notices and the history as text, for people to read.
 import printf { replace_control_chars }
+import time { Year }
 import unicode { Align }
 import ./archive { Settlement, Summary }
 import ./ledger { Money }
@@ -202,6 +203,15 @@ fn notice_body(told: BuyerNotice) -> Text {
 
 fn change_rows(sale: SaleNotice, currency: Str) -> List<List<Text>> {
   var rows = List<List<Text>>()
+  if sale.amended is some(amended) {
+    if amended.accepts is some(years) {
+      detail = "accepts {year_list(years.after)} (was {year_list(years.before)})"
+      rows.push(["    amended", "", detail])
+    }
+
+    if amended.no_longer_waits { rows.push(["    amended", "", "no longer waits"]) }
+  }
+
   for run in sale.given {
     credits = run.last - run.first + 1
     range = serials(run.year, run.first, run.last)
@@ -234,6 +244,10 @@ fn change_rows(sale: SaleNotice, currency: Str) -> List<List<Text>> {
 
 fn item(label: Str, credits: Int, detail: Str) -> List<Text> {
   ["    {label}", credits.with_commas(), detail]
+}
+
+fn year_list(years: [Year]) -> Text {
+  if years.is_empty() { "none" } else { years.map(year => "{year}").join(", ") }
 }
 
 fn serials(year: Int, first: Int, last: Int) -> Text {

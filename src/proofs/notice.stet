@@ -41,9 +41,28 @@ spec fn are_voided(runs: [Run], was: [Lot], now: [Lot], account: Int) -> Bool {
   }
 }
 
-// Whether `told` has the difference between an account's figures as they were and as they are.
+spec fn have_same_years(one: [Year], other: [Year]) -> Bool {
+  every year: Year { one.has(year) == other.has(year) }
+}
+
+// Whether `told` has the difference between a sale's terms as they were and as they are.
+spec fn compares_terms(told: Amendment?, was: Sale, now: Sale) -> Bool {
+  stopped_waiting = was.if_not_replaced is :wait and now.if_not_replaced is :refund
+  amended = told else return have_same_years(was.accepts, now.accepts) and not stopped_waiting
+  amended.no_longer_waits == stopped_waiting
+    and if amended.accepts is some(years) {
+      not have_same_years(was.accepts, now.accepts)
+        and have_same_years(years.before, was.accepts)
+        and have_same_years(years.after, now.accepts)
+    } else {
+      have_same_years(was.accepts, now.accepts) and stopped_waiting
+    }
+}
+
+// Whether `told` has the difference between an account as it was and as it is.
 spec fn compares(told: SaleNotice, was: Account, now: Account) -> Bool {
   told.id == now.sale.id
+    and compares_terms(told.amended, was.sale, now.sale)
     and told.refunded == now.refunded - was.refunded
     and told.refund.units == now.sale.price.units * told.refunded
     and if told.owed is some(debt) {
@@ -75,6 +94,7 @@ spec fn is_unchanged(settlement: Settlement, index: Int) -> Bool {
   now = settlement.after.accounts.get(index) else return false
   was = settlement.before.accounts.get(index) else Account { sale: now.sale }
   (was.refunded == now.refunded and was.owed == now.owed)
+    and compares_terms(none, was.sale, now.sale)
     and every year: Year {
       (was.promised.get(year) else 0) == (now.promised.get(year) else 0)
     }
