@@ -1,6 +1,6 @@
 // However a buyer's credits were split among sales, the buyer bears just their part of a shortfall.
 import time { Year }
-import ./histories { history, years }
+import ./histories { Step, history, years }
 import ./ledger { Account, Ledger, Lot, Sale }
 import ./project { Project }
 import ./samples { issue, project_of, sale, survey }
@@ -53,9 +53,14 @@ fn lots_by_buyer(ledger: Ledger, year: Year, figure: fn(Lot) -> Int) -> List<Int
   )
 }
 
-fn promises_by_buyer(ledger: Ledger, year: Year) -> List<Int> {
+// The accounts whose promises from a year aren't given up by the step's amendments.
+fn still_accepting(step: Step, year: Year) -> List<Account> {
+  step.before.accounts.filter(one => step.terms_of(one.sale.id).accepts.has(year))
+}
+
+fn promises_by_buyer(accounts: [Account], year: Year) -> List<Int> {
   buyers.map(buyer => {
-    ledger.accounts.filter(one => buyer_of(one) == buyer).sum(one => Int(one.promised_from(year)))
+    accounts.filter(one => buyer_of(one) == buyer).sum(one => Int(one.promised_from(year)))
   })
 }
 
@@ -86,12 +91,12 @@ test "over a project's life, each buyer keeps their part of a promise, to within
   for step in history(seed) + history(seed, is_retail: true) {
     after = step.revision.ledger
     for year in years {
-      promised = promises_by_buyer(step.before, year)
+      promised = promises_by_buyer(still_accepting(step, year), year)
       if after.vintages.get(year) is some(vintage) {
         if vintage.issue.credits >= promised.sum() { continue }
         expect_in_proportion(promised, lots_by_buyer(after, year, lot => lot.size()))
       } else if step.forecast(year) < promised.sum() {
-        expect_in_proportion(promised, promises_by_buyer(after, year))
+        expect_in_proportion(promised, promises_by_buyer(after.accounts, year))
       }
     }
   }

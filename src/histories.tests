@@ -1,5 +1,5 @@
-// Draws a project's life: between surveys it gains issues and sales, and changes its future years.
-// Every survey goes through `Project.revise`.
+// Draws a project's life: between surveys it gains issues and sales, amends some sales, and changes
+// its future years. Every survey goes through `Project.revise`.
 import random
 import time { Year }
 import ./ledger { Ledger, Price, Sale }
@@ -36,6 +36,7 @@ pub fn history(
   var steps = List<Step>()
   project.stoves.batches[0].stoves *= scale
   for _ in 0..6 {
+    if rng.below(2) == 0 { amend_sales(edit project, edit rng) }
     add_issues(edit project, edit rng, scale)
     add_sales(edit project, edit rng, books, is_retail)
     unissued = years.filter(year => not project.issues.any(issued => issued.year == year))
@@ -58,6 +59,15 @@ pub fn history(
   steps
 }
 
+fn amend_sales(edit project: Project, edit rng: random.Rng) {
+  for edit sold in project.sales {
+    if rng.below(6) == 0 { sold.accepts.push(years[rng.below(years.size)]) }
+    if rng.below(6) == 0 { sold.accepts.retain(_ => rng.below(2) == 0) }
+    if rng.below(8) == 0 { sold.if_not_replaced = :refund }
+    rng.shuffle(edit sold.accepts)
+  }
+}
+
 fn add_issues(edit project: Project, edit rng: random.Rng, scale: Size) {
   for year in years {
     if project.issues.any(issued => issued.year == year) or rng.below(3) > 0 { continue }
@@ -69,7 +79,7 @@ fn add_issues(edit project: Project, edit rng: random.Rng, scale: Size) {
 }
 
 fn add_sales(edit project: Project, edit rng: random.Rng, books: Ledger, is_retail: Bool) {
-  var unsold = unsold_after_debts(books, project.issues)
+  var unsold = unsold_after_debts(books, project)
   for _ in 0..rng.below(if is_retail { 60 } else { 12 }) {
     year = years[rng.below(years.size)]
     edit left = unsold.get(year) else panic("one of the years")
@@ -94,13 +104,18 @@ fn add_sales(edit project: Project, edit rng: random.Rng, books: Ledger, is_reta
 
 // The most that one more sale could have of a year, once promises and old debts are met.
 pub fn left_to_sell(project: Project, books: Ledger, year: Year) -> Int {
-  unsold = unsold_after_debts(books, project.issues).get(year) else panic("one of the years")
+  unsold = unsold_after_debts(books, project).get(year) else panic("one of the years")
   unsold
     - new_sales(project, books).filter(sold => sold.year == year).sum(sold => Int(sold.credits))
 }
 
 pub fn new_sales(project: Project, books: Ledger) -> List<Sale> {
   project.sales.filter(sold => not books.accounts.any(account => account.sale.id == sold.id))
+}
+
+// The sale as the project has it now.
+pub fn Step.terms_of(self, id: Str) -> Sale {
+  @project.sales.first_where(sold => sold.id == id) else panic("no sale leaves the project")
 }
 
 pub fn promised_from(books: Ledger, year: Year) -> Int {

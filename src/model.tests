@@ -2,7 +2,8 @@
 // with the library, so keep it from calling the library's helpers.
 import time { Year }
 import ./histories { Step, history, new_sales, years }
-import ./ledger { Account, Issue, Ledger, Lot, Origin, Stock }
+import ./ledger { Account, Issue, Ledger, Lot, Origin, Sale, Stock }
+import ./project { Project }
 
 // Where a credit can come from. With no stock, it's a future issue.
 type Source = (Year, Stock?)
@@ -59,6 +60,20 @@ fn Books.promises(self, year: Year) -> List<Int> {
   @accounts.map(account => Int(account.promised.get(year) else 0))
 }
 
+fn Books.amend(edit self, sales: [Sale]) {
+  for edit account in @accounts {
+    edited = sales.first_where(sale => sale.id == account.sale.id) else panic("no sale is dropped")
+    if edited.if_not_replaced != account.sale.if_not_replaced
+        or years.any(year => edited.accepts.has(year) != account.sale.accepts.has(year)) {
+      account.sale = edited
+    }
+
+    for year in years.filter(one => not edited.accepts.has(one)) {
+      account.owed += account.promised.swap_remove(year) else 0
+    }
+  }
+}
+
 fn Books.issue(edit self, issue: Issue) {
   year = issue.year
   @free[(year, Stock.unsold)] = issue.credits - issue.reserve
@@ -95,9 +110,10 @@ fn Books.forecast(edit self, year: Year, expected: Int) {
   }
 }
 
-fn books_with_issues(before: Ledger, issues: [Issue]) -> Books {
+fn books_with_issues(before: Ledger, project: Project) -> Books {
   var books = Books { free: Map(), lots: before.lots, accounts: before.accounts }
-  for issue in issues {
+  books.amend(project.sales)
+  for issue in project.issues {
     if before.vintages.get(issue.year) is some(vintage) {
       books.free[(issue.year, Stock.unsold)] = vintage.unsold
       books.free[(issue.year, Stock.reserve)] = vintage.reserve
@@ -112,8 +128,8 @@ fn books_with_issues(before: Ledger, issues: [Issue]) -> Books {
 fn in_every_year(stock: Stock) -> List<Source> { years.map(year => (year, stock)) }
 
 // What new sales can have of each year, once the promises are kept and the old debts are paid.
-pub fn unsold_after_debts(before: Ledger, issues: [Issue]) -> Map<Year, Int> {
-  books = books_with_issues(before, issues)
+pub fn unsold_after_debts(before: Ledger, project: Project) -> Map<Year, Int> {
+  books = books_with_issues(before, project)
   sources = in_every_year(:unsold)
   var left = Map<Year, Int>(), earlier = 0
   for at, source in sources {
@@ -138,7 +154,7 @@ fn Books.pay_old_debts_as(edit self, lots: [Lot]) {
 }
 
 fn books_before_cover(step: Step) -> Books {
-  var books = books_with_issues(step.before, step.project.issues)
+  var books = books_with_issues(step.before, step.project)
   books.pay_old_debts_as(step.revision.ledger.lots)
   for sale in new_sales(step.project, step.before) {
     credits = books.draw((sale.year, Stock.unsold), sale.credits)

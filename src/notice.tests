@@ -109,7 +109,7 @@ fn Kept.add(edit self, told: SaleNotice) {
 
   @refunded += told.refunded
   @refund += told.refund
-  expect self != was
+  expect self != was or told.amended is not none
 }
 
 fn stated(told: SaleStatement) -> Kept {

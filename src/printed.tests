@@ -1,7 +1,7 @@
 // These tests read the printed text, over drawn histories. What they expect comes from the ledger,
 // and not from a Report or a Statement.
 import ./histories { Step, history, promised_from, years }
-import ./ledger { Account, Ledger, Lot, Origin }
+import ./ledger { Account, Ledger, Lot, Origin, Sale }
 
 // The second history has counts with commas, and serial numbers of more than six digits.
 fn small_and_large(seed: u64) -> List<Step> { history(seed) + history(seed, scale: 40_009) }
@@ -188,5 +188,36 @@ test "no printed serial number reaches two buyers, vanishes or comes back from b
     for year in years {
       expect listed.difference(void).count(serial => serial.0 == year) <= step.earned_in(year)
     }
+  }
+}
+
+fn expected_years_of(sale: Sale) -> Text {
+  accepted = years.filter(year => sale.accepts.has(year)).map(year => "{year}")
+  if accepted.is_empty() { "none" } else { accepted.join(", ") }
+}
+
+fn expected_amendment(was: Sale, now: Sale) -> List<Text> {
+  var lines = List<Text>()
+  (before, after) = (expected_years_of(was), expected_years_of(now))
+  if before != after { lines.push("amended accepts {after} (was {before})") }
+  if was.if_not_replaced != now.if_not_replaced { lines.push("amended no longer waits") }
+  lines
+}
+
+test "in a printed notice, a sale begins with just how the project amended it" (seed: u64) {
+  for step in history(seed) {
+    planned = Settlement.preview(step.project, step.survey, step.before)
+    lines = planned.map(one => unpadded(whole_notice(Notice.new(one)))) else []
+    var amended = 0
+    for account in step.before.accounts {
+      expected = expected_amendment(account.sale, step.terms_of(account.sale.id))
+      if expected.is_empty() { continue }
+
+      start = lines.find("Sale {account.sale.id}") else panic("an amended sale is listed")
+      expect lines[start + 1..].first_items(expected.size) == expected
+      amended += expected.size
+    }
+
+    expect lines.count(printed => printed.starts_with("amended")) == amended
   }
 }

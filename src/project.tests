@@ -160,6 +160,34 @@ test "over a project's life, nobody goes without while credits that they accept 
   }
 }
 
+test "over a project's life, nobody is given or left promised a year that the project rules out" (
+  seed: u64,
+) {
+  for step in history(seed) {
+    after = step.revision.ledger
+    for lot in after.lots[step.before.lots.size..].filter(one => one.origin is not :purchase) {
+      expect step.terms_of(after.accounts[lot.account].sale.id).accepts.has(lot.year)
+    }
+
+    for account in after.accounts {
+      accepted = step.terms_of(account.sale.id).accepts
+      expect years.all(year => accepted.has(year) or account.promised_from(year) == 0)
+    }
+  }
+}
+
+test "over a project's life, amending alone takes back no serial number and no refund" (seed: u64) {
+  steps = history(seed)
+  for at in 1..steps.size {
+    earlier = steps[at - 1]
+    was = earlier.revision.ledger
+    sales = earlier.project.sales.map(sold => steps[at].terms_of(sold.id))
+    now = Project { ..earlier.project, sales }.revise(earlier.survey, was).ledger
+    expect now.lots[..was.lots.size] == was.lots
+    for index, account in was.accounts { expect now.accounts[index].refunded >= account.refunded }
+  }
+}
+
 test "over a project's life, promises stay within the forecast" (seed: u64) {
   for step in history(seed) {
     for year in years {
@@ -258,4 +286,22 @@ test "and in some of them, a new sale is of a year that an old debt accepts" {
     awaited = step.before.accounts.filter(one => one.owed > 0).flat_map(one => one.sale.accepts)
     new_sales(step.project, step.before).any(sold => awaited.has(sold.year))
   })
+}
+
+test "and amendments drop years that were promised or given, and end waits that were owed" {
+  var promised = 0, given = 0, owed = 0
+  for step in List.filled_by(20, seed => history(u64(seed))).flat_map(life => life) {
+    for index, account in step.before.accounts {
+      terms = step.terms_of(account.sale.id)
+      dropped = account.sale.accepts.filter(year => not terms.accepts.has(year))
+      promised += dropped.count(year => account.promised_from(year) > 0)
+      given += step.before.lots.count(lot => {
+        lot.account == index and lot.origin is not :purchase and dropped.has(lot.year)
+      })
+
+      if account.owed > 0 and terms.if_not_replaced is :refund { owed += 1 }
+    }
+  }
+
+  for times in [promised, given, owed] { expect times > 0 }
 }
