@@ -41,3 +41,13 @@ cmp before.json ledger.json
 cmp report.txt again.txt
 "$PROGRAM" preview project.json second.json --ledger ledger.json > preview.txt
 cmp report.txt preview.txt
+
+# Every sale stops waiting, and swaps its first year for 2027.
+sed 's/"wait"/"refund"/g; s/"accepts": \[[0-9]*,/"accepts": [2027,/g' project.json > amended.json
+"$PROGRAM" preview amended.json second.json --ledger ledger.json --changes > previewed.txt
+"$PROGRAM" settle amended.json second.json --ledger ledger.json > report.txt
+test "$(grep -c '^    still owed' report.txt)" = 0
+"$PROGRAM" notice 3 --ledger ledger.json > notice.txt
+sed 3d previewed.txt | cmp notice.txt -
+test "$(grep -c '^    amended  *no longer waits$' notice.txt)" = 33334
+grep -q '^    amended  *accepts ' notice.txt
