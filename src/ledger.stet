@@ -208,6 +208,7 @@ pub spec fn Ledger.has_just_sales(self, sales: [Sale]) -> Bool {
 
 // The order of the years that a sale accepts doesn't matter, and nor do repeats.
 pub spec fn says_the_same(one: Sale, other: Sale) -> Bool {
+  opaque
   keeps_contract(one, other)
     and one.if_not_replaced == other.if_not_replaced
     and every year: Year { one.accepts.has(year) == other.accepts.has(year) }
@@ -321,18 +322,20 @@ pub Refusal is Shown {
 pub fn Sale.buyer_key(self) -> Text { unicode.name_key(@buyer) }
 
 // Whether the two accept the same years, in whatever order and however often they list them.
-pub fn Sale.accepts_same_years(self, other: Sale) -> Bool {
+internal fn Sale.accepts_same_years(self, other: Sale) -> Bool {
   @accepts == other.accepts or Set.of(@accepts) == Set.of(other.accepts)
 }
 
 // Whether `edited` differs from this sale only as an amendment may, if at all.
-pub fn Sale.may_become(self, edited: Sale) -> Bool {
+internal fn Sale.may_become(self, edited: Sale) -> Bool {
   (@id == edited.id and @buyer == edited.buyer and @year == edited.year)
     and (@credits == edited.credits and @price == edited.price)
     and (@if_not_replaced is :wait or edited.if_not_replaced is :refund)
 }
 
-pub fn Sale.is_same_as(self, other: Sale) -> Bool {
+internal fn Sale.is_same_as(self, other: Sale) -> Bool {
+  claim result == says_the_same(self, other)
+
   @may_become(other) and @if_not_replaced == other.if_not_replaced and @accepts_same_years(other)
 }
 

@@ -119,11 +119,13 @@ pub fn Project.revise(self, survey: Survey, earlier: Ledger) -> Revision
   enter_currency(edit ledger, @currency)
   enter_amendments(edit ledger, @sales)
   spec amended = ledger
+  prove amended.lots == earlier.lots
   enter_issues(edit ledger, @issues)
   spec issued = ledger
   proof losses.spared_twice(earlier, amended, issued)
   settlement.replace_from_stock(edit ledger)
   spec repaid = ledger
+  prove repaid.keeps_terms(amended)
   proof losses.spared_twice(earlier, issued, repaid)
   enter_sales(edit ledger, @sales)
   proof losses.spared_twice(earlier, repaid, ledger)
@@ -134,7 +136,9 @@ pub fn Project.revise(self, survey: Survey, earlier: Ledger) -> Revision
   supported = @stoves.earnings(survey, ledger.vintages.keys().sorted())
   forecast = @stoves.earnings(survey, @future_years.sorted())
   spec entered = ledger
+  prove entered.keeps_terms(amended)
   settlement.settle(edit ledger, supported, forecast)
+  prove ledger.keeps_terms(amended)
   proof losses.fairness_lasts(earlier, entered, ledger)
   prove every issue in @issues {
     supported.get(issue.year) is some(credits)
@@ -270,6 +274,7 @@ fn enter_sales(edit ledger: Ledger, sales: [Sale]) {
     } else {
       spec before = ledger
       ledger.record(:sell(sale)) catch reason { fail ProjectError.bad_sale(sale.id, reason) }
+      prove says_the_same(ledger.accounts[before.accounts.size].sale, sale)
       proof losses.spared_twice(old ledger, before, ledger)
     }
   }

@@ -89,6 +89,8 @@ pub fn amend(edit ledger: Ledger, account: Size, edited: Sale) {
   claim only_amends(old ledger, ledger)
 
   for year, credits in copy ledger.accounts[account].promised {
+    invariant only_amends(old ledger, ledger)
+
     if credits > 0 and not edited.accepts.has(year) {
       post(edit ledger, :release(account, year, credits))
     }
