@@ -25,6 +25,22 @@ go to another buyer. Its JSON then has `"settled": false`, and its text has this
 
     PREVIEW: not settled, so figures and serial numbers may change
 
+### Amending a sale
+
+To amend a sale, edit it in the project and settle again. Years may be added to `accepts` or dropped from
+it, and `if_not_replaced` may go from `wait` to `refund`, but not back. Any other change to a sale refuses
+the whole settlement. The order of the years doesn't matter, and nor do repeats.
+
+The sale keeps its place, its serial numbers and its refunds. But **a promise from a dropped year is
+released,** and is covered afresh on the new terms, which may mean a refund. In the notice, the sale
+begins with whichever of these lines apply:
+
+    amended  accepts 2023, 2025 (was 2023)
+    amended  no longer waits
+
+In JSON, it has `"amended": {"accepts": {"before": [2023], "after": [2023, 2025]}, "no_longer_waits": true}`,
+with no `accepts` if the years are the same.
+
 ### What each settlement changed
 
 A settlement that changes more than the ledger's currency gets the next number, from 1. These three
@@ -134,14 +150,15 @@ fn main() {
 
 ## What a settlement does
 
-1. All new issues keep their promises.
-2. As much of what's owed as the contracts allow is replaced from unsold stock, and then the reserve. Nothing is promised or refunded yet.
-3. New sales are entered. One that exceeds the unsold stock that's left is refused.
-4. The survey is applied. Each year's savings are added up exactly, by the days that each batch spends at each age, and rounded down.
-5. An overissued year's unsold stock is canceled, and then its reserve. The rest is voided from its buyers, in proportion.
-6. As many void credits as the contracts allow are replaced: from unsold stock, then the reserve, then by promises of future issues.
+1. Sales are amended. What one was promised from a year that it drops is owed again.
+2. All new issues keep their promises.
+3. As much of what's owed as the contracts allow is replaced from unsold stock, and then the reserve. Nothing is promised or refunded yet.
+4. New sales are entered. One that exceeds the unsold stock that's left is refused.
+5. The survey is applied. Each year's savings are added up exactly, by the days that each batch spends at each age, and rounded down.
+6. An overissued year's unsold stock is canceled, and then its reserve. The rest is voided from its buyers, in proportion.
+7. As many void credits as the contracts allow are replaced: from unsold stock, then the reserve, then by promises of future issues.
    Earlier replacements and promises aren't moved to make room.
-7. The rest are refunded at the price paid, or listed as still owed if the buyer waits.
+8. The rest are refunded at the price paid, or listed as still owed if the buyer waits.
 
 NOTES.md has the finer rules.
 
@@ -151,18 +168,25 @@ These hold within every ledger, including one that's read from a file. Nothing c
 is an older copy, or has had entries removed, and what it lacks may then be assigned again.
 
 - No serial number is assigned to two buyers. It never changes hands, and a void one never comes back.
-- Every replacement and every promise is from a year that the contract accepts.
+- Every replacement is from a year that the contract accepted when it was given, and every promise is from
+  one that it still accepts.
 - Every voided credit is replaced, promised or refunded once, or else is owed. Each sale's credits add up to what was bought.
-- No issue or sale is entered twice or changed, a refund is never taken back, and a buyer who waits isn't refunded.
+- No issue or sale is entered twice, and no issue is changed. A sale's buyer, year, credits and price never
+  change, and it never goes from `refund` to `wait`.
+- A refund is never taken back, and a buyer who waits isn't refunded.
+- An amendment neither takes back nor voids a serial number.
 - Stock that's canceled stays so, and no buyer has any of its serial numbers.
 - The currency never changes once it's recorded.
 - An entry that's refused changes nothing.
 
 These hold whenever `Project.revise` returns, given what the survey supports in each year:
 
-- The earlier ledger's serial numbers, contracts, refunds, issues, currency and journal are all kept.
+- The earlier ledger's serial numbers, refunds, issues, currency and journal are all kept. So are its sales,
+  in their order, except as they may be amended.
 - Each earlier settlement reads back just as it did, and so do its notice and its statements.
-- The ledger has the project's currency, and every issue and sale in the project, and no others.
+- The ledger has the project's currency, and every issue and sale in the project, and no others. Each sale
+  is on the project's terms, apart from the order of its years and any repeats.
+- Each new replacement is from a year that those terms accept, so nobody is given one that they've just dropped.
 - No new sale is entered from a year that a buyer who is owed credits at that moment accepts.
 - Each year loses exactly its excess.
 - A year's reserve is canceled only if none of its stock is left unsold, and its buyers lose only if neither is left.
@@ -187,20 +211,23 @@ That those two are the ledgers that were saved at the time is only tested.
 - Each sale that changed is listed once, under its own buyer.
 - A sale lists each serial number that it gained or that became void, once, and no other. Its refund,
   its promises and its debt are the difference between the two ledgers.
+- A sale is shown as amended just if its years changed or it stopped waiting. It says which, with the old years and the new.
 - A buyer's refund is the total of their sales', and the total to pay is all that the settlement added to the refunds.
 - Each serial number that the settlement canceled is listed once, and no other. No buyer has had any of them.
 
 **Checked on every run:** the figures for the cover in a report add up, and the ledger accepts each
 entry that a settlement makes. If not, the run panics, and nothing is saved.
 
-**Only tested,** mostly over drawn histories in which a project gains issues and sales between surveys:
+**Only tested,** mostly over drawn histories in which a project gains issues and sales, and amends its
+sales, between surveys:
 
-- That a valid project is accepted, and that a revision finishes without a panic.
+- That a valid project or amendment is accepted, and that a revision finishes without a panic.
 - What each year supports: the formula, the fractions and the ageing, which is compared with a count of each day.
 - That old debts, and then one survey's cover, are each shared out so that as much is replaced as could be, that
   replacements use unsold stock, the reserve and future issues in that order, and that the earliest sale comes first.
-- That a promise stands while it can, shrinks in proportion and is kept when its year is issued, and
-  who loses an odd credit. These and the last are compared with a plain version, in src/model.tests.
+- That a promise stands while it can, even through an amendment that keeps its year, shrinks in proportion
+  and is kept when its year is issued, and who loses an odd credit. These and the last are compared with a
+  plain version, in src/model.tests.
 - That the printed text and the JSON show what the ledger holds, that a buyer gets just one
   statement, and the report's figures for each year and for the cover.
 - That the command gives a report the ledger that's really saved, and prints the PREVIEW line just when it should.
@@ -210,12 +237,13 @@ entry that a settlement makes. If not, the run panics, and nothing is saved.
   is shown as bought or replaced, and that a notice for one buyer leaves none of theirs out.
 - That a past statement is what a preview printed at the time, that `preview --changes` prints what
   settling then records, and that older ledgers open.
+- That reordering or repeating a sale's years changes nothing, and that a notice lists them in order, once each.
 - That a misspelled field or parameter is refused.
 - That repeating a survey changes nothing.
 - That the examples of using the library work as they're shown above.
 - That the ledger file reads back, and survives a crash or two settlements at once.
 
-One survey of 100,000 sales and 3,000 batches takes a second or two, and about 400 MB.
+One survey of 100,000 sales and 3,000 batches takes a second or two, and about 400 MB, even if it amends them all.
 
 With 100,000 sales and 200 settlements, `history`, `notice` and `statement` take about a second and
 1 GB, on a ledger of 80 MB. Time and memory grow with the file. If every one of those settlements voids
