@@ -137,6 +137,7 @@ pub fn Project.revise(self, survey: Survey, earlier: Ledger) -> Revision
   forecast = @stoves.earnings(survey, @future_years.sorted())
   spec entered = ledger
   prove entered.keeps_terms(amended)
+  prove entered.has_just_issues(@issues)
   settlement.settle(edit ledger, supported, forecast)
   prove ledger.keeps_terms(amended)
   proof losses.fairness_lasts(earlier, entered, ledger)
@@ -217,6 +218,7 @@ fn enter_issues(edit ledger: Ledger, issues: [Issue]) {
       }
     }
 
+    prove issues.has(issue)
     if unmatched.swap_remove(issue.year) is some(entered) {
       if entered != issue { fail ProjectError.changed_issue(issue.year) }
     } else {
