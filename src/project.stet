@@ -218,7 +218,6 @@ fn enter_issues(edit ledger: Ledger, issues: [Issue]) {
       }
     }
 
-    prove issues.has(issue)
     if unmatched.swap_remove(issue.year) is some(entered) {
       if entered != issue { fail ProjectError.changed_issue(issue.year) }
     } else {
@@ -229,6 +228,9 @@ fn enter_issues(edit ledger: Ledger, issues: [Issue]) {
       // This comes before any new sale, which could otherwise take what was promised.
       settlement.keep_promises(edit ledger, issue.year)
       proof losses.spared_twice(old ledger, issued, ledger)
+      prove every year: Year {
+        ledger.vintages.get(year)?.issue == issued.vintages.get(year)?.issue
+      }
     }
   }
 
