@@ -164,8 +164,9 @@ NOTES.md has the finer rules.
 
 ## What's proved
 
-These hold within every ledger, including one that's read from a file. Nothing can tell that a file
-is an older copy, or has had entries removed, and what it lacks may then be assigned again.
+These hold within every ledger, including one that's read from a file. But nothing can tell that a file
+is an older copy, or was edited by hand, and serial numbers may then be assigned again. A hard link to the
+ledger becomes an older copy at the next settlement.
 
 - No serial number is assigned to two buyers. It never changes hands, and a void one never comes back.
 - Every replacement is from a year that the contract accepted when it was given, and every promise is from
@@ -177,41 +178,45 @@ is an older copy, or has had entries removed, and what it lacks may then be assi
 - An amendment neither takes back nor voids a serial number.
 - Stock that's canceled stays so, and no buyer has any of its serial numbers.
 - The currency never changes once it's recorded.
-- An entry that's refused changes nothing.
+- A change that the ledger refuses leaves it as it was.
 
-These hold whenever `Project.revise` returns, given what the survey supports in each year:
+These hold of each settlement (`Project.revise`). They start from the credits that the survey supports in
+each year, and working those out is only tested.
 
-- The earlier ledger's serial numbers, refunds, issues, currency and journal are all kept. So are its sales,
-  in their order, except as they may be amended.
+- All that the ledger had recorded is kept. Its sales keep their order, and change only by amendment.
 - Each earlier settlement reads back just as it did, and so do its notice and its statements.
 - The ledger has the project's currency, and every issue and sale in the project, and no others. Each sale
   is on the project's terms, apart from the order of its years and any repeats.
-- Each new replacement is from a year that those terms accept, so nobody is given one that they've just dropped.
-- No new sale is entered from a year that a buyer who is owed credits at that moment accepts.
-- Each year loses exactly its excess.
+- Nobody is given a replacement from a year that they've just dropped.
+- While a buyer is owed credits, no new sale is made from a year that they accept. New sales come before the
+  survey, so this doesn't protect a buyer whose credits or promise that same survey takes away.
+- Each year loses exactly the credits that the survey no longer supports.
 - A year's reserve is canceled only if none of its stock is left unsold, and its buyers lose only if neither is left.
-- Each buyer loses their exact share of what a year's buyers lose, to within less than one credit, however
-  many purchases they made. Their own loss is spread over their runs of serial numbers in the same way.
+- A year's buyers lose in proportion to what they hold, to within less than one credit each, however many
+  purchases they made. Each buyer's loss is spread over their runs of serial numbers in the same way.
 - No more is promised from a year than its forecast.
-- Nobody is refunded or left waiting while a year that they accept has credits that are neither
-  assigned nor promised. Only a buyer who chose to wait is left owed.
+- Nobody gets a new refund or is left waiting while a year that they accept has credits in stock, or
+  forecast and not yet promised. An earlier refund stands, even if such credits turn up later.
+- Only a buyer who chose to wait is left owed.
 
-And these hold of a `Report` and its statements, up to the point where they're turned into text or JSON:
+These hold of a `Report` and its statements. Turning them, or a notice, into text or JSON is only tested.
 
 - Every sale is listed once, in its own buyer's statement, with the ledger's figures, serial numbers and promises.
 - No serial number is shown under two sales.
 - A sale's refund is its price times the credits refunded, and a statement's refund is the total of its sales'.
 - The report and its statements have the ledger's currency.
-- If a statement is settled, each of its serial numbers is in the ledger that was given as the saved one, under that sale.
+- If a statement has no preview mark, each of its serial numbers is in the saved ledger, under that sale.
+  That its refunds, promises and voidings are saved too is only tested.
 - Every sale that's still owed credits is among the report's debts, with how many.
 
-These hold of a `Notice`, up to the same point, given the ledger before its settlement and after it.
+These hold of a `Notice`, which compares the ledger before its settlement with the ledger after it.
 That those two are the ledgers that were saved at the time is only tested.
 
 - Each sale that changed is listed once, under its own buyer.
 - A sale lists each serial number that it gained or that became void, once, and no other. Its refund,
   its promises and its debt are the difference between the two ledgers.
-- A sale is shown as amended just if its years changed or it stopped waiting. It says which, with the old years and the new.
+- A sale is shown as amended if its years changed or it stopped waiting, and not otherwise. It says which,
+  with the old years and the new.
 - A buyer's refund is the total of their sales', and the total to pay is all that the settlement added to the refunds.
 - Each serial number that the settlement canceled is listed once, and no other. No buyer has had any of them.
 
@@ -223,11 +228,12 @@ sales, between surveys:
 
 - That a valid project or amendment is accepted, and that a revision finishes without a panic.
 - What each year supports: the formula, the fractions and the ageing, which is compared with a count of each day.
-- That old debts, and then one survey's cover, are each shared out so that as much is replaced as could be, that
-  replacements use unsold stock, the reserve and future issues in that order, and that the earliest sale comes first.
-- That a promise stands while it can, even through an amendment that keeps its year, shrinks in proportion
-  and is kept when its year is issued, and who loses an odd credit. These and the last are compared with a
-  plain version, in src/model.tests.
+- How credits are shared out, which is compared with a plain version in src/model.tests:
+  - As much is replaced as could be, first of the old debts, and then of what the survey leaves owed.
+  - Unsold stock is used first, then the reserve, then future issues, and the earliest sale is served first.
+  - A promise stands while it can, even through an amendment that keeps its year. It shrinks in proportion,
+    and is kept when its year is issued.
+  - An odd credit is lost by the buyer whom NOTES.md names.
 - That the printed text and the JSON show what the ledger holds, that a buyer gets just one
   statement, and the report's figures for each year and for the cover.
 - That the command gives a report the ledger that's really saved, and prints the PREVIEW line just when it should.
