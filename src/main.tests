@@ -6,7 +6,7 @@ import server/scenarios {
 import time { Date, Year }
 import ./histories { history }
 import ./ledger { Count, Issue, Sale }
-import ./samples { issue, project_of, sale }
+import ./samples { issue, project_of, sale, small_project, small_sale }
 import ./statement { Statement }
 
 const example_project: Str = embed "../example/project.json"
@@ -1061,5 +1061,83 @@ test "a buyer who drops a year loses its promise, and keeps its serial numbers" 
     ]
     expect statement_lines(run_on_books("statement 2 --buyer 'Alder Air'"))
       .has("replaced 300 2024-005591 to 2024-005890, from the reserve")
+  })
+}
+
+fn write_files(project: Project, percents: [Int] = [50, 50, 50, 50]) {
+  write_file("project", json.encode(project))
+  write_file("survey", json.encode(samples.survey(percents)))
+}
+
+// Settles the small project with sales A, B and C, which accept these years.
+fn settle_three(accepts: [List<Year>], later_issues: [Issue], future_years: [Year]) -> List<Text> {
+  sales = List.filled_by(3, at => small_sale(["A", "B", "C"][at], accepts[at]))
+  write_files(small_project(later_issues, sales, future_years))
+  cover_lines(run_on_books("settle project survey"))
+}
+
+// How each sale is covered, leaving out which stock its serial numbers came from.
+fn cover_lines(result: CommandResult) -> List<Text> {
+  var lines = List<Text>(), id = ""
+  for line in statement_lines(result) {
+    if line.strip_prefix("Sale ") is some(rest) { id = rest.cut(':').0 }
+    if line.cut(' ').0 is "replaced" | "promised" | "refunded" {
+      lines.push("{id} {line.cut(',').0}")
+    }
+  }
+
+  lines
+}
+
+test "of two sales on the same terms, the earlier gets the stock and the later a promise"
+    with scenarios {
+  with_ledger(() => {
+    accepts: List<List<Year>> = [[2023, 2024], [2023, 2024], [2023]]
+    expect settle_three(accepts, [issue(2023, 100, reserve: 50)], [2024]) == [
+      "A replaced 50 2023-000001 to 2023-000050",
+      "B promised 50 from the issue for 2024",
+      "C replaced 50 2023-000051 to 2023-000100",
+    ]
+
+    write_file("survey", json.encode(samples.survey([50, 50, 0])))
+    expect cover_lines(run_on_books("settle project survey")) == [
+      "A replaced 50 2023-000001 to 2023-000050",
+      "B refunded 50 250.00 USD",
+      "C replaced 50 2023-000051 to 2023-000100",
+    ]
+    expect output_of("notice 2").lines().filter(line => line.contains("Sale")) == ["  Sale B"]
+  })
+}
+
+test "a later sale moves to other stock, so that the earliest can have serial numbers"
+    with scenarios {
+  with_ledger(() => {
+    accepts: List<List<Year>> = [[2023, 2025], [2024, 2025], [2023, 2024]]
+    expect settle_three(accepts, [issue(2023, 50), issue(2024, 50)], [2025]) == [
+      "A replaced 50 2023-000001 to 2023-000050",
+      "B promised 50 from the issue for 2025",
+      "C replaced 50 2024-000001 to 2024-000050",
+    ]
+  })
+}
+
+test "the earliest sale gets the stock, even if the promise is then from a later year"
+    with scenarios {
+  with_ledger(() => {
+    expect settle_three([[2023, 2024], [2023, 2025], []], [issue(2023, 50)], [2024, 2025]) == [
+      "A replaced 50 2023-000001 to 2023-000050",
+      "B promised 50 from the issue for 2025",
+      "C refunded 50 250.00 USD",
+    ]
+  })
+}
+
+test "but not if a later sale would then go without" with scenarios {
+  with_ledger(() => {
+    expect settle_three([[2023, 2024], [2023], []], [issue(2023, 50)], [2024, 2025]) == [
+      "A promised 50 from the issue for 2024",
+      "B replaced 50 2023-000001 to 2023-000050",
+      "C refunded 50 250.00 USD",
+    ]
   })
 }

@@ -54,3 +54,16 @@ pub fn survey(percents: [Int]) -> Survey {
     usage_by_age: percents.map(percent => Usage(Fraction.ratio(percent, 100))),
   }
 }
+
+// 300 stoves from the start of 2022, which is issued with 300 credits.
+pub fn small_project(later_issues: [Issue], sales: [Sale], future_years: [Year] = []) -> Project {
+  var project = project_of([issue(2022, 300)] + later_issues, sales, future_years)
+  project.stoves.batches[0].installed = Date { year: 2022, month: 1, day: 1 }
+  project.stoves.batches[0].stoves = 300
+  project
+}
+
+// One of its sales, which loses 50 credits if half the stoves are in use.
+pub fn small_sale(id: Str, accepts: [Year] = []) -> Sale {
+  Sale { ..sale(id, 2022, 100, accepts), price: 5 }
+}
