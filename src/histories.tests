@@ -59,6 +59,33 @@ pub fn history(
   steps
 }
 
+// Draws first settlements in which every sale is voided, and the other years have about enough to
+// cover them all. Some of those years are in stock, and the rest can only be promised.
+pub fn shortages(seed: u64) -> List<Step> {
+  var rng = random.new(seed)
+  List.filled_by(10, _ => {
+    sales = List.filled_by(2 + rng.below(10), at => {
+      sale("S-{at}", 2021, 1 + rng.below(6), years.filter(_ => rng.below(5) < 3))
+    })
+
+    sold = sales.sum(one => Int(one.credits))
+    percents = years.map(year => if year == 2021 { 0 } else { Int(rng.below(sold / 2 + 2)) })
+    earned = Map<Year, Int>.of(years, year => (year, percents[year - 2021]))
+    var project = project_of([issue(2021, sold)], sales)
+    for year in years[1..] {
+      credits = percents[year - 2021]
+      if rng.below(2) == 0 {
+        project.issues.push(issue(year, credits, rng.below(credits + 1)))
+      } else {
+        project.future_years.push(year)
+      }
+    }
+
+    revision = project.revise(survey(percents), Ledger.new())
+    Step { project, survey: survey(percents), earned, before: Ledger.new(), revision }
+  })
+}
+
 fn amend_sales(edit project: Project, edit rng: random.Rng) {
   for edit sold in project.sales {
     if rng.below(6) == 0 { sold.accepts.push(years[rng.below(years.size)]) }

@@ -1,7 +1,7 @@
 // A plain version of a revision, written from README.md and NOTES.md. It shares only record types
 // with the library, so keep it from calling the library's helpers.
 import time { Year }
-import ./histories { Step, history, new_sales, years }
+import ./histories { Step, history, new_sales, shortages, years }
 import ./ledger { Account, Issue, Ledger, Lot, Origin, Sale, Stock }
 import ./project { Project }
 
@@ -127,6 +127,8 @@ fn books_with_issues(before: Ledger, project: Project) -> Books {
 
 fn in_every_year(stock: Stock) -> List<Source> { years.map(year => (year, stock)) }
 
+fn future_issues() -> List<Source> { years.map(year => (year, none)) }
+
 // What new sales can have of each year, once the promises are kept and the old debts are paid.
 pub fn unsold_after_debts(before: Ledger, project: Project) -> Map<Year, Int> {
   books = books_with_issues(before, project)
@@ -184,8 +186,9 @@ fn Books.most_cover(self, sources: [Source], accounts: [Account]) -> Int {
   least
 }
 
-// The rules say how much each source gives and each sale gets, but not which goes to which. So this
-// follows the library's pairing, and checks those totals.
+// The rules say how much each source gives, and how many serial numbers and promises each sale
+// gets, but not which goes to which. So this follows the library's pairing, and checks those
+// totals.
 fn Books.cover_as(edit self, lots: [Lot], accounts: [Account]) {
   uncovered = copy self
   for lot in lots[@lots.size..] {
@@ -203,20 +206,51 @@ fn Books.cover_as(edit self, lots: [Lot], accounts: [Account]) {
     }
   }
 
-  var sources = List<Source>()
-  stocks: List<Stock?> = [Stock.unsold, Stock.reserve, none]
-  for stock in stocks {
-    for year in years {
-      sources.push((year, stock))
-      expect sources.sum(source => uncovered.free_in(source) - @free_in(source))
-        == uncovered.most_cover(sources, uncovered.accounts)
-    }
+  stock = in_every_year(:unsold) + in_every_year(:reserve)
+  @expect_earliest_used(uncovered, stock, uncovered.accounts)
+
+  covered = List.filled_by(@accounts.size, at => uncovered.accounts[at].owed - @accounts[at].owed)
+  for index in 0..covered.size {
+    expect covered[..index + 1].sum()
+      == uncovered.most_cover(stock + future_issues(), uncovered.accounts[..index + 1])
   }
 
-  var covered = 0
-  for index, account in @accounts {
-    covered += uncovered.accounts[index].owed - account.owed
-    expect covered == uncovered.most_cover(sources, uncovered.accounts[..index + 1])
+  given = lots[uncovered.lots.size..]
+  serials = List.filled_by(covered.size, at => {
+    given.filter(lot => lot.account == at).sum(lot => lot.last - lot.first + 1)
+  })
+
+  uncovered.expect_serials_go_to_the_earliest(covered, serials)
+  promised = List.filled_by(covered.size, at => owed(@accounts[at], covered[at] - serials[at]))
+  @expect_earliest_used(uncovered, future_issues(), promised)
+}
+
+fn owed(account: Account, credits: Int) -> Account { Account { ..account, owed: credits } }
+
+// Each source has given all that it could to these debts, after those that come before it.
+fn Books.expect_earliest_used(self, uncovered: Books, sources: [Source], debts: [Account]) {
+  for count in 1..=sources.size {
+    expect sources[..count].sum(source => uncovered.free_in(source) - @free_in(source))
+      == uncovered.most_cover(sources[..count], debts)
+  }
+}
+
+// If a sale had one more serial number in place of a promise, and the earlier sales kept theirs,
+// then somebody would have less cover.
+fn Books.expect_serials_go_to_the_earliest(self, covered: [Int], serials: [Int]) {
+  sources = in_every_year(:unsold) + in_every_year(:reserve) + future_issues()
+  for index, credits in serials {
+    if credits == covered[index] { continue }
+
+    var debts = List<Account>()
+    for at, account in @accounts {
+      wanted = if at < index { serials[at] } else if at == index { credits + 1 } else { 0 }
+      var from_stock = owed(account, wanted)
+      from_stock.sale.accepts.retain(year => @free_in((year, none)) == 0)
+      debts.extend([from_stock, owed(account, covered[at] - wanted)])
+    }
+
+    expect @most_cover(sources, debts) < covered.sum()
   }
 }
 
@@ -249,4 +283,8 @@ test "and of one whose debts wait for each new issue" (seed: u64) {
   for step in history(seed, is_retail: each(false, true), has_future_years: false) {
     expect_as_modeled(step)
   }
+}
+
+test "and of one whose sales compete for a little stock and a few promises" (seed: u64) {
+  for step in shortages(seed) { expect_as_modeled(step) }
 }
