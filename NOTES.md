@@ -23,12 +23,16 @@
 12. A serial number that's listed as canceled is listed so only once, and never goes to a buyer.
 13. A sale's buyer, year, credits and price never change, and it never goes from `refund` to `wait`.
 14. An amendment never takes back a serial number or a refund.
+15. No sale could have had more serial numbers in place of its new promises, except at the cost of an
+    earlier sale's serial numbers or of someone's total cover.
 
 ## Other rules
 - The contract decides between a refund and waiting: what can't be replaced is refunded, unless the
   sale says to wait. A refund counts as cover.
 - A year's holders lose in proportion to what they hold, and a replacement or a kept promise loses
-  alike with later sales. Scarce replacements go to the earliest sale first.
+  alike with later sales. Scarce cover goes to the earliest sale first.
+- Old debts are paid from stock before the survey is applied, and those replacements aren't moved either.
+  So a later sale's old debt can have stock while an earlier sale's new loss gets a promise.
 - A promise counts as cover, against its year's whole forecast, and has no serial numbers until that
   year is issued. It isn't moved to another year, even if that would spare someone else a refund.
 - A surplus is only reported. Nothing is issued for it, no void credit comes back, and it pays off

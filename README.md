@@ -157,7 +157,8 @@ fn main() {
 5. The survey is applied. Each year's savings are added up exactly, by the days that each batch spends at each age, and rounded down.
 6. An overissued year's unsold stock is canceled, and then its reserve. The rest is voided from its buyers, in proportion.
 7. As many void credits as the contracts allow are replaced: from unsold stock, then the reserve, then by promises of future issues.
-   Earlier replacements and promises aren't moved to make room.
+   The earliest sale gets as many serial numbers as it can without costing anybody their cover, then the next, and so on.
+   The promises come from the earliest years that can cover what's left. Earlier replacements and promises aren't moved to make room.
 8. The rest are refunded at the price paid, or listed as still owed if the buyer waits.
 
 NOTES.md has the finer rules.
@@ -231,6 +232,8 @@ sales, between surveys:
 - How credits are shared out, which is compared with a plain version in src/model.tests:
   - As much is replaced as could be, first of the old debts, and then of what the survey leaves owed.
   - Unsold stock is used first, then the reserve, then future issues, and the earliest sale is served first.
+  - No sale could have had more serial numbers in place of its new promises, except at the cost of an earlier
+    sale's or of someone's cover. The promises are then from the earliest years that can cover them.
   - A promise stands while it can, even through an amendment that keeps its year. It shrinks in proportion,
     and is kept when its year is issued.
   - An odd credit is lost by the buyer whom NOTES.md names.

@@ -2,13 +2,15 @@
 //
 // Serving one buyer at a time isn't enough, since an easygoing buyer could take the only year that
 // another accepts. So this is a maximum flow, which moves a buyer to another supply to make room.
-part proofs/matching
+part stock_first, proofs/matching
 
 import time { Year }
 import ./ledger { Count }
 import ./stoves { Credits }
 
-pub data Supply { year: Year, credits: Credits }
+// A future supply can only be promised. Any other is in stock.
+pub data Supply { year: Year, credits: Credits, is_future: Bool = false }
+
 pub data Need { accepts: List<Year>, credits: Credits }
 
 // `need` and `supply` are positions in the lists that `allocate` was given.

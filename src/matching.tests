@@ -66,3 +66,40 @@ test "no supply or need could be better served without robbing an earlier one" (
 }
 
 fn total(allocations: [Allocation]) -> Int { allocations.sum(made => Int(made.credits)) }
+
+// Years from 3 on are future ones.
+fn drawn_supplies(edit rng: random.Rng) -> List<Supply> {
+  stock = List.filled_by(rng.below(5), _ => Supply { year: rng.below(3), credits: rng.below(12) })
+  stock + [3, 4].map(year => Supply { year, credits: rng.below(20), is_future: true })
+}
+
+test "putting stock first changes no need's total, and nothing else unless an earlier need gains" (
+  seed: u64,
+) {
+  var rng = random.new(seed)
+  years: List<Year> = [0, 1, 2, 3, 4]
+  for _ in 0..20 {
+    supplies = drawn_supplies(edit rng)
+    needs = List.filled_by(rng.below(12), _ => Need {
+      accepts: years.filter(_ => rng.below(2) == 0),
+      credits: rng.below(9),
+    })
+
+    plain = allocate(supplies, needs)
+    traded = allocate_stock_first(supplies, needs)
+    expect by_need(traded, needs) == by_need(plain, needs)
+    for index, supply in supplies {
+      if supply.is_future { continue }
+      expect total(traded.filter(made => made.supply == index))
+        == total(plain.filter(made => made.supply == index))
+    }
+
+    expect traded == plain
+      or by_need(traded.filter(made => not supplies[made.supply].is_future), needs)
+        > by_need(plain.filter(made => not supplies[made.supply].is_future), needs)
+  }
+}
+
+fn by_need(allocations: [Allocation], needs: [Need]) -> List<Int> {
+  List.filled_by(needs.size, need => total(allocations.filter(made => made.need == need)))
+}

@@ -340,11 +340,15 @@ fn cover_debts(edit ledger: Ledger, forecast: Map<Year, Credits>) {
   }
 
   free = sources(ledger, forecast)
-  supplies =
-    free.map(source => Supply { year: source.year, credits: source.free(ledger, forecast) })
+  supplies = free.map(source => Supply {
+    year: source.year,
+    credits: source.free(ledger, forecast),
+    is_future: source.stock is none,
+  })
+
   needs =
     ledger.accounts.map(account => Need { accepts: account.sale.accepts, credits: account.owed })
-  allocations = matching.allocate(supplies, needs)
+  allocations = matching.allocate_stock_first(supplies, needs)
   for at, made in allocations {
     invariant withdraws_nothing(old ledger, ledger) and refunds_nothing(old ledger, ledger)
     invariant every account: Int {
