@@ -1141,3 +1141,36 @@ test "but not if a later sale would then go without" with scenarios {
     ]
   })
 }
+
+// Writes the example as "changed", with something else in place of its formula's first factor.
+fn write_formula(factor: Str) {
+  changed = example_project.replace("min(usage, 0.9)", factor)
+  write_file("changed", changed.replace(`"leakage": 0.05`, `"leakage": 0.05, "x1": 1`))
+}
+
+test "a decimal comma in the formula is refused, and voids nothing" with scenarios {
+  with_year_one(() => {
+    saved = read_file("books")
+    (factor, column) =
+      each(("min(usage, 0,9)", 13), ("min(usage, 1,000)", 13), ("min(0.9,0.95,usage)", 8))
+    write_formula(factor)
+    for command in ["preview", "settle"] {
+      expect run_on_books("{command} changed survey") == refused(
+        "the formula can't be read: use a decimal point, or put a space after the comma, "
+          + "on line 1, column {column}"
+      )
+      expect read_file("books") == saved
+    }
+  })
+}
+
+test "any other comma needs no space after it" with scenarios {
+  with_year_one(() => {
+    saved = read_file("books")
+    write_formula(
+      each("min(usage,0.9)", "min(0.9,usage)", "min(0.9, 0.95, usage)", "min(usage, x1,0.9)")
+    )
+    expect output_of("settle changed survey") == example_report
+    expect read_file("books") == saved
+  })
+}
