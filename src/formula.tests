@@ -1,3 +1,5 @@
+import random
+
 fn outcome(text: Str) -> Text {
   values =
     Map<Text, Fraction>.of_pairs([("usage", Fraction.ratio(4, 5)), ("age", Fraction.whole(2))])
@@ -55,4 +57,42 @@ test "a power may have 65,536 bits" {
 test "a formula knows which names it uses" {
   expect Formula.parse("2 * usage").mentions("usage")
   expect not Formula.parse("2 * usage_rate").mentions("usage")
+}
+
+// Draws a formula that has a space after each comma.
+fn drawn_formula(edit rng: random.Rng, depth: Int) -> Text {
+  operands = ["0.9", "12.50", "1.000", "2.5e-1", "3", "1e2", ".5", "usage", "x1"]
+  if depth == 0 { return operands[rng.below(operands.size)] }
+
+  parts = List.filled_by(2 + rng.below(2), _ => drawn_formula(edit rng, rng.below(depth)))
+  match rng.below(4) {
+    0 => "min({parts.join(", ")})"
+    1 => "max({parts.join(", ")})"
+    2 => "-({parts.join("+")})"
+    else => parts.join(" * ")
+  }
+}
+
+test "whichever decimal point is typed as a comma, the formula is refused" (seed: u64) {
+  var rng = random.new(seed)
+  text = drawn_formula(edit rng, 3)
+  expect Formula.parse(text) succeeds
+  for at in 1..text.size {
+    if text[at] != '.' or not text[at - 1].is_digit() { continue }
+    expect Formula.parse("{text[..at]},{text[at + 1..]}") fails :syntax(_)
+  }
+}
+
+test "a comma needs its space just where it could be part of a number" (seed: u64) {
+  var rng = random.new(seed)
+  text = drawn_formula(edit rng, 3)
+  for at in 0..text.size {
+    if text[at] != ',' { continue }
+    tight = "{text[..at]},{text[at + 2..]}"
+    if text[at - 1].is_digit() and not text[..at].ends_with("x1") and text[at + 2].is_digit() {
+      expect Formula.parse(tight) fails :syntax(_)
+    } else {
+      expect Formula.parse(tight) == Formula.parse(text)
+    }
+  }
 }
