@@ -140,7 +140,7 @@ fn main() {
 | Field | What it holds |
 |-|-|
 | `currency` | The currency of every price. It can't change after the ledger's first settlement |
-| `stoves.formula` | The tonnes that one installed stove saves in a whole year. It has numbers, `+ - * /`, `^` with a whole exponent, `min`, `max`, your `parameters`, `age`, `year` and `usage`, which it has to use |
+| `stoves.formula` | The tonnes that one installed stove saves in a whole year. It has numbers, `+ - * /`, `^` with a whole exponent, `min`, `max`, your `parameters`, `age`, `year` and `usage`, which it has to use. A comma straight between a number and a digit is refused, so write `0.9` or `0, 9` |
 | `stoves.batches` | How many stoves were installed on a day, and any parameters that differ for them |
 | `stoves.life_years` | The age from which a stove earns nothing |
 | `issues` | The credits issued for each year, and how many of them went to the reserve |

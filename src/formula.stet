@@ -161,6 +161,12 @@ fn parse_operand(edit input: scan.Scanner, edit steps: List<Step>) {
     }
 
     number = Fraction.read(input.text_since(start)) else fail input.error_at(start, "bad number")
+
+    // min(usage, 0,9) would otherwise be the least of three, and void every credit.
+    if input.rest.bytes is [',', next, ..] and next.is_digit() {
+      fail input.error("use a decimal point, or put a space after the comma")
+    }
+
     steps.push(:number(number))
     return
   }
