@@ -1,4 +1,5 @@
 // These tests run the real main on a simulated machine.
+import file_details
 import server/scenarios {
   CommandResult, check_all_or_nothing, check_concurrent, read_file, run_command, start_command,
   write_file,
@@ -1172,5 +1173,32 @@ test "any other comma needs no space after it" with scenarios {
     )
     expect output_of("settle changed survey") == example_report
     expect read_file("books") == saved
+  })
+}
+
+test "a ledger with a second hard link can be read, but not settled" with scenarios {
+  with_ledger(() => {
+    write_files(small_project([], [small_sale("A")]), [100])
+    _ = output_of("settle project survey")
+    saved = read_file("books")
+    file_details.make_hard_link("books", "other")
+    write_files(small_project([], [small_sale("A"), small_sale("B")]), [100])
+    for name in ["books", "other"] {
+      expect run_command("settle project survey --ledger {name}") == CommandResult {
+        exit_code: 2,
+        stderr: "cookstove: {name} has 2 hard links, and settling would update only one. "
+          + "The others could then give out the same serial numbers, so remove them first\n",
+      }
+
+      expect read_file(name) == saved
+      expect run_command("preview project survey --ledger {name}").exit_code == 0
+      expect run_command("history --ledger {name}").exit_code == 0
+    }
+
+    io.remove("other")
+    file_details.make_symlink("books", "other")
+    expect statement_lines(run_command("settle project survey --ledger other"))
+      .has("confirmed 100 2022-000101 to 2022-000200")
+    expect output_of("history").lines().size == 3
   })
 }
