@@ -1202,3 +1202,41 @@ test "a ledger with a second hard link can be read, but not settled" with scenar
     expect output_of("history").lines().size == 3
   })
 }
+
+type LedgerName = books | second | third
+type NameChange = hard_link(LedgerName, LedgerName) | symbolic_link(LedgerName) | remove(LedgerName)
+
+// Settles all that a ledger has, and one more sale. Returns its serial numbers, unless it's
+// refused.
+fn sell_through(name: Str, id: Str) -> Text? {
+  saved = io.read("./{name}") catch _ { return none }
+  sales = ledger_file.decode(saved).accounts.map(account => account.sale)
+  write_files(small_project([], sales + [sale(id, 2022, 1)]), [100])
+  result = run_command("settle project survey --ledger {name}")
+  if result.exit_code == 0 {
+    return statement_lines(result).last_where(line => line.contains("2022-"))
+  }
+
+  expect result.exit_code == 2 and io.read("./{name}") == saved
+  none
+}
+
+test "whatever names a ledger is given, no two buyers get the same serial number" (
+  changes: [NameChange; 5],
+) with scenarios {
+  with_ledger(() => {
+    var given = Set<Text>()
+    for step, change in changes {
+      // One that makes no sense, such as a link to a missing file, just does nothing.
+      match change {
+        :hard_link(from, at) => file_details.make_hard_link("./{from}", "./{at}") catch _ {}
+        :symbolic_link(at) => file_details.make_symlink("books", "./{at}") catch _ {}
+        :remove(name) => io.remove("./{name}")
+      }
+
+      for name in LedgerName.all {
+        if sell_through(name.name, "{name} {step}") is some(serials) { expect given.add(serials) }
+      }
+    }
+  })
+}
