@@ -19,6 +19,9 @@ survey from covering a credit again. As time passes, add issues and sales to the
 settle again. Every command but `init` takes `--json`. The exit code is 1 for input that's refused, 2 for a
 wrong option or a file that can't be used, and 3 if output was lost.
 
+`settle` refuses a ledger that has more than one hard link, with exit code 2, since the other names would
+keep the old contents. A symbolic link is safe. **A copy can't be detected,** so never settle one.
+
 **Settle before you send a statement,** and then print it as the last command does. If a preview has
 no ledger, or settling would change more than the ledger's currency, its new serial numbers may yet
 go to another buyer. Its JSON then has `"settled": false`, and its text has this line:
@@ -76,6 +79,8 @@ cp "$COOKSTOVE/example/project.json" "$COOKSTOVE/example/survey.json" .
 Put this in its src/main.stet:
 
 ```stet
+import error
+import file_details
 import io
 import json
 import carbon/cookstove { Ledger, Project, Report, Survey }
@@ -93,6 +98,12 @@ fn main() {
   io.update("ledger.json", saved => {
     // To start afresh here would hand out the same serial numbers again.
     contents = saved else fail io.error("ledger.json", :missing)
+
+    // So would a second hard link, since the save leaves it with the old contents.
+    if file_details.metadata("ledger.json", follow: true)?.links != 1 {
+      fail error.other("ledger.json has more than one hard link")
+    }
+
     revision = project.revise(survey, cookstove.decode_ledger(contents))
     output = cookstove.report_text(Report.new(project, survey, revision, saved: revision.ledger))
     cookstove.encode_ledger(revision.ledger).into_bytes()
@@ -166,8 +177,7 @@ NOTES.md has the finer rules.
 ## What's proved
 
 These hold within every ledger, including one that's read from a file. But nothing can tell that a file
-is an older copy, or was edited by hand, and serial numbers may then be assigned again. A hard link to the
-ledger becomes an older copy at the next settlement.
+is an older copy, or was edited by hand, and serial numbers may then be assigned again.
 
 - No serial number is assigned to two buyers. It never changes hands, and a void one never comes back.
 - Every replacement is from a year that the contract accepted when it was given, and every promise is from
@@ -251,6 +261,7 @@ sales, between surveys:
 - That repeating a survey changes nothing.
 - That the examples of using the library work as they're shown above.
 - That the ledger file reads back, and survives a crash or two settlements at once.
+- That a ledger with a second hard link isn't settled.
 
 One survey of 100,000 sales and 3,000 batches takes a second or two, and about 400 MB, even if it amends them all.
 

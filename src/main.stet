@@ -1,5 +1,6 @@
 // The command that drives the library. Only this module reads or writes anything.
 import cli
+import file_details
 import io
 import json { Json }
 import system
@@ -65,6 +66,24 @@ PastStatement is cli.Cli { buyer as "--buyer NAME" }
 // The input was read, but can't be used.
 type Refused { message: Text }
 
+// Saving replaces the file under one name, so any other hard link would become an older copy.
+type HardLinked { name: Text, links: Int }
+
+HardLinked is Shown {
+  fn text(self) -> Text {
+    "{@name} has {@links} hard links, and settling would update only one. "
+      + "The others could then give out the same serial numbers, so remove them first"
+  }
+}
+
+fn check_only_name(ledger: cli.File) {
+  details =
+    file_details.metadata(ledger.path(), follow: true) else fail io.error(ledger.path(), :missing)
+  if details.links > 1 {
+    fail HardLinked { name: ledger.text(), links: details.links }
+  }
+}
+
 fn read<T: Json + Owned>(file: cli.File) -> T {
   contents = io.read(file.path())
   json.decode_strict<T>(contents) catch e { fail Refused { message: "{file.text()}: {e}" } }
@@ -127,6 +146,7 @@ fn settle(project: Project, survey: Survey, options: Settle) -> Text {
   io.update(options.ledger.path(), saved => {
     // To start afresh after a mistyped name would hand out the same serial numbers again.
     contents = saved else fail io.error(options.ledger.path(), :missing)
+    check_only_name(options.ledger)
     revision = revise(project, survey, decode_ledger(options.ledger, contents))
     output = render(Report.new(project, survey, revision, revision.ledger), none, options.json)
     ledger_file.encode(revision.ledger).into_bytes()
@@ -180,6 +200,7 @@ fn main() -> u8 {
     return match e {
       Refused(refused) => io.report(1, "cookstove: {system.unquoted_line(refused.message)}")
       ArchiveError(reason) => io.report(1, "cookstove: {system.unquoted_line("{reason}")}")
+      HardLinked(reason) => io.report(2, "cookstove: {system.unquoted_line("{reason}")}")
       io.Error(reason) => io.report(2, "cookstove: {reason}")
     }
   }

@@ -1,5 +1,4 @@
 // These tests run the real main on a simulated machine.
-import file_details
 import server/scenarios {
   CommandResult, check_all_or_nothing, check_concurrent, read_file, run_command, start_command,
   write_file,
@@ -1190,7 +1189,7 @@ test "a ledger with a second hard link can be read, but not settled" with scenar
           + "The others could then give out the same serial numbers, so remove them first\n",
       }
 
-      expect read_file(name) == saved
+      expect io.read_text("./{name}") == saved
       expect run_command("preview project survey --ledger {name}").exit_code == 0
       expect run_command("history --ledger {name}").exit_code == 0
     }

@@ -28,6 +28,12 @@ if stet run 2> error; then exit 1; fi
 grep -q 'USD.*KES' error
 cmp before.json ledger.json
 
+# It refuses a ledger with a second hard link, as the command does.
+cp "$COOKSTOVE/example/project.json" .
+ln ledger.json other.json
+if stet run 2> error; then exit 1; fi
+grep -q 'hard link' error
+
 # The last example prints what the three commands do.
 block 4 > src/main.stet
 stet run > output

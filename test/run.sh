@@ -12,3 +12,17 @@ for _ in 1 2; do
   "$PROGRAM" settle "$example/project.json" "$example/survey.json" --ledger ledger.json > report
   diff "$example/report.txt" report
 done
+
+# A symbolic link is followed, to count the hard links too.
+ln -s ledger.json symbolic.json
+ln ledger.json hard.json
+for name in ledger.json hard.json symbolic.json; do
+  code=0
+  "$PROGRAM" settle "$example/project.json" "$example/survey.json" --ledger $name 2> error || code=$?
+  test $code = 2
+  grep -q 'has 2 hard links' error
+done
+
+rm hard.json
+"$PROGRAM" settle "$example/project.json" "$example/survey.json" --ledger symbolic.json > report
+diff "$example/report.txt" report
