@@ -8,6 +8,7 @@ import ./histories { history }
 import ./ledger { Count, Issue, Sale }
 import ./samples { issue, project_of, sale, small_project, small_sale }
 import ./statement { Statement }
+import ./stoves { Name }
 
 const example_project: Str = embed "../example/project.json"
 const example_survey: Str = embed "../example/survey.json"
@@ -1237,5 +1238,113 @@ test "whatever names a ledger is given, no two buyers get the same serial number
         if sell_through(name.name, "{name} {step}") is some(serials) { expect given.add(serials) }
       }
     }
+  })
+}
+
+fn sale_to(buyer: Str, id: Str, accepts: [Year] = []) -> Sale {
+  Sale { ..small_sale(id, accepts), buyer: Name(buyer) }
+}
+
+// Settles sale A to Alder Air, and B to this buyer. A is tried both as a new sale and as an old
+// one.
+fn settle_second_buyer(buyer: Str, percent: Int = 50) -> CommandResult {
+  first = sale_to("Alder Air", "A")
+  if each(false, true) {
+    write_files(small_project([], [first]), [percent])
+    _ = output_of("settle project survey")
+  }
+
+  saved = read_file("books")
+  write_files(small_project([], [first, sale_to(buyer, "B")]), [percent])
+  result = run_on_books("settle project survey")
+  if result.exit_code != 0 {
+    expect read_file("books") == saved and run_on_books("preview project survey") == result
+  }
+
+  result
+}
+
+const looks_like_a = "differs from sale A's only in case, spaces or invisible characters"
+
+test "a name that looks like an earlier buyer's is refused" with scenarios {
+  with_ledger(() => {
+    buyer = each("Alder  Air", "AlderAir", "alder\u{a0}air", "Alder Air\u{200b}")
+    expect settle_second_buyer(buyer)
+      == refused("sale B is refused: its buyer's name {looks_like_a}")
+  })
+}
+
+test "and so is one that a statement can't print" with scenarios {
+  with_ledger(() => {
+    (buyer, reason) = each(
+      ("Noor\u{200f}", "has U+200F, which a statement can't print"),
+      ("Alder\tAir", "{looks_like_a}, and has U+0009, which a statement can't print"),
+    )
+    expect settle_second_buyer(buyer) == refused("sale B is refused: its buyer's name {reason}")
+  })
+}
+
+test "an earlier buyer may be spelled in another case, and a new one with a joiner" with scenarios {
+  with_ledger(() => {
+    (buyer, statements) = each((" alder AIR ", 1), ("Mehr\u{200c}ab", 2))
+
+    // With a usage of 0.5, settling A alone would leave too little to sell to B.
+    output = settle_second_buyer(buyer, percent: 100).stdout
+    expect (output.count("Statement for"), output.count("  Sale ")) == (statements, 2)
+  })
+}
+
+// This was settled by a release that took any name, and didn't give stock to the earliest sale.
+const pasted_ledger: Str = embed "../test/ledger_with_pasted_names.json"
+
+test "a ledger with such names stays as it was, and its buyers may buy again" with scenarios {
+  with_tool(() => {
+    write_file("books", pasted_ledger)
+    expect output_of("notice 1") == """
+      Test
+      Changes in settlement 1, after the survey: test
+
+      Stock
+        issued  300  for 2022, with 0 in the reserve
+        issued  100  for 2023, with 50 in the reserve
+      Total refund to pay: 0.00 USD
+
+      Notice for Alder Air
+        Sale A
+          bought    100  2022-000001 to 2022-000100
+          now void   50  2022-000051 to 2022-000100
+          promised   50  from the issue for 2024, was 0
+        Refund to pay: 0.00 USD
+
+      Notice for Alder  Air
+        Sale B
+          bought    100  2022-000101 to 2022-000200
+          replaced   50  2023-000001 to 2023-000050, from the reserve
+          now void   50  2022-000151 to 2022-000200
+        Refund to pay: 0.00 USD
+
+      Notice for Noor\u{fffd}
+        Sale C
+          bought    100  2022-000201 to 2022-000300
+          replaced   50  2023-000051 to 2023-000100, from unsold stock
+          now void   50  2022-000251 to 2022-000300
+        Refund to pay: 0.00 USD
+
+      """
+
+    sales: List<Sale> = [
+      sale_to("Alder Air", "A", [2023, 2024]),
+      sale_to("Alder  Air", "B", [2023, 2024]),
+      sale_to("Noor\u{200f}", "C", [2023]),
+    ]
+    write_files(small_project([issue(2023, 100, reserve: 50)], sales, [2024]))
+    _ = output_of("settle project survey")
+    expect ledger_file.decode(read_file("books") else "") == ledger_file.decode(pasted_ledger)
+
+    more = sales.map(sold => Sale { ..sold, id: "{sold.id}-2", year: 2024, credits: 10 })
+    write_files(small_project([issue(2023, 100, reserve: 50), issue(2024, 150)], sales + more))
+    result = run_on_books("settle project survey")
+    expect cover_lines(result)[0] == "A replaced 50 2024-000001 to 2024-000050"
+    expect (result.stdout.count("Statement for"), result.stdout.count("  Sale ")) == (3, 6)
   })
 }
