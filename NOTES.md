@@ -76,7 +76,9 @@
 - In a notice's JSON, each buyer's part repeats the heading, so one that's taken out keeps its number and its mark.
 - A buyer who had bought nothing by a settlement is refused its notice and its statement. But if settling
   would get no number, `preview --changes` says just that, with no preview mark, whoever the buyer is.
-- Buyers' names that differ only in case or surrounding spaces are one buyer.
+- In a new buyer's name, the invisible characters are control characters, direction marks and those that
+  Unicode calls default-ignorable. Letters that only look alike, as Latin and Cyrillic A do, are different.
+- A new buyer's name is refused if it has U+FFFD itself. A bad name is reported before a lack of stock.
 - A ledger's first settlement records the currency, and an older ledger that has none takes the
   currency of its next. A project is then refused unless it has exactly that, so `usd` isn't `USD`.
 - Prices have at most two decimal places.

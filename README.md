@@ -44,6 +44,15 @@ begins with whichever of these lines apply:
 In JSON, it has `"amended": {"accepts": {"before": [2023], "after": [2023, 2025]}, "no_longer_waits": true}`,
 with no `accepts` if the years are the same.
 
+### Buyers' names
+
+Names that differ only in case or surrounding spaces are one buyer. Case is as Unicode has it, whatever the
+language, so "Weiß" and "Weiss" are one buyer, and "Işık" and "IŞIK" are two.
+
+A name can't be corrected once it's settled. So a sale that would add a buyer is refused if the name equals an
+earlier buyer's once case, all spaces and all invisible characters are ignored, or if it has a character that a
+statement would print as �, such as a tab or a direction mark. Buyers who are already in a ledger may buy again.
+
 ### What each settlement changed
 
 A settlement that changes more than the ledger's currency gets the next number, from 1. These three
@@ -257,7 +266,8 @@ sales, between surveys:
 - That a past statement is what a preview printed at the time, that `preview --changes` prints what
   settling then records, and that older ledgers open.
 - That reordering or repeating a sale's years changes nothing, and that a notice lists them in order, once each.
-- That a misspelled field or parameter is refused.
+- That a misspelled field or parameter is refused, and so are a decimal comma in the formula, and a new
+  buyer's name that looks like another's or can't be printed.
 - That repeating a survey changes nothing.
 - That the examples of using the library work as they're shown above.
 - That the ledger file reads back, and survives a crash or two settlements at once.

@@ -11,6 +11,7 @@ import ./src/formula
 import ./src/fraction
 import ./src/ledger
 import ./src/ledger_file
+import ./src/names
 import ./src/notice
 import ./src/printed
 import ./src/project
@@ -72,6 +73,7 @@ pub type DebtChange = notice.DebtChange
 
 // The failures.
 pub type ProjectError = project.ProjectError
+pub type BadName = names.BadName
 pub type StovesError = stoves.StovesError
 pub type FormulaError = formula.FormulaError
 pub type BadEntry = ledger_file.BadEntry

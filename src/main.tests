@@ -124,8 +124,13 @@ test "whichever key of the input is misspelled, the run is refused" with scenari
 
 test "a name can't forge a line of a statement" with scenarios {
   with_tool(() => {
-    result = preview_with("Cedar Foods", `Cedar\nRefund to date: 9`)
-    expect result.stdout.lines().size == marked(example_report).lines().size
+    forged = `Cedar\nRefund to date: 9`
+    expect preview_with("Cedar Foods", forged)
+      == refused("sale C-1 is refused: its buyer's name has U+000A, which a statement can't print")
+
+    // An older ledger may have such a name already.
+    write_file("books", old_ledger.replace("Cedar Foods", forged))
+    expect output_of("preview changed survey").lines().size == example_report.lines().size
   })
 }
 

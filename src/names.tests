@@ -1,6 +1,6 @@
 // A buyer has one statement, under a name that can be read, however that name was pasted.
 import random
-import ./ledger { Ledger, Sale }
+import ./ledger { Ledger }
 import ./printed
 import ./project { Project, Revision }
 import ./report { Report }

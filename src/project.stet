@@ -7,6 +7,7 @@ import ./cover_rules {
 }
 import ./ledger { Issue, Ledger, Refusal, Sale, replaces_as_accepted, says_the_same }
 import ./losses { lost_fairly, spared }
+import ./names { BadName }
 import ./settlement
 import ./stoves { Credits, Name, Stoves, StovesError, Survey }
 
@@ -29,6 +30,7 @@ pub data Revision { ledger: Ledger, supported: Map<Year, Credits>, forecast: Map
 pub type ProjectError =
   | bad_issue(year: Year, reason: Refusal)
   | bad_sale(id: Text, reason: Refusal)
+  | bad_name(id: Text, reason: BadName)
   | changed_currency(recorded: Text, given: Text)
   | changed_issue(Year)
   | changed_sale(Text)
@@ -39,6 +41,7 @@ pub ProjectError is Shown {
     match self {
       :bad_issue(year, reason) => "the issue for {year} is refused: {reason}"
       :bad_sale(id, reason) => "sale {id} is refused: {reason}"
+      :bad_name(id, reason) => "sale {id} is refused: {reason}"
       :changed_currency(recorded, given) =>
         "the ledger's currency is \"{recorded}\", but the project's is \"{given}\""
       :changed_issue(year) => "the ledger's issue for {year} is missing or changed in the project"
@@ -127,6 +130,7 @@ pub fn Project.revise(self, survey: Survey, earlier: Ledger) -> Revision
   spec repaid = ledger
   prove repaid.keeps_terms(amended)
   proof losses.spared_twice(earlier, issued, repaid)
+  check_names(earlier, @sales)
   enter_sales(edit ledger, @sales)
   proof losses.spared_twice(earlier, repaid, ledger)
   for year in @future_years {
@@ -235,6 +239,12 @@ fn enter_issues(edit ledger: Ledger, issues: [Issue]) {
   }
 
   if unmatched.keys().first() is some(year) { fail ProjectError.changed_issue(year) }
+}
+
+fn check_names(earlier: Ledger, sales: [Sale]) {
+  if names.first_bad_name(earlier.accounts, sales) is some((id, reason)) {
+    fail ProjectError.bad_name(id, reason)
+  }
 }
 
 fn enter_sales(edit ledger: Ledger, sales: [Sale]) {
