@@ -36,3 +36,14 @@ check 'usage * 2.5 * (1 - 0.03/365)^(365*age)' '- - -' \
   '68625 203662 329915 357197 346640 336405 326453 316804 307441 298363'
 check 'usage * w * 0.9999^(365*age)' '2 - -' \
   '64050 189683 306336 329920 318095 306704 295700 285101 274882 265039'
+
+# The same goes for two kinds of wear, for batches that wear at several rates, and for batches that
+# each have a figure of their own. These totals are from Python's exact fractions.
+check 'usage * w * 0.9999^(365*age) * (1 - 0.03/365)^(365*age)' '2 - -' \
+  '64050 187861 299220 314533 294295 275379 257644 241067 225557 211058'
+check 'usage * 2.5 * (1 - w/36500)^(365*age)' '2 3 -' \
+  '68625 203996 331235 360097 351218 342572 334129 325906 317892 310087'
+check 'usage * w * (1 - 0.03/365)^(365*age)' '2.%04d 2.%04d 2.%04d' \
+  '55901 169917 282142 307476 298388 289578 281011 272705 264645 256831'
+check 'usage * w * (0.9999^(365*age) + (1 - 0.03/365)^(365*age)) / 2' '2.%04d 2.%04d 2.%04d' \
+  '55901 169741 281438 305910 295912 286253 276894 267852 259109 250662'
