@@ -275,6 +275,10 @@ sales, between surveys:
 
 One survey of 100,000 sales and 3,000 batches takes a second or two, and about 400 MB, even if it amends them all.
 
+Wear may compound daily, as in `0.9999^(365*age)`, and 3,000 batches over ten years still take a second or two at
+most. But if a formula has two such powers, and thousands of batches each have a different `w`, combine the powers
+first, as in `w * (a^(365*age) * b^(365*age))`. Otherwise it can take a minute.
+
 With 100,000 sales and 200 settlements, `history`, `notice` and `statement` take about a second and
 1 GB, on a ledger of 80 MB. Time and memory grow with the file. If every one of those settlements voids
 and refunds credits of every sale, it's 810 MB, and they take 6 to 11 seconds and up to 12 GB.

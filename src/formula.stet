@@ -55,7 +55,7 @@ pub fn Formula.mentions(self, name: Str) -> Bool {
   @steps.any(step => step is :name(used) and used == name)
 }
 
-pub fn Formula.evaluate(self, values: Map<Text, Fraction>) -> Fraction {
+pub fn Formula.evaluate(self, values: Map<Text, Fraction>, edit memo: Memo) -> Fraction {
   var stack = List<Fraction>()
   for step in @steps {
     value = match step {
@@ -64,7 +64,7 @@ pub fn Formula.evaluate(self, values: Map<Text, Fraction>) -> Fraction {
       :negate => pop_operand(edit stack).negated()
       :apply(operator) => {
         right = pop_operand(edit stack)
-        operator.apply(pop_operand(edit stack), right)
+        memo.apply(operator, pop_operand(edit stack), right)
       }
     }
 
@@ -76,6 +76,23 @@ pub fn Formula.evaluate(self, values: Map<Text, Fraction>) -> Fraction {
 
 fn pop_operand(edit stack: List<Fraction>) -> Fraction {
   stack.pop() else panic("the parser puts operands before their operator")
+}
+
+// The results of the slow operations so far. Wear that compounds daily makes fractions with tens of
+// thousands of bits, and most batches of one age need the same ones.
+pub type Memo { results: Map<(Operator, Fraction, Fraction), Fraction> = Map() }
+
+pub fn Memo.new() -> Memo { Memo {} }
+
+fn Memo.apply(
+  edit self,
+  operator: Operator,
+  take left: Fraction,
+  take right: Fraction,
+) -> Fraction {
+  is_slow = operator is :power or min(left.bit_length(), right.bit_length()) > 1024
+  if not is_slow { return operator.apply(left, right) }
+  @results.get_or_insert_by((operator, left, right), () => operator.apply(left, right))
 }
 
 fn Operator.apply(self, left: Fraction, right: Fraction) -> Fraction {

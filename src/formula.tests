@@ -3,7 +3,8 @@ import random
 fn outcome(text: Str) -> Text {
   values =
     Map<Text, Fraction>.of_pairs([("usage", Fraction.ratio(4, 5)), ("age", Fraction.whole(2))])
-  "{Formula.parse(text).evaluate(values)}" catch e { "{e}" }
+  var memo = Memo.new()
+  "{Formula.parse(text).evaluate(values, edit memo)}" catch e { "{e}" }
 }
 
 test outcome {
@@ -95,4 +96,11 @@ test "a comma needs its space just where it could be part of a number" (seed: u6
       expect Formula.parse(tight) == Formula.parse(text)
     }
   }
+}
+
+test "operations on the same long fractions aren't taken for one another" {
+  (a, b) = ("0.9^1000", "0.8^1000")
+  expect outcome("({a} + {b}) - ({a} - {b}) - 2 * {b}") == "0"
+  expect outcome("({a} / {b}) * ({b} / {a})") == "1"
+  expect outcome("({a} * {b}) / (min({a}, {b}) * max({a}, {b}))") == "1"
 }

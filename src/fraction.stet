@@ -32,7 +32,13 @@ pub fn Fraction.plus(self, other: Fraction) -> Fraction {
 pub fn Fraction.negated(self) -> Fraction { Fraction { ..self, numerator: @numerator.neg() } }
 
 pub fn Fraction.times(self, other: Fraction) -> Fraction {
-  reduced(@numerator.mul(other.numerator), @denominator.mul(other.denominator))
+  // Canceling first is quick if either fraction is short, however long the other is.
+  left = reduced(@numerator, other.denominator)
+  right = reduced(other.numerator, @denominator)
+  Fraction {
+    numerator: left.numerator.mul(right.numerator),
+    denominator: left.denominator.mul(right.denominator),
+  }
 }
 
 // Returns none for zero.
@@ -120,6 +126,7 @@ fn read_unsigned(text: Str) -> Fraction? {
 
 fn reduced(numerator: Integer, denominator: Integer) -> Fraction {
   factor = gcd(numerator, denominator)
+  if factor.to_int() == 1 { return Fraction { numerator, denominator } }
   Fraction { numerator: quotient(numerator, factor), denominator: quotient(denominator, factor) }
 }
 

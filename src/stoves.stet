@@ -1,7 +1,7 @@
 // Works out how many credits the stoves earn in a calendar year, as they age.
 import json { Json }
 import time { Date, Year }
-import ./formula { Formula, FormulaError }
+import ./formula { Formula, FormulaError, Memo }
 import ./fraction { Fraction }
 
 pub type Credits = Int where 0 <= it
@@ -92,8 +92,7 @@ pub fn Stoves.earnings(self, survey: Survey, years: [Year]) -> Map<Year, Credits
 
   var earned = Map<Year, Credits>()
   for year in years {
-    saved = @batches.map(batch => @tonnes_saved(formula, survey, batch, year))
-    tonnes = fraction.rounded_down_sum(saved)
+    tonnes = fraction.rounded_down_sum(@tonnes_saved(formula, survey, year))
     earned[year] = whole_credits(tonnes) else fail StovesError.too_many_credits(year)
   }
 
@@ -112,34 +111,46 @@ fn whole_credits(tonnes: Fraction) -> Credits? {
   Credits(try tonnes.floor())
 }
 
-fn Stoves.tonnes_saved(
-  self,
-  formula: Formula,
-  survey: Survey,
-  batch: Batch,
-  year: Year,
-) -> Fraction {
-  var per_stove = Fraction.whole(0)
-  for spell in spells(batch.installed, year) {
-    if spell.age >= @life_years { continue }
+// Stoves of one age with the same parameters, for which the formula is worked out just once.
+data Cohort { yearly_tonnes: Fraction, stove_days: Fraction }
 
-    // To guess at a missing age would void or promise credits on no evidence.
-    usage =
-      survey.usage_by_age.get(spell.age) else fail StovesError.no_usage(batch.id, year, spell.age)
+// Returns what each cohort saves in the year.
+fn Stoves.tonnes_saved(self, formula: Formula, survey: Survey, year: Year) -> List<Fraction> {
+  var cohorts = Map<(Int, List<(Text, Fraction)>), Cohort>(), memo = Memo.new()
+  for batch in @batches {
+    for spell in spells(batch.installed, year) {
+      if spell.age >= @life_years { continue }
 
-    var values = copy @parameters
-    for name, value in batch.parameters { values[name] = value }
-    values["usage"] = usage
-    values["age"] = Fraction.whole(spell.age)
-    values["year"] = Fraction.whole(year)
-    yearly = formula.evaluate(values) catch reason {
-      fail StovesError.no_savings(batch.id, year, reason)
+      key = (spell.age, batch.parameters.map((name, value) => (name, value)))
+      edit cohort = cohorts.get_or_insert_by(key, () => {
+        values = @values(survey, batch, year, spell.age)
+        yearly_tonnes = formula.evaluate(values, edit memo) catch reason {
+          fail StovesError.no_savings(batch.id, year, reason)
+        }
+
+        Cohort { yearly_tonnes, stove_days: Fraction.whole(0) }
+      })
+
+      days = Fraction.whole(batch.stoves).times(Fraction.whole(spell.days))
+      cohort.stove_days = cohort.stove_days.plus(days)
     }
-
-    per_stove = per_stove.plus(yearly.times(Fraction.ratio(spell.days, days_in(year))))
   }
 
-  per_stove.times(Fraction.whole(batch.stoves))
+  one_day = Fraction.ratio(1, days_in(year))
+  cohorts.map((_, cohort) => cohort.yearly_tonnes.times(cohort.stove_days.times(one_day)))
+}
+
+// What the formula's names stand for, for a batch at one age.
+fn Stoves.values(self, survey: Survey, batch: Batch, year: Year, age: Int) -> Map<Text, Fraction> {
+  // To guess at a missing age would void or promise credits on no evidence.
+  usage = survey.usage_by_age.get(age) else fail StovesError.no_usage(batch.id, year, age)
+
+  var values = copy @parameters
+  for name, value in batch.parameters { values[name] = value }
+  values["usage"] = usage
+  values["age"] = Fraction.whole(age)
+  values["year"] = Fraction.whole(year)
+  values
 }
 
 // The days of one calendar year that a stove spends at one age.

@@ -1,3 +1,4 @@
+import random
 import ./samples { survey }
 
 fn batch(installed: Str, stoves: Size) -> Batch {
@@ -106,4 +107,41 @@ test "a stove from 29 February turns older on the 28th" {
 
 test "the first and last years of the calendar work" {
   expect earned("usage", [batch("0000-01-01", 10), batch("9999-01-01", 10)], [0, 9999]) == [9, 9]
+}
+
+// Works out each batch's savings at each age afresh, and adds them up one by one.
+fn batch_by_batch(project: Stoves, year: Year) -> Int? {
+  var total = Fraction.whole(0)
+  for one in project.batches {
+    for spell in spells(one.installed, year).filter(spell => spell.age < project.life_years) {
+      values = project.values(survey([90, 70, 40]), one, year, spell.age)
+      var memo = Memo.new()
+      yearly = Formula.parse(project.formula).evaluate(values, edit memo)
+      total = total.plus(yearly.times(Fraction.ratio(one.stoves * spell.days, days_in(year))))
+    }
+  }
+
+  total.floor()
+}
+
+test "batches that share an age or some of their parameters each earn their own" (seed: u64) {
+  var rng = random.new(seed)
+  batches = List.filled_by(8, at => {
+    var one = batch("{2020 + rng.below(2)}-0{1 + rng.below(3)}-01", rng.below(100_000))
+    one.id = "{at}"
+    for name in ["w", "wear"].filter(_ => rng.below(2) == 0) {
+      one.parameters[name] = Fraction.whole(1 + rng.below(2))
+    }
+
+    one
+  })
+
+  project = Stoves {
+    ..stoves("usage * w * (1 - wear/1000)^(120*age) * 0.999^(120 + year - 2020)", batches),
+    parameters: Map.of_pairs([("w", Fraction.whole(2)), ("wear", Fraction.whole(3))]),
+  }
+
+  for year, credits in project.earnings(survey([90, 70, 40]), [2021, 2022, 2023]) {
+    expect credits == batch_by_batch(project, year)
+  }
 }
