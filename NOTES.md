@@ -1,9 +1,9 @@
 # Notes
 
 ## Open questions about the spec
-- What becomes of a promise when an amendment drops its year? The ticket keeps serial numbers and
-  refunds, and doesn't mention promises. To keep this one would break rule 2 once the year is issued,
-  so it's released and covered afresh, which can end in a refund.
+- Does rule 15 reach old debts? They're paid from stock before the survey is applied, and I count those as
+  earlier replacements, which aren't moved. So a later sale's old debt can have stock, while an earlier
+  sale's loss in the same settlement gets a promise.
 
 ## Rules that must always hold
 1. No serial number is ever assigned to two buyers, even after it has been voided.
@@ -13,6 +13,7 @@
 4. Every credit that a buyer paid for is confirmed, replaced, promised, refunded or owed, and only one of those.
 5. Credits are whole units. No year keeps more of them than its stoves saved, or loses more than it must.
 6. Nobody is refunded or left waiting while credits that they accept are neither assigned nor promised.
+   But an earlier refund stands if such credits turn up later.
 7. No new sale is entered from a year that a buyer who is owed credits at that moment accepts.
 8. A ledger's currency never changes once it's recorded.
 9. Every serial number that the command prints without the preview mark is in the saved ledger, under that sale,
@@ -25,14 +26,14 @@
 14. An amendment never takes back a serial number or a refund.
 15. No sale could have had more serial numbers in place of its new promises, except at the cost of an
     earlier sale's serial numbers or of someone's total cover.
+16. Every ledger that an earlier release opened still opens, with the same notices and statements.
+17. A refused settlement leaves the ledger as it was.
 
 ## Other rules
 - The contract decides between a refund and waiting: what can't be replaced is refunded, unless the
   sale says to wait. A refund counts as cover.
 - A year's holders lose in proportion to what they hold, and a replacement or a kept promise loses
   alike with later sales. Scarce cover goes to the earliest sale first.
-- Old debts are paid from stock before the survey is applied, and those replacements aren't moved either.
-  So a later sale's old debt can have stock while an earlier sale's new loss gets a promise.
 - A promise counts as cover, against its year's whole forecast, and has no serial numbers until that
   year is issued. It isn't moved to another year, even if that would spare someone else a refund.
 - A surplus is only reported. Nothing is issued for it, no void credit comes back, and it pays off
@@ -41,7 +42,8 @@
 - A sale is amended by changing the years that it accepts, or from `wait` to `refund`. The order of
   its years and any repeats are no change. It keeps its place among the sales.
 - Amendments come first in a settlement. So a promise from a dropped year is owed again before that
-  year's issue is entered, and is an old debt, which stock pays before any new sale.
+  year's issue is entered, and is an old debt, which stock pays before any new sale. It's covered on the
+  new terms, even if that ends in a refund.
 - An amendment leaves a sale's other promises standing, even if it stops waiting or adds a year that's
   in stock. A buyer who stops waiting is refunded only what can't be replaced or promised.
 - A preview is unsettled if it's given no ledger, or if settling would change anything in the ledger
