@@ -1,10 +1,5 @@
 # Notes
 
-## Open questions about the spec
-- Does rule 15 reach old debts? They're paid from stock before the survey is applied, and I count those as
-  earlier replacements, which aren't moved. So a later sale's old debt can have stock, while an earlier
-  sale's loss in the same settlement gets a promise.
-
 ## Rules that must always hold
 1. No serial number is ever assigned to two buyers, even after it has been voided.
 2. A replacement comes only from a year that the buyer's contract accepts when it's given.
@@ -25,7 +20,9 @@
 13. A sale's buyer, year, credits and price never change, and it never goes from `refund` to `wait`.
 14. An amendment never takes back a serial number or a refund.
 15. No sale could have had more serial numbers in place of its new promises, except at the cost of an
-    earlier sale's serial numbers or of someone's total cover.
+    earlier sale's serial numbers or of someone's total cover. Earlier replacements aren't moved, and stock
+    that pays an old debt, before the survey is applied, counts as one. So a later sale's old debt can have
+    stock while an earlier sale's new loss gets a promise.
 16. Every ledger that an earlier release opened still opens, with the same notices and statements.
 17. A refused settlement leaves the ledger as it was.
 
