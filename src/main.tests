@@ -15,16 +15,81 @@ const example_survey: Str = embed "../example/survey.json"
 const later_survey: Str = `{"name": "Later", "usage_by_age": [0.78, 0.6, 0.5, 0.3]}`
 const example_report: Str = embed "../example/report.txt"
 
-// The example as it was settled by a release that didn't record the currency.
-const old_ledger: Str = embed "../test/ledger_without_currency.json"
+// The example, as it was settled by a release that didn't record the currency.
+const ledger_without_currency: Str = embed "../test/ledger_without_currency.json"
 
+// The example, and then year two, as they were settled by a release that didn't number them.
+const ledger_without_numbers: Str = embed "../test/ledger_without_numbers.json"
+
+// This was settled by a release that took any name, and didn't give stock to the earliest sale.
+const ledger_with_pasted_names: Str = embed "../test/ledger_with_pasted_names.json"
+
+fn run_on_books(command: Str) -> CommandResult { run_command("{command} --ledger books") }
+
+// What a command prints about the ledger, when nothing goes wrong.
+fn output_of(command: Str) -> Text {
+  result = run_on_books(command)
+  expect (result.exit_code, result.stderr) == (0, "")
+  result.stdout
+}
+
+fn refused(message: Str) -> CommandResult {
+  CommandResult { exit_code: 1, stderr: "cookstove: {message}\n" }
+}
+
+// The machine has the example as "project" and "survey", and a lower survey as "later".
 fn with_tool(scene: fn()) {
   files = [("project", example_project), ("survey", example_survey), ("later", later_survey)]
   scenarios.run(main, autostart: false, files: files.map(x => (x.0, x.1.bytes)), scene)
 }
 
-fn refused(message: Str) -> CommandResult {
-  CommandResult { exit_code: 1, stderr: "cookstove: {message}\n" }
+// It also has an empty ledger, "books".
+fn with_ledger(scene: fn()) {
+  with_tool(() => {
+    expect run_command("init --ledger books") == CommandResult {}
+    scene()
+  })
+}
+
+// Writes the next year's project as "two" and its survey as "march". "more" has one more sale.
+fn write_year_two() {
+  var project = json.decode_strict<Project>(example_project)
+  project.issues.push(issue(2025, 4500, reserve: 225))
+  project.future_years = [2026]
+  project.sales.push(Sale { ..sale("E-1", 2025, 3000, [2026]), buyer: "Elm Energy", price: 6.50 })
+  write_file("two", json.encode(project))
+  project.sales.push(Sale { ..sale("F-1", 2025, 100), buyer: "Fir Freight", price: 6.50 })
+  write_file("more", json.encode(project))
+  write_file("march", `{"name": "March 2026", "usage_by_age": [0.76, 0.6, 0.48, 0.35, 0.25]}`)
+}
+
+// The example is settled, and year two is ready to be.
+fn with_year_one(scene: fn()) {
+  with_ledger(() => {
+    write_year_two()
+    _ = output_of("settle project survey")
+    scene()
+  })
+}
+
+fn with_year_two(scene: fn()) {
+  with_year_one(() => {
+    _ = output_of("settle two march")
+    scene()
+  })
+}
+
+// Edits one sale of year two's project.
+fn edit_sale(id: Str, change: fn(edit Sale)) {
+  var project = json.decode_strict<Project>(read_file("two") else panic("year two is written"))
+  edit sold = project.sales.first_where(one => one.id == id) else panic("there's such a sale")
+  change(edit sold)
+  write_file("two", json.encode(project))
+}
+
+fn write_files(project: Project, percents: [Int] = [50, 50, 50, 50]) {
+  write_file("project", json.encode(project))
+  write_file("survey", json.encode(samples.survey(percents)))
 }
 
 const mark = "PREVIEW: not settled, so figures and serial numbers may change"
@@ -36,7 +101,27 @@ fn marked(settled: Str) -> Text {
   lines.join("")
 }
 
-test "the example's report" with scenarios {
+// The lines of the buyers' statements, without their padding.
+fn statement_lines(result: CommandResult) -> List<Text> {
+  lines = result.stdout.lines().map(line => line.words().list().join(" "))
+  start = lines.find_where(line => line.starts_with("Statement for")) else return []
+  lines[start..].filter(line => not line.is_empty())
+}
+
+// How each sale is covered, leaving out which stock its serial numbers came from.
+fn cover_lines(result: CommandResult) -> List<Text> {
+  var lines = List<Text>(), id = ""
+  for line in statement_lines(result) {
+    if line.strip_prefix("Sale ") is some(rest) { id = rest.cut(':').0 }
+    if line.cut(' ').0 is "replaced" | "promised" | "refunded" {
+      lines.push("{id} {line.cut(',').0}")
+    }
+  }
+
+  lines
+}
+
+test "a preview of the example prints its report, with the mark" with scenarios {
   with_tool(() => {
     expect run_command("preview project survey") == CommandResult { stdout: marked(example_report) }
 
@@ -129,12 +214,12 @@ test "a name can't forge a line of a statement" with scenarios {
       == refused("sale C-1 is refused: its buyer's name has U+000A, which a statement can't print")
 
     // An older ledger may have such a name already.
-    write_file("books", old_ledger.replace("Cedar Foods", forged))
+    write_file("books", ledger_without_currency.replace("Cedar Foods", forged))
     expect output_of("preview changed survey").lines().size == example_report.lines().size
   })
 }
 
-test "nor can any other text from the input" with scenarios {
+test "no other text from the input can forge a line of a statement" with scenarios {
   with_tool(() => {
     word = each("Lakeside", "USD", "C-1", "Household")
     forged = word + `\nRefund to date: 9`
@@ -153,32 +238,25 @@ test "a reader that goes away ends the tool with 141" with scenarios {
   })
 }
 
-fn with_ledger(scene: fn()) {
-  with_tool(() => {
-    expect run_command("init --ledger books") == CommandResult {}
-    scene()
-  })
-}
-
 test "settling saves the ledger, and doing it twice covers nothing twice" with scenarios {
   with_ledger(() => {
-    expect run_command("settle project survey --ledger books").stdout == example_report
+    expect output_of("settle project survey") == example_report
     saved = read_file("books")
-    expect run_command("settle project survey --ledger books").stdout == example_report
+    expect output_of("settle project survey") == example_report
     expect read_file("books") == saved
   })
 }
 
 test "a later survey builds on the saved ledger, and its preview saves nothing" with scenarios {
   with_ledger(() => {
-    _ = run_command("settle project survey --ledger books")
+    _ = output_of("settle project survey")
     saved = read_file("books")
-    previewed = run_command("preview project later --ledger books")
+    previewed = run_on_books("preview project later")
     expect read_file("books") == saved
 
     // 2024 loses 130 of its 5,890, so 7 of the 300 that replaced Alder Air's credits are voided.
     expect previewed.stdout.contains("now void          2024-005884 to 2024-005890")
-    settled = run_command("settle project later --ledger books")
+    settled = run_on_books("settle project later")
     expect CommandResult { ..settled, stdout: marked(settled.stdout) } == previewed
     expect read_file("books") != saved
   })
@@ -203,18 +281,18 @@ test "a preview is marked until it has been settled" with scenarios {
     expect_preview("", settled: false)
     expect_preview("--ledger books", settled: false)
 
-    output = run_command("settle project survey --ledger books --json").stdout
+    output = output_of("settle project survey --json")
     expect json.parse(output).at("settled").bool()
     expect_preview("--ledger books", settled: true)
-    expect run_command("preview project survey --ledger books").stdout == example_report
+    expect output_of("preview project survey") == example_report
   })
 }
 
 test "a preview isn't marked if settling would only record the currency" with scenarios {
   with_tool(() => {
-    write_file("books", old_ledger)
+    write_file("books", ledger_without_currency)
     expect_preview("--ledger books", settled: true)
-    expect read_file("books") == old_ledger
+    expect read_file("books") == ledger_without_currency
   })
 }
 
@@ -222,13 +300,13 @@ test "a preview with no ledger is marked, even if there's nothing to settle" wit
   with_ledger(() => {
     write_file("project", json.encode(project_of([], [])))
     expect run_command("preview project survey").stdout.contains(mark)
-    expect not run_command("preview project survey --ledger books").stdout.contains(mark)
+    expect not output_of("preview project survey").contains(mark)
   })
 }
 
 test "a buyer's statement is marked if settling would change only another's" with scenarios {
   with_ledger(() => {
-    _ = run_command("settle project survey --ledger books")
+    _ = output_of("settle project survey")
     command = "preview project survey --ledger books --buyer 'Birch Bank'"
     settled = run_command(command).stdout
     write_file("project", example_project.replace(`"future_years": [2025]`, `"future_years": []`))
@@ -242,16 +320,16 @@ test "over a project's life, a preview is marked just when settling changes the 
   with_ledger(() => {
     // This records the currency, so that any later change to the file is some other one.
     write_file("project", json.encode(project_of([], [])))
-    _ = run_command("settle project survey --ledger books")
+    _ = output_of("settle project survey")
     for step in history(seed) {
       write_file("project", json.encode(step.project))
       write_file("survey", json.encode(step.survey))
       saved = read_file("books")
-      previewed = run_command("preview project survey --ledger books").stdout
-      settled = run_command("settle project survey --ledger books").stdout
+      previewed = output_of("preview project survey")
+      settled = output_of("settle project survey")
       expect not settled.contains(mark)
       expect previewed == if read_file("books") == saved { settled } else { marked(settled) }
-      expect run_command("preview project survey --ledger books").stdout == settled
+      expect output_of("preview project survey") == settled
     }
   })
 }
@@ -262,7 +340,7 @@ test "over a project's life, the command reports and saves what the library does
     for step in history(seed) {
       write_file("project", json.encode(step.project))
       write_file("survey", json.encode(step.survey))
-      output = run_command("settle project survey --ledger books --json").stdout
+      output = output_of("settle project survey --json")
       expect json.decode_strict<Report>(output)
         == Report.new(step.project, step.survey, step.revision, step.revision.ledger)
       expect read_file("books") == ledger_file.encode(step.revision.ledger)
@@ -272,7 +350,7 @@ test "over a project's life, the command reports and saves what the library does
 
 test "a ledger is never replaced, started by accident or changed by a refused run" with scenarios {
   with_ledger(() => {
-    _ = run_command("settle project survey --ledger books")
+    _ = output_of("settle project survey")
     saved = read_file("books")
     expect run_command("init --ledger books").exit_code == 2
     expect run_command("settle project survey --ledger boks")
@@ -282,7 +360,7 @@ test "a ledger is never replaced, started by accident or changed by a refused ru
     expect read_file("project") == example_project
 
     write_file("changed", example_project.replace("Dune Travel", "Elm"))
-    expect run_command("settle changed later --ledger books")
+    expect run_on_books("settle changed later")
       == refused("the ledger's sale D-1 is missing or changed in the project")
     expect read_file("books") == saved
   })
@@ -292,7 +370,7 @@ fn expect_kes_refused() {
   saved = read_file("books")
   write_file("changed", example_project.replace("USD", "KES"))
   for command in ["preview", "settle"] {
-    expect run_command("{command} changed survey --ledger books")
+    expect run_on_books("{command} changed survey")
       == refused(`the ledger's currency is "USD", but the project's is "KES"`)
     expect read_file("books") == saved
   }
@@ -300,16 +378,15 @@ fn expect_kes_refused() {
 
 test "a settled project can't change its currency" with scenarios {
   with_ledger(() => {
-    _ = run_command("settle project survey --ledger books")
+    _ = output_of("settle project survey")
     expect_kes_refused()
   })
 }
 
 test "a ledger with no currency still opens, and takes that of its next settlement" with scenarios {
   with_tool(() => {
-    write_file("books", old_ledger)
-    expect run_command("settle project survey --ledger books")
-      == CommandResult { stdout: example_report }
+    write_file("books", ledger_without_currency)
+    expect run_on_books("settle project survey") == CommandResult { stdout: example_report }
     expect_kes_refused()
   })
 }
@@ -348,14 +425,7 @@ fn settle_with(
   project.stoves.batches[0].installed = Date { year: 2022, month: 1, day: 1 }
   write_file("project", json.encode(project))
   write_file("survey", json.encode(samples.survey(percents)))
-  run_command("settle project survey --ledger books")
-}
-
-// The lines of the buyers' statements, without their padding.
-fn statement_lines(result: CommandResult) -> List<Text> {
-  lines = result.stdout.lines().map(line => line.words().list().join(" "))
-  start = lines.find_where(line => line.starts_with("Statement for")) else return []
-  lines[start..].filter(line => not line.is_empty())
+  run_on_books("settle project survey")
 }
 
 fn with_elm_owed_30(scene: fn()) {
@@ -450,44 +520,6 @@ test "what a small issue fails to keep of a promise comes before a new sale too"
   })
 }
 
-// The example, and then year two, as they were settled by a release that didn't number them.
-const unnumbered_ledger: Str = embed "../test/ledger_without_numbers.json"
-
-// Writes the next year's project as "two" and its survey as "march". "more" has one more sale.
-fn write_year_two() {
-  var project = json.decode_strict<Project>(example_project)
-  project.issues.push(issue(2025, 4500, reserve: 225))
-  project.future_years = [2026]
-  project.sales.push(Sale { ..sale("E-1", 2025, 3000, [2026]), buyer: "Elm Energy", price: 6.50 })
-  write_file("two", json.encode(project))
-  project.sales.push(Sale { ..sale("F-1", 2025, 100), buyer: "Fir Freight", price: 6.50 })
-  write_file("more", json.encode(project))
-  write_file("march", `{"name": "March 2026", "usage_by_age": [0.76, 0.6, 0.48, 0.35, 0.25]}`)
-}
-
-fn run_on_books(command: Str) -> CommandResult { run_command("{command} --ledger books") }
-
-fn output_of(command: Str) -> Text {
-  result = run_on_books(command)
-  expect (result.exit_code, result.stderr) == (0, "")
-  result.stdout
-}
-
-fn with_year_one(scene: fn()) {
-  with_ledger(() => {
-    write_year_two()
-    _ = output_of("settle project survey")
-    scene()
-  })
-}
-
-fn with_year_two(scene: fn()) {
-  with_year_one(() => {
-    _ = output_of("settle two march")
-    scene()
-  })
-}
-
 test "the history lists each settlement's totals" with scenarios {
   with_year_two(() => {
     expect output_of("history") == """
@@ -522,7 +554,7 @@ test "an empty ledger has no history, and a missing one isn't taken for it" with
 test "all that an older ledger holds is its first settlement" with scenarios {
   with_tool(() => {
     write_year_two()
-    write_file("books", unnumbered_ledger)
+    write_file("books", ledger_without_numbers)
     expect output_of("history") == """
       Settlement  Survey        Canceled  Voided  Replaced        Refund
                1  not recorded     1,019   2,204     1,603  2,065.00 USD
@@ -531,7 +563,7 @@ test "all that an older ledger holds is its first settlement" with scenarios {
 
     expect not output_of("preview two march").contains(mark)
     _ = output_of("settle two march")
-    expect read_file("books") == unnumbered_ledger
+    expect read_file("books") == ledger_without_numbers
 
     first = output_of("notice 1")
     _ = output_of("settle more march")
@@ -545,7 +577,7 @@ test "all that an older ledger holds is its first settlement" with scenarios {
 
 test "a ledger with no currency has to be settled once, which needs no new number" with scenarios {
   with_tool(() => {
-    write_file("books", old_ledger)
+    write_file("books", ledger_without_currency)
     expect run_on_books("history")
       == refused("the ledger has no currency yet, so settle once first")
     _ = output_of("settle project survey")
@@ -614,7 +646,7 @@ test "an older ledger's statement has the currency that a later settlement recor
     with scenarios {
   with_tool(() => {
     write_year_two()
-    write_file("books", old_ledger)
+    write_file("books", ledger_without_currency)
     command = "statement 1 --buyer 'Birch Bank'"
     expect run_on_books(each(command, "notice 1"))
       == refused("the ledger has no currency yet, so settle once first")
@@ -815,7 +847,7 @@ test "the changes can be previewed with no ledger, or on one with no currency" w
   with_year_one(() => {
     expect run_command("preview project survey --changes").stdout == marked(output_of("notice 1"))
 
-    write_file("books", old_ledger)
+    write_file("books", ledger_without_currency)
     expect output_of("preview project survey --changes") == "Settling would change nothing\n"
     expect output_of("preview two march --changes") == marked(second_notice)
   })
@@ -867,14 +899,6 @@ test "over a project's life, the previewed changes are what settling then record
       }
     }
   })
-}
-
-// Edits one sale of year two's project.
-fn edit_sale(id: Str, change: fn(edit Sale)) {
-  var project = json.decode_strict<Project>(read_file("two") else panic("year two is written"))
-  edit sold = project.sales.first_where(one => one.id == id) else panic("there's such a sale")
-  change(edit sold)
-  write_file("two", json.encode(project))
 }
 
 test "a waiting buyer who adds a future year is promised it" with scenarios {
@@ -1002,7 +1026,8 @@ test "a buyer who stops waiting is refunded" with scenarios {
   })
 }
 
-test "one who also adds a year is given that instead" with scenarios {
+test "a buyer who stops waiting and adds a year in stock is given that, and no refund"
+    with scenarios {
   with_year_two(() => {
     edit_sale("C-1", sold => sold.if_not_replaced = :refund)
     edit_sale("C-1", sold => sold.accepts = [2023, 2025])
@@ -1070,29 +1095,11 @@ test "a buyer who drops a year loses its promise, and keeps its serial numbers" 
   })
 }
 
-fn write_files(project: Project, percents: [Int] = [50, 50, 50, 50]) {
-  write_file("project", json.encode(project))
-  write_file("survey", json.encode(samples.survey(percents)))
-}
-
 // Settles the small project with sales A, B and C, which accept these years.
 fn settle_three(accepts: [List<Year>], later_issues: [Issue], future_years: [Year]) -> List<Text> {
   sales = List.filled_by(3, at => small_sale(["A", "B", "C"][at], accepts[at]))
   write_files(small_project(later_issues, sales, future_years))
   cover_lines(run_on_books("settle project survey"))
-}
-
-// How each sale is covered, leaving out which stock its serial numbers came from.
-fn cover_lines(result: CommandResult) -> List<Text> {
-  var lines = List<Text>(), id = ""
-  for line in statement_lines(result) {
-    if line.strip_prefix("Sale ") is some(rest) { id = rest.cut(':').0 }
-    if line.cut(' ').0 is "replaced" | "promised" | "refunded" {
-      lines.push("{id} {line.cut(',').0}")
-    }
-  }
-
-  lines
 }
 
 test "of two sales on the same terms, the earlier gets the stock and the later a promise"
@@ -1138,7 +1145,8 @@ test "the earliest sale gets the stock, even if the promise is then from a later
   })
 }
 
-test "but not if a later sale would then go without" with scenarios {
+test "the earliest sale gets a promise if a later one could use nothing but the stock"
+    with scenarios {
   with_ledger(() => {
     expect settle_three([[2023, 2024], [2023], []], [issue(2023, 50)], [2024, 2025]) == [
       "A promised 50 from the issue for 2024",
@@ -1170,7 +1178,7 @@ test "a decimal comma in the formula is refused, and voids nothing" with scenari
   })
 }
 
-test "any other comma needs no space after it" with scenarios {
+test "a comma in the formula needs no space after it if it can't be a decimal one" with scenarios {
   with_year_one(() => {
     saved = read_file("books")
     write_formula(
@@ -1279,7 +1287,7 @@ test "a name that looks like an earlier buyer's is refused" with scenarios {
   })
 }
 
-test "and so is one that a statement can't print" with scenarios {
+test "a name that a statement can't print is refused" with scenarios {
   with_ledger(() => {
     (buyer, reason) = each(
       ("Noor\u{200f}", "has U+200F, which a statement can't print"),
@@ -1299,12 +1307,10 @@ test "an earlier buyer may be spelled in another case, and a new one with a join
   })
 }
 
-// This was settled by a release that took any name, and didn't give stock to the earliest sale.
-const pasted_ledger: Str = embed "../test/ledger_with_pasted_names.json"
-
-test "a ledger with such names stays as it was, and its buyers may buy again" with scenarios {
+test "an older ledger with names that are now refused stays as it was, and its buyers may buy again"
+    with scenarios {
   with_tool(() => {
-    write_file("books", pasted_ledger)
+    write_file("books", ledger_with_pasted_names)
     expect output_of("notice 1") == """
       Test
       Changes in settlement 1, after the survey: test
@@ -1344,7 +1350,8 @@ test "a ledger with such names stays as it was, and its buyers may buy again" wi
     ]
     write_files(small_project([issue(2023, 100, reserve: 50)], sales, [2024]))
     _ = output_of("settle project survey")
-    expect ledger_file.decode(read_file("books") else "") == ledger_file.decode(pasted_ledger)
+    expect ledger_file.decode(read_file("books") else "")
+      == ledger_file.decode(ledger_with_pasted_names)
 
     more = sales.map(sold => Sale { ..sold, id: "{sold.id}-2", year: 2024, credits: 10 })
     write_files(small_project([issue(2023, 100, reserve: 50), issue(2024, 150)], sales + more))

@@ -275,16 +275,18 @@ test "over a project's life, each revision agrees with the plain version" (seed:
   for step in history(seed) + history(seed, scale: 40_009) { expect_as_modeled(step) }
 }
 
-test "and so does each revision of a project with many small purchases" (seed: u64) {
+test "with many small purchases, each revision agrees with the plain version" (seed: u64) {
   for step in history(seed, is_retail: true) { expect_as_modeled(step) }
 }
 
-test "and of one whose debts wait for each new issue" (seed: u64) {
+test "when debts wait for each new issue, each revision agrees with the plain version" (seed: u64) {
   for step in history(seed, is_retail: each(false, true), has_future_years: false) {
     expect_as_modeled(step)
   }
 }
 
-test "and of one whose sales compete for a little stock and a few promises" (seed: u64) {
+test "when sales compete for scarce stock and promises, the cover agrees with the plain version" (
+  seed: u64,
+) {
   for step in shortages(seed) { expect_as_modeled(step) }
 }

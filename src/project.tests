@@ -256,7 +256,7 @@ test "over a project's life, no sale is entered from a year that somebody is wai
 }
 
 // The drawn tests would all pass on histories in which nothing happens.
-test "the drawn histories reach the rare cases" {
+test "the drawn histories have failed promises, void replacements and debts that are paid later" {
   steps = List.filled_by(20, seed => history(u64(seed))).flat_map(life => life)
   var too_small = 0, dropped = 0, trimmed = 0, voided_again = 0, waited = 0
   for step in steps {
@@ -279,7 +279,7 @@ test "the drawn histories reach the rare cases" {
   for times in [too_small, dropped, trimmed, voided_again, waited] { expect times > 0 }
 }
 
-test "and in some of them, a new sale is of a year that an old debt accepts" {
+test "some drawn histories have a new sale of a year that an old debt accepts" {
   steps =
     List.filled_by(20, seed => history(u64(seed), has_future_years: false)).flat_map(life => life)
   expect steps.any(step => {
@@ -288,7 +288,7 @@ test "and in some of them, a new sale is of a year that an old debt accepts" {
   })
 }
 
-test "and amendments drop years that were promised or given, and end waits that were owed" {
+test "drawn amendments drop years that were promised or given, and end waits that were owed" {
   var promised = 0, given = 0, owed = 0
   for step in List.filled_by(20, seed => history(u64(seed))).flat_map(life => life) {
     for index, account in step.before.accounts {
