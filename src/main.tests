@@ -3,7 +3,7 @@ import server/scenarios {
   CommandResult, check_all_or_nothing, check_concurrent, read_file, run_command, start_command,
   write_file,
 }
-import time { Date, Year }
+import time { Year }
 import ./histories { history }
 import ./ledger { Count, Issue, Sale }
 import ./samples { issue, project_of, sale, small_project, small_sale }
@@ -87,9 +87,28 @@ fn edit_sale(id: Str, change: fn(edit Sale)) {
   write_file("two", json.encode(project))
 }
 
-fn write_files(project: Project, percents: [Int] = [50, 50, 50, 50]) {
+fn write_files(project: Project, survey: Survey) {
   write_file("project", json.encode(project))
-  write_file("survey", json.encode(samples.survey(percents)))
+  write_file("survey", json.encode(survey))
+}
+
+// Settles a project, after a survey that finds these percents of its stoves in use.
+fn settle_project(project: Project, percents: [Int] = [50, 50, 50, 50]) -> CommandResult {
+  write_files(project, samples.survey(percents))
+  run_on_books("settle project survey")
+}
+
+fn expect_books_unchanged(scene: fn()) {
+  saved = read_file("books")
+  scene()
+  expect read_file("books") == saved
+}
+
+// However the project and the survey in `files` are run, they're refused and nothing is saved.
+fn expect_refused(files: Str, message: Str) {
+  for command in ["preview {files}", "preview {files} --changes", "settle {files}"] {
+    expect_books_unchanged(() => { expect run_on_books(command) == refused(message) })
+  }
 }
 
 const mark = "PREVIEW: not settled, so figures and serial numbers may change"
@@ -241,9 +260,7 @@ test "a reader that goes away ends the tool with 141" with scenarios {
 test "settling saves the ledger, and doing it twice covers nothing twice" with scenarios {
   with_ledger(() => {
     expect output_of("settle project survey") == example_report
-    saved = read_file("books")
-    expect output_of("settle project survey") == example_report
-    expect read_file("books") == saved
+    expect_books_unchanged(() => { expect output_of("settle project survey") == example_report })
   })
 }
 
@@ -322,8 +339,7 @@ test "over a project's life, a preview is marked just when settling changes the 
     write_file("project", json.encode(project_of([], [])))
     _ = output_of("settle project survey")
     for step in history(seed) {
-      write_file("project", json.encode(step.project))
-      write_file("survey", json.encode(step.survey))
+      write_files(step.project, step.survey)
       saved = read_file("books")
       previewed = output_of("preview project survey")
       settled = output_of("settle project survey")
@@ -338,8 +354,7 @@ test "over a project's life, the command reports and saves what the library does
     with scenarios {
   with_ledger(() => {
     for step in history(seed) {
-      write_file("project", json.encode(step.project))
-      write_file("survey", json.encode(step.survey))
+      write_files(step.project, step.survey)
       output = output_of("settle project survey --json")
       expect json.decode_strict<Report>(output)
         == Report.new(step.project, step.survey, step.revision, step.revision.ledger)
@@ -351,35 +366,29 @@ test "over a project's life, the command reports and saves what the library does
 test "a ledger is never replaced, started by accident or changed by a refused run" with scenarios {
   with_ledger(() => {
     _ = output_of("settle project survey")
-    saved = read_file("books")
-    expect run_command("init --ledger books").exit_code == 2
-    expect run_command("settle project survey --ledger boks")
-      == CommandResult { exit_code: 2, stderr: "cookstove: \"boks\": no such file or folder\n" }
-    expect read_file("boks") is none
-    expect run_command("settle project survey --ledger project").exit_code == 1
-    expect read_file("project") == example_project
+    expect_books_unchanged(() => {
+      expect run_on_books("init").exit_code == 2
+      expect run_command("settle project survey --ledger boks")
+        == CommandResult { exit_code: 2, stderr: "cookstove: \"boks\": no such file or folder\n" }
+      expect read_file("boks") is none
+      expect run_command("settle project survey --ledger project").exit_code == 1
+      expect read_file("project") == example_project
+    })
 
     write_file("changed", example_project.replace("Dune Travel", "Elm"))
-    expect run_on_books("settle changed later")
-      == refused("the ledger's sale D-1 is missing or changed in the project")
-    expect read_file("books") == saved
+    expect_refused("changed later", "the ledger's sale D-1 is missing or changed in the project")
   })
 }
 
-fn expect_kes_refused() {
-  saved = read_file("books")
-  write_file("changed", example_project.replace("USD", "KES"))
-  for command in ["preview", "settle"] {
-    expect run_on_books("{command} changed survey")
-      == refused(`the ledger's currency is "USD", but the project's is "KES"`)
-    expect read_file("books") == saved
-  }
-}
+fn write_in_kes() { write_file("changed", example_project.replace("USD", "KES")) }
+
+const not_usd = `the ledger's currency is "USD", but the project's is "KES"`
 
 test "a settled project can't change its currency" with scenarios {
   with_ledger(() => {
     _ = output_of("settle project survey")
-    expect_kes_refused()
+    write_in_kes()
+    expect_refused("changed survey", not_usd)
   })
 }
 
@@ -387,7 +396,8 @@ test "a ledger with no currency still opens, and takes that of its next settleme
   with_tool(() => {
     write_file("books", ledger_without_currency)
     expect run_on_books("settle project survey") == CommandResult { stdout: example_report }
-    expect_kes_refused()
+    write_in_kes()
+    expect_refused("changed survey", not_usd)
   })
 }
 
@@ -399,7 +409,7 @@ test "two settlements at once act as if one ran after the other" with scenarios 
 
 test "of two first settlements at once in different currencies, one is refused" with scenarios {
   with_ledger(() => {
-    write_file("changed", example_project.replace("USD", "KES"))
+    write_in_kes()
     check_concurrent("settle project survey --ledger books", "settle changed survey --ledger books")
   })
 }
@@ -414,39 +424,29 @@ fn to_fir(year: Year, credits: Count) -> Sale {
   Sale { ..sale("S-2", year, credits), buyer: "Fir", price: 6 }
 }
 
-// The stoves date from the start of 2022, which is issued with 100 credits.
-fn settle_with(
-  later_issues: [Issue],
-  sales: [Sale],
-  percents: [Int],
-  future_years: [Year] = [],
-) -> CommandResult {
-  var project = project_of([issue(2022, 100)] + later_issues, sales, future_years)
-  project.stoves.batches[0].installed = Date { year: 2022, month: 1, day: 1 }
-  write_file("project", json.encode(project))
-  write_file("survey", json.encode(samples.survey(percents)))
-  run_on_books("settle project survey")
+fn elm_project(later_issues: [Issue], sales: [Sale], future_years: [Year] = []) -> Project {
+  small_project(later_issues, sales, future_years, stoves: 100)
 }
 
 fn with_elm_owed_30(scene: fn()) {
   with_ledger(() => {
-    expect statement_lines(settle_with([], [elm_waits], [70, 40])).has("still owed 30")
+    expect statement_lines(settle_project(elm_project([], [elm_waits]), [70, 40]))
+      .has("still owed 30")
     scene()
   })
 }
 
 test "a new sale can't have the credits that a buyer is waiting for" with scenarios {
   with_elm_owed_30(() => {
-    saved = read_file("books")
-    expect settle_with([issue(2023, 40)], [elm_waits, to_fir(2023, 40)], [70, 40])
-      == refused("sale S-2 is refused: 2023 has only 10 credits left")
-    expect read_file("books") == saved
+    greedy = elm_project([issue(2023, 40)], [elm_waits, to_fir(2023, 40)])
+    write_files(greedy, samples.survey([70, 40]))
+    expect_refused("project survey", "sale S-2 is refused: 2023 has only 10 credits left")
   })
 }
 
 test "a new sale gets what's left once the waiting buyer has been served" with scenarios {
   with_elm_owed_30(() => {
-    result = settle_with([issue(2023, 40)], [elm_waits, to_fir(2023, 10)], [70, 40])
+    result = settle_project(elm_project([issue(2023, 40)], [elm_waits, to_fir(2023, 10)]), [70, 40])
     expect statement_lines(result) == [
       "Statement for Elm",
       "Sale S-1: 100 bought, of 2022",
@@ -464,7 +464,7 @@ test "a new sale gets what's left once the waiting buyer has been served" with s
 
 test "an old debt is paid from unsold stock, and then from the reserve" with scenarios {
   with_elm_owed_30(() => {
-    result = settle_with([issue(2023, 40, reserve: 15)], [elm_waits], [70, 40])
+    result = settle_project(elm_project([issue(2023, 40, reserve: 15)], [elm_waits]), [70, 40])
     expect statement_lines(result).filter(line => line.starts_with("replaced")) == [
       "replaced 25 2023-000001 to 2023-000025, from unsold stock",
       "replaced 5 2023-000026 to 2023-000030, from the reserve",
@@ -475,7 +475,7 @@ test "an old debt is paid from unsold stock, and then from the reserve" with sce
 
 test "what paid an old debt loses alike with a new sale when the survey is applied" with scenarios {
   with_elm_owed_30(() => {
-    result = settle_with([issue(2023, 40)], [elm_waits, to_fir(2023, 10)], [70, 20])
+    result = settle_project(elm_project([issue(2023, 40)], [elm_waits, to_fir(2023, 10)]), [70, 20])
     expect statement_lines(result) == [
       "Statement for Elm",
       "Sale S-1: 100 bought, of 2022",
@@ -498,13 +498,15 @@ test "what paid an old debt loses alike with a new sale when the survey is appli
 test "what a small issue fails to keep of a promise comes before a new sale too" with scenarios {
   with_ledger(() => {
     elm = Sale { ..elm_waits, accepts: [2023, 2024], if_not_replaced: :refund }
-    expect statement_lines(settle_with([], [elm], [70, 40], [2023]))
+    expect statement_lines(settle_project(elm_project([], [elm], [2023]), [70, 40]))
       .has("promised 30 from the issue for 2023")
 
     issues = [issue(2023, 20), issue(2024, 40)]
-    expect settle_with(issues, [elm, to_fir(2024, 31)], [70, 40, 40])
+    expect settle_project(elm_project(issues, [elm, to_fir(2024, 31)]), [70, 40, 40])
       == refused("sale S-2 is refused: 2024 has only 30 credits left")
-    expect statement_lines(settle_with(issues, [elm, to_fir(2024, 30)], [70, 40, 40])) == [
+
+    result = settle_project(elm_project(issues, [elm, to_fir(2024, 30)]), [70, 40, 40])
+    expect statement_lines(result) == [
       "Statement for Elm",
       "Sale S-1: 100 bought, of 2022",
       "confirmed 70 2022-000001 to 2022-000070",
@@ -626,8 +628,10 @@ test "over a project's life, a statement is what a preview printed straight afte
   with_ledger(() => {
     var previews = Map<Text, Text>(), number = 0
     for index, step in history(seed) {
-      write_file("project", json.encode(Project { ..step.project, name: "Project {index}" }))
-      write_file("survey", json.encode(Survey { ..step.survey, name: "Survey {index}" }))
+      write_files(
+        Project { ..step.project, name: "Project {index}" },
+        Survey { ..step.survey, name: "Survey {index}" },
+      )
       _ = output_of("settle project survey")
       if step.revision.ledger.has_same_credits(step.before) { continue }
 
@@ -790,7 +794,7 @@ test "a settlement that only enters a sale has no stock, and no other buyer" wit
 
 test "what's given and voided in one settlement is listed both ways" with scenarios {
   with_elm_owed_30(() => {
-    _ = settle_with([issue(2023, 40)], [elm_waits, to_fir(2023, 10)], [70, 20])
+    _ = settle_project(elm_project([issue(2023, 40)], [elm_waits, to_fir(2023, 10)]), [70, 20])
     expect output_of("notice 2") == """
       Test
       Changes in settlement 2, after the survey: test
@@ -829,17 +833,16 @@ test "no name can forge a line of the history, a notice or a past statement" wit
 
 test "a preview of the changes is the notice with the mark, and saves nothing" with scenarios {
   with_year_one(() => {
-    saved = read_file("books")
     command = "preview two march --changes"
-    expect output_of(command) == marked(second_notice)
-    expect not json.parse(output_of("{command} --json")).at("settled").bool()
-    expect run_on_books("{command} --buyer Fir")
-      == refused("nothing was sold to Fir up to settlement 2")
-    expect read_file("books") == saved
+    expect_books_unchanged(() => {
+      expect output_of(command) == marked(second_notice)
+      expect not json.parse(output_of("{command} --json")).at("settled").bool()
+      expect run_on_books("{command} --buyer Fir")
+        == refused("nothing was sold to Fir up to settlement 2")
+    })
 
     write_file("changed", example_project.replace("Dune Travel", "Elm"))
-    expect run_on_books("preview changed march --changes")
-      == refused("the ledger's sale D-1 is missing or changed in the project")
+    expect_refused("changed march", "the ledger's sale D-1 is missing or changed in the project")
   })
 }
 
@@ -855,16 +858,16 @@ test "the changes can be previewed with no ledger, or on one with no currency" w
 
 test "a settlement that changes nothing gets no number" with scenarios {
   with_year_two(() => {
-    saved = read_file("books")
     write_file("higher", `{"name": "Higher", "usage_by_age": [0.9, 0.9, 0.9, 0.9, 0.9]}`)
     for files in ["two march", "two higher"] {
-      for options in ["--changes", "--changes --buyer 'Birch Bank'"] {
-        expect output_of("preview {files} {options}") == "Settling would change nothing\n"
-        expect output_of("preview {files} {options} --json") == "null\n"
-      }
+      expect_books_unchanged(() => {
+        for options in ["--changes", "--changes --buyer 'Birch Bank'"] {
+          expect output_of("preview {files} {options}") == "Settling would change nothing\n"
+          expect output_of("preview {files} {options} --json") == "null\n"
+        }
 
-      _ = output_of("settle {files}")
-      expect read_file("books") == saved
+        _ = output_of("settle {files}")
+      })
     }
 
     for number in [3, 0, -1] {
@@ -879,8 +882,7 @@ test "over a project's life, the previewed changes are what settling then record
   with_ledger(() => {
     var number = 0
     for step in history(seed) {
-      write_file("project", json.encode(step.project))
-      write_file("survey", json.encode(step.survey))
+      write_files(step.project, step.survey)
       alone = step.project.sales.last().map(one => "--buyer '{one.buyer}'") else ""
       forms: List<Text> = ["", alone, "--json", "{alone} --json"]
       previews = forms.map(form => output_of("preview project survey --changes {form}"))
@@ -918,20 +920,12 @@ test "a waiting buyer who adds a future year is promised it" with scenarios {
 
 test "the order of a sale's years, and any repeats, are no change" with scenarios {
   with_year_two(() => {
-    saved = read_file("books")
     edit_sale("A-1", sold => sold.accepts = [2024, 2023, 2024])
-    expect output_of("preview two march --changes") == "Settling would change nothing\n"
-    expect output_of("preview two march") == output_of("settle two march")
-    expect read_file("books") == saved
+    expect_books_unchanged(() => {
+      expect output_of("preview two march --changes") == "Settling would change nothing\n"
+      expect output_of("preview two march") == output_of("settle two march")
+    })
   })
-}
-
-fn expect_two_refused(message: Str) {
-  saved = read_file("books")
-  for command in ["preview two march", "preview two march --changes", "settle two march"] {
-    expect run_on_books(command) == refused(message)
-    expect read_file("books") == saved
-  }
 }
 
 test "one refused change refuses the other sales' amendments too" with scenarios {
@@ -943,7 +937,7 @@ test "one refused change refuses the other sales' amendments too" with scenarios
       edit_sale("B-1", sold => sold.price = 8)
     }
 
-    expect_two_refused("the ledger's sale B-1 is missing or changed in the project")
+    expect_refused("two march", "the ledger's sale B-1 is missing or changed in the project")
   })
 }
 
@@ -951,7 +945,7 @@ test "an amended sale's debt comes before a new sale" with scenarios {
   with_year_two(() => {
     write_file("two", read_file("more") else panic("it's written with year two"))
     edit_sale("C-1", sold => sold.accepts = [2023, 2025])
-    expect_two_refused("sale F-1 is refused: 2025 has only 0 credits left")
+    expect_refused("two march", "sale F-1 is refused: 2025 has only 0 credits left")
   })
 }
 
@@ -1002,10 +996,7 @@ test "a waiting buyer who adds a year that's in stock is served, and the past st
     _ = output_of("settle two march")
     expect output_of("notice 3") == third_notice
     expect earlier_papers() == earlier
-
-    saved = read_file("books")
-    _ = output_of("settle two march")
-    expect read_file("books") == saved
+    expect_books_unchanged(() => { _ = output_of("settle two march") })
   })
 }
 
@@ -1098,8 +1089,7 @@ test "a buyer who drops a year loses its promise, and keeps its serial numbers" 
 // Settles the small project with sales A, B and C, which accept these years.
 fn settle_three(accepts: [List<Year>], later_issues: [Issue], future_years: [Year]) -> List<Text> {
   sales = List.filled_by(3, at => small_sale(["A", "B", "C"][at], accepts[at]))
-  write_files(small_project(later_issues, sales, future_years))
-  cover_lines(run_on_books("settle project survey"))
+  cover_lines(settle_project(small_project(later_issues, sales, future_years)))
 }
 
 test "of two sales on the same terms, the earlier gets the stock and the later a promise"
@@ -1164,38 +1154,32 @@ fn write_formula(factor: Str) {
 
 test "a decimal comma in the formula is refused, and voids nothing" with scenarios {
   with_year_one(() => {
-    saved = read_file("books")
     (factor, column) =
       each(("min(usage, 0,9)", 13), ("min(usage, 1,000)", 13), ("min(0.9,0.95,usage)", 8))
     write_formula(factor)
-    for command in ["preview", "settle"] {
-      expect run_on_books("{command} changed survey") == refused(
-        "the formula can't be read: use a decimal point, or put a space after the comma, "
-          + "on line 1, column {column}"
-      )
-      expect read_file("books") == saved
-    }
+    expect_refused(
+      "changed survey",
+      "the formula can't be read: use a decimal point, or put a space after the comma, "
+        + "on line 1, column {column}",
+    )
   })
 }
 
 test "a comma in the formula needs no space after it if it can't be a decimal one" with scenarios {
   with_year_one(() => {
-    saved = read_file("books")
     write_formula(
       each("min(usage,0.9)", "min(0.9,usage)", "min(0.9, 0.95, usage)", "min(usage, x1,0.9)")
     )
-    expect output_of("settle changed survey") == example_report
-    expect read_file("books") == saved
+    expect_books_unchanged(() => { expect output_of("settle changed survey") == example_report })
   })
 }
 
 test "a ledger with a second hard link can be read, but not settled" with scenarios {
   with_ledger(() => {
-    write_files(small_project([], [small_sale("A")]), [100])
-    _ = output_of("settle project survey")
+    expect settle_project(small_project([], [small_sale("A")]), [100]).exit_code == 0
     saved = read_file("books")
     file_details.make_hard_link("books", "other")
-    write_files(small_project([], [small_sale("A"), small_sale("B")]), [100])
+    write_files(small_project([], [small_sale("A"), small_sale("B")]), samples.survey([100]))
     for name in ["books", "other"] {
       expect run_command("settle project survey --ledger {name}") == CommandResult {
         exit_code: 2,
@@ -1224,7 +1208,7 @@ type NameChange = hard_link(LedgerName, LedgerName) | symbolic_link(LedgerName) 
 fn sell_through(name: Str, id: Str) -> Text? {
   saved = io.read("./{name}") catch _ { return none }
   sales = ledger_file.decode(saved).accounts.map(account => account.sale)
-  write_files(small_project([], sales + [sale(id, 2022, 1)]), [100])
+  write_files(small_project([], sales + [sale(id, 2022, 1)]), samples.survey([100]))
   result = run_command("settle project survey --ledger {name}")
   if result.exit_code == 0 {
     return statement_lines(result).last_where(line => line.contains("2022-"))
@@ -1258,23 +1242,15 @@ fn sale_to(buyer: Str, id: Str, accepts: [Year] = []) -> Sale {
   Sale { ..small_sale(id, accepts), buyer: Name(buyer) }
 }
 
-// Settles sale A to Alder Air, and B to this buyer. A is tried both as a new sale and as an old
-// one.
-fn settle_second_buyer(buyer: Str, percent: Int = 50) -> CommandResult {
+// Writes a project with sale A to Alder Air, and B to this buyer. A is tried both as a new sale
+// and as an old one.
+fn write_second_buyer(buyer: Str, percent: Int = 50) {
   first = sale_to("Alder Air", "A")
   if each(false, true) {
-    write_files(small_project([], [first]), [percent])
-    _ = output_of("settle project survey")
+    expect settle_project(small_project([], [first]), [percent]).exit_code == 0
   }
 
-  saved = read_file("books")
-  write_files(small_project([], [first, sale_to(buyer, "B")]), [percent])
-  result = run_on_books("settle project survey")
-  if result.exit_code != 0 {
-    expect read_file("books") == saved and run_on_books("preview project survey") == result
-  }
-
-  result
+  write_files(small_project([], [first, sale_to(buyer, "B")]), samples.survey([percent]))
 }
 
 const looks_like_a = "differs from sale A's only in case, spaces or invisible characters"
@@ -1282,8 +1258,8 @@ const looks_like_a = "differs from sale A's only in case, spaces or invisible ch
 test "a name that looks like an earlier buyer's is refused" with scenarios {
   with_ledger(() => {
     buyer = each("Alder  Air", "AlderAir", "alder\u{a0}air", "Alder Air\u{200b}")
-    expect settle_second_buyer(buyer)
-      == refused("sale B is refused: its buyer's name {looks_like_a}")
+    write_second_buyer(buyer)
+    expect_refused("project survey", "sale B is refused: its buyer's name {looks_like_a}")
   })
 }
 
@@ -1293,7 +1269,8 @@ test "a name that a statement can't print is refused" with scenarios {
       ("Noor\u{200f}", "has U+200F, which a statement can't print"),
       ("Alder\tAir", "{looks_like_a}, and has U+0009, which a statement can't print"),
     )
-    expect settle_second_buyer(buyer) == refused("sale B is refused: its buyer's name {reason}")
+    write_second_buyer(buyer)
+    expect_refused("project survey", "sale B is refused: its buyer's name {reason}")
   })
 }
 
@@ -1302,7 +1279,8 @@ test "an earlier buyer may be spelled in another case, and a new one with a join
     (buyer, statements) = each((" alder AIR ", 1), ("Mehr\u{200c}ab", 2))
 
     // With a usage of 0.5, settling A alone would leave too little to sell to B.
-    output = settle_second_buyer(buyer, percent: 100).stdout
+    write_second_buyer(buyer, percent: 100)
+    output = output_of("settle project survey")
     expect (output.count("Statement for"), output.count("  Sale ")) == (statements, 2)
   })
 }
@@ -1348,14 +1326,13 @@ test "an older ledger with names that are now refused stays as it was, and its b
       sale_to("Alder  Air", "B", [2023, 2024]),
       sale_to("Noor\u{200f}", "C", [2023]),
     ]
-    write_files(small_project([issue(2023, 100, reserve: 50)], sales, [2024]))
-    _ = output_of("settle project survey")
+    issues = [issue(2023, 100, reserve: 50)]
+    expect settle_project(small_project(issues, sales, [2024])).exit_code == 0
     expect ledger_file.decode(read_file("books") else "")
       == ledger_file.decode(ledger_with_pasted_names)
 
     more = sales.map(sold => Sale { ..sold, id: "{sold.id}-2", year: 2024, credits: 10 })
-    write_files(small_project([issue(2023, 100, reserve: 50), issue(2024, 150)], sales + more))
-    result = run_on_books("settle project survey")
+    result = settle_project(small_project(issues + [issue(2024, 150)], sales + more))
     expect cover_lines(result)[0] == "A replaced 50 2024-000001 to 2024-000050"
     expect (result.stdout.count("Statement for"), result.stdout.count("  Sale ")) == (3, 6)
   })

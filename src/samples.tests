@@ -55,11 +55,16 @@ pub fn survey(percents: [Int]) -> Survey {
   }
 }
 
-// 300 stoves from the start of 2022, which is issued with 300 credits.
-pub fn small_project(later_issues: [Issue], sales: [Sale], future_years: [Year] = []) -> Project {
-  var project = project_of([issue(2022, 300)] + later_issues, sales, future_years)
+// Its stoves date from the start of 2022, which is issued with a credit for each of them.
+pub fn small_project(
+  later_issues: [Issue],
+  sales: [Sale],
+  future_years: [Year] = [],
+  stoves: Credits = 300,
+) -> Project {
+  var project = project_of([issue(2022, stoves)] + later_issues, sales, future_years)
   project.stoves.batches[0].installed = Date { year: 2022, month: 1, day: 1 }
-  project.stoves.batches[0].stoves = 300
+  project.stoves.batches[0].stoves = stoves
   project
 }
 
