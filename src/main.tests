@@ -1,22 +1,20 @@
 // These tests run the real main on a simulated machine.
-import server/scenarios {
-  CommandResult, check_all_or_nothing, check_concurrent, read_file, run_command, start_command,
-  write_file,
-}
 import time { Year }
+import server/scenarios {
+  CommandResult, check_concurrent, read_file, run_command, start_command, write_file,
+}
 import ./histories { history }
 import ./ledger { Count, Issue, Sale }
-import ./samples { issue, project_of, sale, small_project, small_sale }
-import ./statement { Statement }
+import ./samples { issue, sale, small_project, small_sale }
 import ./stoves { Name }
 
-const example_project: Str = embed "../example/project.json"
+pub const example_project: Str = embed "../example/project.json"
 const example_survey: Str = embed "../example/survey.json"
 const later_survey: Str = `{"name": "Later", "usage_by_age": [0.78, 0.6, 0.5, 0.3]}`
-const example_report: Str = embed "../example/report.txt"
+pub const example_report: Str = embed "../example/report.txt"
 
 // The example, as it was settled by a release that didn't record the currency.
-const ledger_without_currency: Str = embed "../test/ledger_without_currency.json"
+pub const ledger_without_currency: Str = embed "../test/ledger_without_currency.json"
 
 // The example, and then year two, as they were settled by a release that didn't number them.
 const ledger_without_numbers: Str = embed "../test/ledger_without_numbers.json"
@@ -24,27 +22,27 @@ const ledger_without_numbers: Str = embed "../test/ledger_without_numbers.json"
 // This was settled by a release that took any name, and didn't give stock to the earliest sale.
 const ledger_with_pasted_names: Str = embed "../test/ledger_with_pasted_names.json"
 
-fn run_on_books(command: Str) -> CommandResult { run_command("{command} --ledger books") }
+pub fn run_on_books(command: Str) -> CommandResult { run_command("{command} --ledger books") }
 
 // What a command prints about the ledger, when nothing goes wrong.
-fn output_of(command: Str) -> Text {
+pub fn output_of(command: Str) -> Text {
   result = run_on_books(command)
   expect (result.exit_code, result.stderr) == (0, "")
   result.stdout
 }
 
-fn refused(message: Str) -> CommandResult {
+pub fn refused(message: Str) -> CommandResult {
   CommandResult { exit_code: 1, stderr: "cookstove: {message}\n" }
 }
 
 // The machine has the example as "project" and "survey", and a lower survey as "later".
-fn with_tool(scene: fn()) {
+pub fn with_tool(scene: fn()) {
   files = [("project", example_project), ("survey", example_survey), ("later", later_survey)]
   scenarios.run(main, autostart: false, files: files.map(x => (x.0, x.1.bytes)), scene)
 }
 
 // It also has an empty ledger, "books".
-fn with_ledger(scene: fn()) {
+pub fn with_ledger(scene: fn()) {
   with_tool(() => {
     expect run_command("init --ledger books") == CommandResult {}
     scene()
@@ -64,7 +62,7 @@ fn write_year_two() {
 }
 
 // The example is settled, and year two is ready to be.
-fn with_year_one(scene: fn()) {
+pub fn with_year_one(scene: fn()) {
   with_ledger(() => {
     write_year_two()
     _ = output_of("settle project survey")
@@ -72,7 +70,7 @@ fn with_year_one(scene: fn()) {
   })
 }
 
-fn with_year_two(scene: fn()) {
+pub fn with_year_two(scene: fn()) {
   with_year_one(() => {
     _ = output_of("settle two march")
     scene()
@@ -87,41 +85,41 @@ fn edit_sale(id: Str, change: fn(edit Sale)) {
   write_file("two", json.encode(project))
 }
 
-fn write_files(project: Project, survey: Survey) {
+pub fn write_files(project: Project, survey: Survey) {
   write_file("project", json.encode(project))
   write_file("survey", json.encode(survey))
 }
 
 // Settles a project, after a survey that finds these percents of its stoves in use.
-fn settle_project(project: Project, percents: [Int] = [50, 50, 50, 50]) -> CommandResult {
+pub fn settle_project(project: Project, percents: [Int] = [50, 50, 50, 50]) -> CommandResult {
   write_files(project, samples.survey(percents))
   run_on_books("settle project survey")
 }
 
-fn expect_books_unchanged(scene: fn()) {
+pub fn expect_books_unchanged(scene: fn()) {
   saved = read_file("books")
   scene()
   expect read_file("books") == saved
 }
 
 // However the project and the survey in `files` are run, they're refused and nothing is saved.
-fn expect_refused(files: Str, message: Str) {
+pub fn expect_refused(files: Str, message: Str) {
   for command in ["preview {files}", "preview {files} --changes", "settle {files}"] {
     expect_books_unchanged(() => { expect run_on_books(command) == refused(message) })
   }
 }
 
-const mark = "PREVIEW: not settled, so figures and serial numbers may change"
+pub const mark = "PREVIEW: not settled, so figures and serial numbers may change"
 
 // Puts the mark after the two lines of the heading.
-fn marked(settled: Str) -> Text {
+pub fn marked(settled: Str) -> Text {
   var lines = settled.lines().map(line => "{line}\n")
   lines.insert(2, "{mark}\n")
   lines.join("")
 }
 
 // The lines of the buyers' statements, without their padding.
-fn statement_lines(result: CommandResult) -> List<Text> {
+pub fn statement_lines(result: CommandResult) -> List<Text> {
   lines = result.stdout.lines().map(line => line.words().list().join(" "))
   start = lines.find_where(line => line.starts_with("Statement for")) else return []
   lines[start..].filter(line => not line.is_empty())
@@ -138,39 +136,6 @@ fn cover_lines(result: CommandResult) -> List<Text> {
   }
 
   lines
-}
-
-test "a preview of the example prints its report, with the mark" with scenarios {
-  with_tool(() => {
-    expect run_command("preview project survey") == CommandResult { stdout: marked(example_report) }
-
-    report = json.decode_strict<Report>(run_command("preview project survey --json").stdout)
-    expect report.years.map(year => year.supported) == [4149, 5082, 5890]
-    expect (report.cover.owed, report.cover.refund) == (329, 1053)
-  })
-}
-
-test "a buyer's own statement says nothing of the others" with scenarios {
-  with_tool(() => {
-    expect run_command("preview project survey --buyer 'birch bank'").stdout == """
-      Lakeside Clean Cooking
-      Totals to date, after the survey: Household visits, March 2025
-      PREVIEW: not settled, so figures and serial numbers may change
-
-      Statement for Birch Bank
-        Sale B-1: 1,500 bought, of 2022
-          confirmed  1,383  2022-003001 to 2022-004383
-          refunded     117  1,053.00 USD
-          now void          2022-004384 to 2022-004500
-        Refund to date: 1,053.00 USD
-
-      """
-
-    printed = run_command("preview project survey --buyer 'Birch Bank' --json").stdout
-    told = json.decode_strict<Statement>(printed)
-    expect "{told.buyer} {told.refund} {told.currency}" == "Birch Bank 1053.00 USD"
-    expect run_command("preview project survey --buyer Elm") == refused("nothing was sold to Elm")
-  })
 }
 
 fn preview_with(original: Str, changed: Str) -> CommandResult {
@@ -257,130 +222,7 @@ test "a reader that goes away ends the tool with 141" with scenarios {
   })
 }
 
-test "settling saves the ledger, and doing it twice covers nothing twice" with scenarios {
-  with_ledger(() => {
-    expect output_of("settle project survey") == example_report
-    expect_books_unchanged(() => { expect output_of("settle project survey") == example_report })
-  })
-}
-
-test "a later survey builds on the saved ledger, and its preview saves nothing" with scenarios {
-  with_ledger(() => {
-    _ = output_of("settle project survey")
-    saved = read_file("books")
-    previewed = run_on_books("preview project later")
-    expect read_file("books") == saved
-
-    // 2024 loses 130 of its 5,890, so 7 of the 300 that replaced Alder Air's credits are voided.
-    expect previewed.stdout.contains("now void          2024-005884 to 2024-005890")
-    settled = run_on_books("settle project later")
-    expect CommandResult { ..settled, stdout: marked(settled.stdout) } == previewed
-    expect read_file("books") != saved
-  })
-}
-
-// Tries the whole report and one buyer's statement, each as text and as JSON.
-fn expect_preview(options: Str, settled: Bool) {
-  command = "preview project survey {options}"
-  alone = "{command} --buyer 'Birch Bank'"
-  for printed in [run_command(command).stdout, run_command(alone).stdout] {
-    expect printed.lines()[2] == if settled { "" } else { mark }
-    expect printed.count("PREVIEW") == if settled { 0 } else { 1 }
-  }
-
-  for printed in [run_command("{command} --json").stdout, run_command("{alone} --json").stdout] {
-    expect json.parse(printed).at("settled").bool() == settled
-  }
-}
-
-test "a preview is marked until it has been settled" with scenarios {
-  with_ledger(() => {
-    expect_preview("", settled: false)
-    expect_preview("--ledger books", settled: false)
-
-    output = output_of("settle project survey --json")
-    expect json.parse(output).at("settled").bool()
-    expect_preview("--ledger books", settled: true)
-    expect output_of("preview project survey") == example_report
-  })
-}
-
-test "a preview isn't marked if settling would only record the currency" with scenarios {
-  with_tool(() => {
-    write_file("books", ledger_without_currency)
-    expect_preview("--ledger books", settled: true)
-    expect read_file("books") == ledger_without_currency
-  })
-}
-
-test "a preview with no ledger is marked, even if there's nothing to settle" with scenarios {
-  with_ledger(() => {
-    write_file("project", json.encode(project_of([], [])))
-    expect run_command("preview project survey").stdout.contains(mark)
-    expect not output_of("preview project survey").contains(mark)
-  })
-}
-
-test "a buyer's statement is marked if settling would change only another's" with scenarios {
-  with_ledger(() => {
-    _ = output_of("settle project survey")
-    command = "preview project survey --ledger books --buyer 'Birch Bank'"
-    settled = run_command(command).stdout
-    write_file("project", example_project.replace(`"future_years": [2025]`, `"future_years": []`))
-    expect run_command(command).stdout == marked(settled)
-    expect_preview("--ledger books", settled: false)
-  })
-}
-
-test "over a project's life, a preview is marked just when settling changes the file" (seed: u64)
-    with scenarios {
-  with_ledger(() => {
-    // This records the currency, so that any later change to the file is some other one.
-    write_file("project", json.encode(project_of([], [])))
-    _ = output_of("settle project survey")
-    for step in history(seed) {
-      write_files(step.project, step.survey)
-      saved = read_file("books")
-      previewed = output_of("preview project survey")
-      settled = output_of("settle project survey")
-      expect not settled.contains(mark)
-      expect previewed == if read_file("books") == saved { settled } else { marked(settled) }
-      expect output_of("preview project survey") == settled
-    }
-  })
-}
-
-test "over a project's life, the command reports and saves what the library does" (seed: u64)
-    with scenarios {
-  with_ledger(() => {
-    for step in history(seed) {
-      write_files(step.project, step.survey)
-      output = output_of("settle project survey --json")
-      expect json.decode_strict<Report>(output)
-        == Report.new(step.project, step.survey, step.revision, step.revision.ledger)
-      expect read_file("books") == ledger_file.encode(step.revision.ledger)
-    }
-  })
-}
-
-test "a ledger is never replaced, started by accident or changed by a refused run" with scenarios {
-  with_ledger(() => {
-    _ = output_of("settle project survey")
-    expect_books_unchanged(() => {
-      expect run_on_books("init").exit_code == 2
-      expect run_command("settle project survey --ledger boks")
-        == CommandResult { exit_code: 2, stderr: "cookstove: \"boks\": no such file or folder\n" }
-      expect read_file("boks") is none
-      expect run_command("settle project survey --ledger project").exit_code == 1
-      expect read_file("project") == example_project
-    })
-
-    write_file("changed", example_project.replace("Dune Travel", "Elm"))
-    expect_refused("changed later", "the ledger's sale D-1 is missing or changed in the project")
-  })
-}
-
-fn write_in_kes() { write_file("changed", example_project.replace("USD", "KES")) }
+pub fn write_in_kes() { write_file("changed", example_project.replace("USD", "KES")) }
 
 const not_usd = `the ledger's currency is "USD", but the project's is "KES"`
 
@@ -399,23 +241,6 @@ test "a ledger with no currency still opens, and takes that of its next settleme
     write_in_kes()
     expect_refused("changed survey", not_usd)
   })
-}
-
-test "two settlements at once act as if one ran after the other" with scenarios {
-  with_ledger(() => {
-    check_concurrent("settle project survey --ledger books", "settle project later --ledger books")
-  })
-}
-
-test "of two first settlements at once in different currencies, one is refused" with scenarios {
-  with_ledger(() => {
-    write_in_kes()
-    check_concurrent("settle project survey --ledger books", "settle changed survey --ledger books")
-  })
-}
-
-test "whatever fails, the ledger is the old one or the new one" with scenarios {
-  with_ledger(() => check_all_or_nothing("settle project survey --ledger books"))
 }
 
 const elm_waits = Sale { ..sale("S-1", 2022, 100, [2023], :wait), buyer: "Elm", price: 5 }
@@ -662,7 +487,7 @@ test "an older ledger's statement has the currency that a later settlement recor
   })
 }
 
-const second_notice: Str = """
+pub const second_notice: Str = """
   Lakeside Clean Cooking
   Changes in settlement 2, after the survey: March 2026
 
@@ -828,78 +653,6 @@ test "no name can forge a line of the history, a notice or a past statement" wit
     sizes = commands.map(command => output_of(command).lines().size)
     write_file("books", (read_file("books") else "").replace(word, word + `\nRefund to pay: 9`))
     expect commands.map(command => output_of(command).lines().size) == sizes
-  })
-}
-
-test "a preview of the changes is the notice with the mark, and saves nothing" with scenarios {
-  with_year_one(() => {
-    command = "preview two march --changes"
-    expect_books_unchanged(() => {
-      expect output_of(command) == marked(second_notice)
-      expect not json.parse(output_of("{command} --json")).at("settled").bool()
-      expect run_on_books("{command} --buyer Fir")
-        == refused("nothing was sold to Fir up to settlement 2")
-    })
-
-    write_file("changed", example_project.replace("Dune Travel", "Elm"))
-    expect_refused("changed march", "the ledger's sale D-1 is missing or changed in the project")
-  })
-}
-
-test "the changes can be previewed with no ledger, or on one with no currency" with scenarios {
-  with_year_one(() => {
-    expect run_command("preview project survey --changes").stdout == marked(output_of("notice 1"))
-
-    write_file("books", ledger_without_currency)
-    expect output_of("preview project survey --changes") == "Settling would change nothing\n"
-    expect output_of("preview two march --changes") == marked(second_notice)
-  })
-}
-
-test "a settlement that changes nothing gets no number" with scenarios {
-  with_year_two(() => {
-    write_file("higher", `{"name": "Higher", "usage_by_age": [0.9, 0.9, 0.9, 0.9, 0.9]}`)
-    for files in ["two march", "two higher"] {
-      expect_books_unchanged(() => {
-        for options in ["--changes", "--changes --buyer 'Birch Bank'"] {
-          expect output_of("preview {files} {options}") == "Settling would change nothing\n"
-          expect output_of("preview {files} {options} --json") == "null\n"
-        }
-
-        _ = output_of("settle {files}")
-      })
-    }
-
-    for number in [3, 0, -1] {
-      expect run_on_books("notice {number}")
-        == refused("there's no settlement {number}: there are 2 settlements")
-    }
-  })
-}
-
-test "over a project's life, the previewed changes are what settling then records" (seed: u64)
-    with scenarios {
-  with_ledger(() => {
-    var number = 0
-    for step in history(seed) {
-      write_files(step.project, step.survey)
-      alone = step.project.sales.last().map(one => "--buyer '{one.buyer}'") else ""
-      forms: List<Text> = ["", alone, "--json", "{alone} --json"]
-      previews = forms.map(form => output_of("preview project survey --changes {form}"))
-      _ = output_of("settle project survey")
-      if step.revision.ledger.has_same_credits(step.before) {
-        expect previews[0] == "Settling would change nothing\n"
-        continue
-      }
-
-      number += 1
-      notices = forms.map(form => output_of("notice {number} {form}"))
-      expect previews[..2] == notices[..2].map(text => marked(text))
-      for at in 2..4 {
-        expect not notices[at].contains(`"settled": false`)
-        expect previews[at] == notices[at].replace(`"settled": true`, `"settled": false`)
-      }
-    }
   })
 }
 
@@ -1171,70 +924,6 @@ test "a comma in the formula needs no space after it if it can't be a decimal on
       each("min(usage,0.9)", "min(0.9,usage)", "min(0.9, 0.95, usage)", "min(usage, x1,0.9)")
     )
     expect_books_unchanged(() => { expect output_of("settle changed survey") == example_report })
-  })
-}
-
-test "a ledger with a second hard link can be read, but not settled" with scenarios {
-  with_ledger(() => {
-    expect settle_project(small_project([], [small_sale("A")]), [100]).exit_code == 0
-    saved = read_file("books")
-    file_details.make_hard_link("books", "other")
-    write_files(small_project([], [small_sale("A"), small_sale("B")]), samples.survey([100]))
-    for name in ["books", "other"] {
-      expect run_command("settle project survey --ledger {name}") == CommandResult {
-        exit_code: 2,
-        stderr: "cookstove: {name} has 2 hard links, and settling would update only one. "
-          + "The others could then give out the same serial numbers, so remove them first\n",
-      }
-
-      expect io.read_text("./{name}") == saved
-      expect run_command("preview project survey --ledger {name}").exit_code == 0
-      expect run_command("history --ledger {name}").exit_code == 0
-    }
-
-    io.remove("other")
-    file_details.make_symlink("books", "other")
-    expect statement_lines(run_command("settle project survey --ledger other"))
-      .has("confirmed 100 2022-000101 to 2022-000200")
-    expect output_of("history").lines().size == 3
-  })
-}
-
-type LedgerName = books | second | third
-type NameChange = hard_link(LedgerName, LedgerName) | symbolic_link(LedgerName) | remove(LedgerName)
-
-// Settles all that a ledger has, and one more sale. Returns its serial numbers, unless it's
-// refused.
-fn sell_through(name: Str, id: Str) -> Text? {
-  saved = io.read("./{name}") catch _ { return none }
-  sales = ledger_file.decode(saved).accounts.map(account => account.sale)
-  write_files(small_project([], sales + [sale(id, 2022, 1)]), samples.survey([100]))
-  result = run_command("settle project survey --ledger {name}")
-  if result.exit_code == 0 {
-    return statement_lines(result).last_where(line => line.contains("2022-"))
-  }
-
-  expect result.exit_code == 2 and io.read("./{name}") == saved
-  none
-}
-
-test "whatever names a ledger is given, no two buyers get the same serial number" (
-  changes: [NameChange; 5],
-) with scenarios {
-  with_ledger(() => {
-    var given = Set<Text>()
-    for step, change in changes {
-      // One that makes no sense, such as a link to a missing file, just does nothing.
-      match change {
-        :hard_link(from, at) => file_details.make_hard_link("./{from}", "./{at}") catch _ {}
-        :symbolic_link(at) => file_details.make_symlink("books", "./{at}") catch _ {}
-        :remove(name) => io.remove("./{name}")
-      }
-
-      for name in LedgerName.all {
-        if sell_through(name.name, "{name} {step}") is some(serials) { expect given.add(serials) }
-      }
-    }
   })
 }
 
