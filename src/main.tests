@@ -1,15 +1,12 @@
 // These tests run the real main on a simulated machine.
 import time { Year }
-import server/scenarios {
-  CommandResult, check_concurrent, read_file, run_command, start_command, write_file,
-}
-import ./histories { history }
+import server/scenarios { CommandResult, check_concurrent, read_file, run_command, write_file }
 import ./ledger { Count, Issue, Sale }
 import ./samples { issue, sale, small_project, small_sale }
 import ./stoves { Name }
 
 pub const example_project: Str = embed "../example/project.json"
-const example_survey: Str = embed "../example/survey.json"
+pub const example_survey: Str = embed "../example/survey.json"
 const later_survey: Str = `{"name": "Later", "usage_by_age": [0.78, 0.6, 0.5, 0.3]}`
 pub const example_report: Str = embed "../example/report.txt"
 
@@ -138,7 +135,7 @@ fn cover_lines(result: CommandResult) -> List<Text> {
   lines
 }
 
-fn preview_with(original: Str, changed: Str) -> CommandResult {
+pub fn preview_with(original: Str, changed: Str) -> CommandResult {
   write_file("changed", example_project.replace(original, changed))
   run_command("preview changed survey")
 }
@@ -188,37 +185,6 @@ test "whichever key of the input is misspelled, the run is refused" with scenari
     }
 
     expect unnoticed == []
-  })
-}
-
-test "a name can't forge a line of a statement" with scenarios {
-  with_tool(() => {
-    forged = `Cedar\nRefund to date: 9`
-    expect preview_with("Cedar Foods", forged)
-      == refused("sale C-1 is refused: its buyer's name has U+000A, which a statement can't print")
-
-    // An older ledger may have such a name already.
-    write_file("books", ledger_without_currency.replace("Cedar Foods", forged))
-    expect output_of("preview changed survey").lines().size == example_report.lines().size
-  })
-}
-
-test "no other text from the input can forge a line of a statement" with scenarios {
-  with_tool(() => {
-    word = each("Lakeside", "USD", "C-1", "Household")
-    forged = word + `\nRefund to date: 9`
-    write_file("project", example_project.replace(word, forged))
-    write_file("survey", example_survey.replace(word, forged))
-    expect run_command("preview project survey").stdout.lines().size
-      == marked(example_report).lines().size
-  })
-}
-
-test "a reader that goes away ends the tool with 141" with scenarios {
-  with_tool(() => {
-    process = start_command("preview project survey")
-    process.close_output()
-    expect process.wait_for_exit(1m) == 141
   })
 }
 
@@ -347,37 +313,6 @@ test "what a small issue fails to keep of a promise comes before a new sale too"
   })
 }
 
-test "the history lists each settlement's totals" with scenarios {
-  with_year_two(() => {
-    expect output_of("history") == """
-      Settlement  Survey                        Canceled  Voided  Replaced        Refund
-               1  Household visits, March 2025       690   1,669       890  1,053.00 USD
-               2  March 2026                         329     535       713  1,012.00 USD
-
-      """
-
-    expect json.decode_strict<List<archive.Summary>>(output_of("history --json"))[1..] == [
-      archive.Summary {
-        number: 2,
-        survey: "March 2026",
-        currency: "USD",
-        canceled: 329,
-        voided: 535,
-        replaced: 713,
-        refund: 1012,
-      },
-    ]
-  })
-}
-
-test "an empty ledger has no history, and a missing one isn't taken for it" with scenarios {
-  with_ledger(() => {
-    expect output_of("history") == "No settlements yet\n"
-    expect output_of("history --json") == "[]\n"
-    expect run_command("history --ledger boks").exit_code == 2
-  })
-}
-
 test "all that an older ledger holds is its first settlement" with scenarios {
   with_tool(() => {
     write_year_two()
@@ -410,64 +345,6 @@ test "a ledger with no currency has to be settled once, which needs no new numbe
     _ = output_of("settle project survey")
     expect output_of("history").lines()[1..]
       == ["         1  not recorded       690   1,669       890  1,053.00 USD"]
-  })
-}
-
-test "a statement can be printed again as it stood" with scenarios {
-  with_year_two(() => {
-    expect output_of("statement 1 --buyer 'birch bank'") == """
-      Lakeside Clean Cooking
-      Totals to date, after the survey: Household visits, March 2025
-
-      Statement for Birch Bank
-        Sale B-1: 1,500 bought, of 2022
-          confirmed  1,383  2022-003001 to 2022-004383
-          refunded     117  1,053.00 USD
-          now void          2022-004384 to 2022-004500
-        Refund to date: 1,053.00 USD
-
-      """
-
-    expect output_of("statement 2 --buyer 'birch bank'") == """
-      Lakeside Clean Cooking
-      Totals to date, after the survey: March 2026
-
-      Statement for Birch Bank
-        Sale B-1: 1,500 bought, of 2022
-          confirmed  1,348  2022-003001 to 2022-004348
-          refunded     152  1,368.00 USD
-          now void          2022-004349 to 2022-004500
-        Refund to date: 1,368.00 USD
-
-      """
-
-    expect run_on_books("statement 1 --buyer 'Elm Energy'")
-      == refused("nothing was sold to Elm Energy up to settlement 1")
-    expect run_on_books("statement 3 --buyer 'Elm Energy'")
-      == refused("there's no settlement 3: there are 2 settlements")
-  })
-}
-
-test "over a project's life, a statement is what a preview printed straight afterwards" (seed: u64)
-    with scenarios {
-  with_ledger(() => {
-    var previews = Map<Text, Text>(), number = 0
-    for index, step in history(seed) {
-      write_files(
-        Project { ..step.project, name: "Project {index}" },
-        Survey { ..step.survey, name: "Survey {index}" },
-      )
-      _ = output_of("settle project survey")
-      if step.revision.ledger.has_same_credits(step.before) { continue }
-
-      number += 1
-      buyer = step.project.sales.last()?.buyer else continue
-      for options in ["--buyer '{buyer}'", "--buyer '{buyer}' --json"] {
-        previews["statement {number} {options}"] = output_of("preview project survey {options}")
-      }
-    }
-
-    for command, previewed in previews { expect output_of(command) == previewed }
   })
 }
 
@@ -535,88 +412,6 @@ pub const second_notice: Str = """
 
   """
 
-test "a notice says what its settlement changed" with scenarios {
-  with_year_two(() => {
-    expect output_of("notice 2") == second_notice
-    expect printed.whole_notice(json.decode_strict<Notice>(output_of("notice 2 --json")))
-      == second_notice
-  })
-}
-
-test "a buyer's own notice says nothing of the stock or the others" with scenarios {
-  with_year_two(() => {
-    expected = """
-      Lakeside Clean Cooking
-      Changes in settlement 2, after the survey: March 2026
-
-      Notice for Birch Bank
-        Sale B-1
-          now void  35  2022-004349 to 2022-004383
-          refunded  35  315.00 USD
-        Refund to pay: 315.00 USD
-
-      """
-    expect output_of("notice 2 --buyer 'birch bank'") == expected
-    as_data = output_of("notice 2 --buyer 'birch bank' --json")
-    expect printed.one_notice(json.decode_strict<BuyerNotice>(as_data)) == expected
-    expect run_on_books("notice 1 --buyer 'Elm Energy'")
-      == refused("nothing was sold to Elm Energy up to settlement 1")
-  })
-}
-
-test "a notice stays as it was after the next settlement" with scenarios {
-  with_year_one(() => {
-    (text, as_data) = (output_of("notice 1"), output_of("notice 1 --json"))
-    _ = output_of("settle two march")
-    expect (output_of("notice 1"), output_of("notice 1 --json")) == (text, as_data)
-
-    expect text.contains("""
-      Stock
-        issued    4,780  for 2022, with 240 in the reserve
-        issued    6,800  for 2023, with 340 in the reserve
-        issued    5,900  for 2024, with 300 in the reserve
-        canceled    280  2022-004501 to 2022-004780
-        canceled    400  2023-006401 to 2023-006800
-        canceled     10  2024-005891 to 2024-005900
-      Total refund to pay: 1,053.00 USD
-      """)
-    expect text.contains("""
-          replaced    300  2024-005591 to 2024-005890, from the reserve
-          now void    989  2023-003812 to 2023-004800
-          promised    333  from the issue for 2025, was 0
-        Refund to pay: 0.00 USD
-
-      Notice for Birch Bank
-        Sale B-1
-          bought    1,500  2022-003001 to 2022-004500
-          now void    117  2022-004384 to 2022-004500
-          refunded    117  1,053.00 USD
-        Refund to pay: 1,053.00 USD
-      """)
-  })
-}
-
-test "a settlement that only enters a sale has no stock, and no other buyer" with scenarios {
-  with_year_two(() => {
-    _ = output_of("settle more march")
-    expect output_of("notice 3") == """
-      Lakeside Clean Cooking
-      Changes in settlement 3, after the survey: March 2026
-
-      Total refund to pay: 0.00 USD
-
-      Notice for Fir Freight
-        Sale F-1
-          bought  100  2025-003714 to 2025-003813
-        Refund to pay: 0.00 USD
-
-      """
-
-    expect output_of("notice 3 --buyer 'Birch Bank'").lines()[2..]
-      == ["", "Notice for Birch Bank", "  No change", "  Refund to pay: 0.00 USD"]
-  })
-}
-
 test "what's given and voided in one settlement is listed both ways" with scenarios {
   with_elm_owed_30(() => {
     _ = settle_project(elm_project([issue(2023, 40)], [elm_waits, to_fir(2023, 10)]), [70, 20])
@@ -643,16 +438,6 @@ test "what's given and voided in one settlement is listed both ways" with scenar
         Refund to pay: 30.00 USD
 
       """
-  })
-}
-
-test "no name can forge a line of the history, a notice or a past statement" with scenarios {
-  with_year_one(() => {
-    word = each("Lakeside", "USD", "B-1", "Cedar", "Household")
-    commands = ["history", "notice 1", "statement 1 --buyer 'Birch Bank'"]
-    sizes = commands.map(command => output_of(command).lines().size)
-    write_file("books", (read_file("books") else "").replace(word, word + `\nRefund to pay: 9`))
-    expect commands.map(command => output_of(command).lines().size) == sizes
   })
 }
 
