@@ -72,3 +72,7 @@ pub fn small_project(
 pub fn small_sale(id: Str, accepts: [Year] = []) -> Sale {
   Sale { ..sale(id, 2022, 100, accepts), price: 5 }
 }
+
+pub fn sale_to(buyer: Str, id: Str, accepts: [Year] = []) -> Sale {
+  Sale { ..small_sale(id, accepts), buyer: Name(buyer) }
+}

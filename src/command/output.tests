@@ -2,13 +2,14 @@
 import server/scenarios { read_file, run_command, start_command, write_file }
 import ../main {
   example_project, example_report, example_survey, ledger_without_currency, marked, output_of,
-  preview_with, refused, with_tool, with_year_one,
+  refused, with_tool, with_year_one,
 }
 
 test "a name can't forge a line of a statement" with scenarios {
   with_tool(() => {
     forged = `Cedar\nRefund to date: 9`
-    expect preview_with("Cedar Foods", forged)
+    write_file("changed", example_project.replace("Cedar Foods", forged))
+    expect run_command("preview changed survey")
       == refused("sale C-1 is refused: its buyer's name has U+000A, which a statement can't print")
 
     // An older ledger may have such a name already.
