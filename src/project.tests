@@ -98,6 +98,12 @@ test "a change that isn't an amendment is refused, even along with one that is" 
     == "the ledger's sale a is missing or changed in the project"
 }
 
+test "a sale that's listed again is refused as a repeat, whatever its buyer's name" {
+  again = Sale { ..sale("a", 2021, 1), buyer: "a\tb" }
+  expect refusal(Project { ..first_project(), sales: first_project().sales + [again] })
+    == "sale a is refused: there's already a sale a"
+}
+
 test "a sale can't be listed on both its old terms and its new ones" {
   both = first_project().sales + [sale("a", 2021, 80, [2023])]
   expect refusal(Project { ..first_project(), sales: each(both, both.reversed()) })

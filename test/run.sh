@@ -26,3 +26,15 @@ done
 rm hard.json
 "$PROGRAM" settle "$example/project.json" "$example/survey.json" --ledger symbolic.json > report
 diff "$example/report.txt" report
+
+# The ledger is saved even if the report can't be written, and settling again prints that report.
+"$PROGRAM" init --ledger full.json
+code=0
+"$PROGRAM" settle "$example/project.json" "$example/survey.json" --ledger full.json > /dev/full 2> error || code=$?
+test $code = 3
+grep -q 'the output is incomplete' error
+"$PROGRAM" history --ledger full.json > history
+test "$(awk 'NR > 1 { print $1 }' history)" = 1
+"$PROGRAM" settle "$example/project.json" "$example/survey.json" --ledger full.json > report
+diff "$example/report.txt" report
+"$PROGRAM" history --ledger full.json | diff history -

@@ -144,6 +144,20 @@ test "what a small issue fails to keep of a promise comes before a new sale too"
   })
 }
 
+test "stock that paid an old debt isn't moved to an earlier sale's new loss" with scenarios {
+  with_ledger(() => {
+    waiting = Sale { ..small_sale("B", [2024, 2025]), year: 2023, if_not_replaced: :wait }
+    var project =
+      small_project([issue(2023, 100)], [small_sale("A", [2024, 2025]), waiting], stoves: 100)
+    expect statement_lines(settle_project(project, [100, 50])).has("still owed 50")
+
+    project.issues.push(issue(2024, 50))
+    project.future_years = [2025]
+    expect cover_lines(settle_project(project))
+      == ["A promised 50 from the issue for 2025", "B replaced 50 2024-000001 to 2024-000050"]
+  })
+}
+
 // Settles the small project with sales A, B and C, which accept these years.
 fn settle_three(accepts: [List<Year>], later_issues: [Issue], future_years: [Year]) -> List<Text> {
   sales = List.filled_by(3, at => small_sale(["A", "B", "C"][at], accepts[at]))
@@ -159,6 +173,12 @@ test "of two sales on the same terms, the earlier gets the stock and the later a
       "B promised 50 from the issue for 2024",
       "C replaced 50 2023-000051 to 2023-000100",
     ]
+    expect statement_lines(run_on_books("preview project survey"))
+        .filter(line => line.starts_with("replaced"))
+      == [
+        "replaced 50 2023-000001 to 2023-000050, from the reserve",
+        "replaced 50 2023-000051 to 2023-000100, from unsold stock",
+      ]
 
     write_file("survey", json.encode(samples.survey([50, 50, 0])))
     expect cover_lines(run_on_books("settle project survey")) == [

@@ -1,11 +1,14 @@
 // The mistakes in a project or a survey that are refused, and what each message says.
+import json
 import server/scenarios { CommandResult, run_command, write_file }
+import ../ledger { Sale }
 import ../main {
   example_project, example_report, example_survey, expect_books_unchanged, expect_refused, not_usd,
   output_of, refused, settle_project, with_ledger, with_tool, with_year_one, write_files,
   write_in_kes,
 }
-import ../samples { sale_to, small_project }
+import ../project { Project }
+import ../samples { sale, sale_to, small_project }
 
 pub fn preview_with(original: Str, changed: Str) -> CommandResult {
   write_file("changed", example_project.replace(original, changed))
@@ -136,5 +139,73 @@ test "an earlier buyer may be spelled in another case, and a new one with a join
     write_second_buyer(buyer, percent: 100)
     output = output_of("settle project survey")
     expect (output.count("Statement for"), output.count("  Sale ")) == (statements, 2)
+  })
+}
+
+fn example() -> Project { json.decode_strict<Project>(example_project) }
+
+fn expect_project_refused(project: Project, message: Str) {
+  write_file("changed", json.encode(project))
+  expect_refused("changed survey", message)
+}
+
+// Once the example is settled, there's nothing left for this sale.
+const too_late = Sale { ..sale("E-1", 2024, 1), buyer: "Elm Energy" }
+const sold_out = "sale E-1 is refused: 2024 has only 0 credits left"
+
+fn changed_sale(id: Str) -> Text {
+  "the ledger's sale {id} is missing or changed in the project"
+}
+
+test "a project's mistakes are named one at a time, in a fixed order" with scenarios {
+  with_year_one(() => {
+    var project = Project { ..example(), currency: "KES", future_years: [2024, 2025] }
+    project.issues[0].credits = 4781
+    project.sales[1].price = 8
+    project.sales.push(Sale { ..too_late, buyer: "AlderAir" })
+    project.stoves.formula = "2"
+    expect_project_refused(project, not_usd)
+
+    project.currency = "USD"
+    expect_project_refused(
+      project,
+      "the ledger's issue for 2022 is missing or changed in the project",
+    )
+
+    project.issues = example().issues
+    expect_project_refused(
+      project,
+      "sale E-1 is refused: its buyer's name differs from sale A-1's only in case, spaces or "
+        + "invisible characters",
+    )
+
+    project.sales[5] = too_late
+    expect_project_refused(project, changed_sale("B-1"))
+
+    project.sales[1].price = 9
+    expect_project_refused(project, sold_out)
+
+    project.sales = example().sales
+    expect_project_refused(project, "2024 is issued, so it can't be a future year")
+
+    project.future_years = [2025]
+    expect_project_refused(
+      project,
+      "the formula doesn't mention usage, so no survey could change it",
+    )
+  })
+}
+
+test "the first bad sale in the project's list is named, and only then one that's left out"
+    with scenarios {
+  with_year_one(() => {
+    [a1, b1, a2, c1, d1] = example().sales else panic("it has five sales")
+    (sales, message): (List<Sale>, Text) = each(
+      ([too_late, a1, Sale { ..b1, price: 8 }, a2, c1, d1], sold_out),
+      ([a1, a2, c1, d1, too_late], sold_out),
+      ([a1, a2, c1, Sale { ..d1, price: 8 }], changed_sale("D-1")),
+      ([a1, a2, c1], changed_sale("D-1")),
+    )
+    expect_project_refused(Project { ..example(), sales }, message)
   })
 }

@@ -1,9 +1,14 @@
 // The notice command.
 import json
 import server/scenarios
-import ../main { output_of, refused, run_on_books, second_notice, with_year_one, with_year_two }
+import ../ledger { Sale }
+import ../main {
+  output_of, refused, run_on_books, second_notice, settle_project, with_ledger, with_year_one,
+  with_year_two,
+}
 import ../notice { BuyerNotice, Notice }
 import ../printed
+import ../samples { small_project, small_sale }
 
 test "a notice says what its settlement changed" with scenarios {
   with_year_two(() => {
@@ -84,5 +89,19 @@ test "a settlement that only enters a sale has no stock, and no other buyer" wit
 
     expect output_of("notice 3 --buyer 'Birch Bank'").lines()[2..]
       == ["", "Notice for Birch Bank", "  No change", "  Refund to pay: 0.00 USD"]
+  })
+}
+
+test "a serial number may have seven digits, and a run of one is printed once" with scenarios {
+  with_ledger(() => {
+    var project =
+      small_project([], [Sale { ..small_sale("A"), credits: 1_000_001 }], stoves: 1_000_000)
+    project.issues[0].credits = 1_000_001
+    expect settle_project(project, [100]).exit_code == 0
+    expect output_of("notice 1").lines()[9..12] == [
+      "    bought    1,000,001  2022-000001 to 2022-1000001",
+      "    now void          1  2022-1000001",
+      "    refunded          1  5.00 USD",
+    ]
   })
 }

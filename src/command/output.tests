@@ -39,6 +39,32 @@ test "no name can forge a line of the history, a notice or a past statement" wit
   })
 }
 
+fn unspaced(text: Str) -> Text { text.words().list().join("") }
+
+const birch_notice = """
+  \{"number": 1, "project": "Lakeside Clean Cooking", "survey": "Household visits, March 2025",
+   "currency": "USD", "settled": true, "buyer": "Birch Bank", "refund": 1053.00,
+   "sales": [\{"id": "B-1", "given": [\{"year": 2022, "first": 3001, "last": 4500, "how": "bought"}],
+     "voided": [\{"year": 2022, "first": 4384, "last": 4500}], "promises": [], "refunded": 117,
+     "refund": 1053.00}]}
+  """
+
+const birch_statement = """
+  \{"buyer": "Birch Bank", "currency": "USD", "settled": true, "refund": 1053.00,
+   "sales": [\{"id": "B-1", "year": 2022, "bought": 1500, "confirmed": 1383, "replaced": 0,
+     "promised": 0, "refunded": 117, "owed": 0, "refund": 1053.00,
+     "serials": [\{"year": 2022, "first": 3001, "last": 4383, "status": "confirmed"},
+       \{"year": 2022, "first": 4384, "last": 4500, "status": "void"}], "promises": []}]}
+  """
+
+test "a buyer's notice and statement have just these keys in JSON, in this order" with scenarios {
+  with_year_one(() => {
+    expect unspaced(output_of("notice 1 --buyer 'Birch Bank' --json")) == unspaced(birch_notice)
+    expect unspaced(output_of("statement 1 --buyer 'Birch Bank' --json"))
+      == unspaced(birch_statement)
+  })
+}
+
 test "a reader that goes away ends the tool with 141" with scenarios {
   with_tool(() => {
     process = start_command("preview project survey")
