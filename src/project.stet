@@ -8,7 +8,7 @@ import ./cover_rules {
 import ./ledger { Issue, Ledger, Refusal, Sale, replaces_as_accepted, says_the_same }
 import ./losses { lost_fairly, spared }
 import ./names { BadName }
-import ./settlement
+import ./shortfall
 import ./stoves { Credits, Name, Stoves, StovesError, Survey }
 
 // `sales` are in the order that they were made. `future_years` aren't issued yet, and their
@@ -126,7 +126,7 @@ pub fn Project.revise(self, survey: Survey, earlier: Ledger) -> Revision
   enter_issues(edit ledger, @issues)
   spec issued = ledger
   proof losses.spared_twice(earlier, amended, issued)
-  settlement.replace_from_stock(edit ledger)
+  shortfall.replace_from_stock(edit ledger)
   spec repaid = ledger
   prove repaid.keeps_terms(amended)
   proof losses.spared_twice(earlier, issued, repaid)
@@ -142,7 +142,7 @@ pub fn Project.revise(self, survey: Survey, earlier: Ledger) -> Revision
   spec entered = ledger
   prove entered.keeps_terms(amended)
   prove entered.has_just_issues(@issues)
-  settlement.settle(edit ledger, supported, forecast)
+  shortfall.apply_survey(edit ledger, supported, forecast)
   prove ledger.keeps_terms(amended)
   proof losses.fairness_lasts(earlier, entered, ledger)
   prove every issue in @issues {
@@ -185,7 +185,7 @@ fn enter_amendments(edit ledger: Ledger, sales: [Sale]) {
     index = unmatched.swap_remove(sale.id) else continue
     entered = ledger.accounts[index].sale
     if entered.may_become(sale) and not entered.is_same_as(sale) {
-      settlement.amend(edit ledger, index, sale)
+      shortfall.amend(edit ledger, index, sale)
     }
   }
 }
@@ -230,7 +230,7 @@ fn enter_issues(edit ledger: Ledger, issues: [Issue]) {
       prove every year: Year { spared(old ledger, issued, year) }
 
       // This comes before any new sale, which could otherwise take what was promised.
-      settlement.keep_promises(edit ledger, issue.year)
+      shortfall.keep_promises(edit ledger, issue.year)
       proof losses.spared_twice(old ledger, issued, ledger)
       prove every year: Year {
         ledger.vintages.get(year)?.issue == issued.vintages.get(year)?.issue

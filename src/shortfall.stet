@@ -15,7 +15,11 @@ import ./stoves { Credits }
 
 // Withdraws every credit that `supported` no longer backs, and covers the buyers as far as it can.
 // `forecast` has the credits that are expected from years that aren't issued yet.
-pub fn settle(edit ledger: Ledger, supported: Map<Year, Credits>, forecast: Map<Year, Credits>) {
+pub fn apply_survey(
+  edit ledger: Ledger,
+  supported: Map<Year, Credits>,
+  forecast: Map<Year, Credits>,
+) {
   proved require supported.all((year, _) => ledger.vintages.has(year))
   proved require forecast.all((year, _) => not ledger.vintages.has(year))
 

@@ -45,7 +45,7 @@ test "a shortfall is covered from unsold stock, the reserve, future issues and t
     [issue(2023, 3, reserve: 1), issue(2022, 7, reserve: 4), issue(2021, 30), issue(2020, 50)],
     [sale("a", 2021, 30, [2026, 2025, 2023, 2022])],
   )
-  settle(edit ledger, by_year([(2021, 0)]), by_year([(2026, 6), (2025, 5), (2024, 99)]))
+  apply_survey(edit ledger, by_year([(2021, 0)]), by_year([(2026, 6), (2025, 5), (2024, 99)]))
   expect entries_since(ledger, 5) == [
     :void(0, 30),
     :replace(0, 2022, :unsold, 3),
@@ -60,16 +60,16 @@ test "a shortfall is covered from unsold stock, the reserve, future issues and t
 
 test "stock that the survey doesn't support is never a replacement" {
   var ledger = ledger_of([issue(2021, 10), issue(2022, 10)], [sale("a", 2021, 10, [2022], :wait)])
-  settle(edit ledger, by_year([(2021, 0), (2022, 4)]), Map())
+  apply_survey(edit ledger, by_year([(2021, 0), (2022, 4)]), Map())
   expect ledger.lots[1].size() == 4
   expect (ledger.accounts[0].owed, ledger.accounts[0].refunded) == (6, 0)
 }
 
 test "a replacement that turns out to be overissued is covered in its turn" {
   var ledger = ledger_of([issue(2021, 10), issue(2022, 10)], [sale("a", 2021, 10, [2022])])
-  settle(edit ledger, by_year([(2021, 4), (2022, 10)]), Map())
+  apply_survey(edit ledger, by_year([(2021, 4), (2022, 10)]), Map())
   start = ledger.journal.size
-  settle(edit ledger, by_year([(2021, 4), (2022, 5)]), Map())
+  apply_survey(edit ledger, by_year([(2021, 4), (2022, 5)]), Map())
   expect entries_since(ledger, start) == [:cancel(2022, :unsold, 4), :void(1, 1), :refund(0, 1)]
 }
 
@@ -77,17 +77,17 @@ test "a replacement that turns out to be overissued is covered in its turn" {
 fn ledger_with_promises() -> Ledger {
   var ledger =
     ledger_of([issue(2021, 40)], [sale("a", 2021, 10, [2025], :wait), sale("b", 2021, 30, [2025])])
-  settle(edit ledger, by_year([(2021, 0)]), by_year([(2025, 50)]))
+  apply_survey(edit ledger, by_year([(2021, 0)]), by_year([(2025, 50)]))
   ledger
 }
 
 test "promises shrink in proportion when the forecast falls" {
   var ledger = ledger_with_promises()
   start = ledger.journal.size
-  settle(edit ledger, Map(), by_year([(2025, 32)]))
+  apply_survey(edit ledger, Map(), by_year([(2025, 32)]))
   expect entries_since(ledger, start) == [:release(0, 2025, 2), :release(1, 2025, 6), :refund(1, 6)]
 
-  settle(edit ledger, Map(), Map())
+  apply_survey(edit ledger, Map(), Map())
   expect (ledger.accounts[0].owed, ledger.accounts[1].refunded) == (10, 30)
 }
 
@@ -157,11 +157,11 @@ test "years of issues, sales and surveys harm nobody, and a repeated survey chan
     supported = Map<Year, Credits>.of(years[..index + 1], year => (year, rng.below(35)))
     forecast = Map<Year, Credits>.of(years[index + 1..], year => (year, rng.below(8)))
     before = copy ledger
-    settle(edit ledger, supported, forecast)
+    apply_survey(edit ledger, supported, forecast)
     expect_no_harm(before, ledger, forecast)
 
     entries = ledger.journal.size
-    settle(edit ledger, supported, forecast)
+    apply_survey(edit ledger, supported, forecast)
     expect ledger.journal.size == entries
   }
 }
