@@ -6,7 +6,6 @@
 pub module
 
 import json
-import ./src/archive
 import ./src/formula
 import ./src/fraction
 import ./src/ledger
@@ -16,6 +15,7 @@ import ./src/notice
 import ./src/printed
 import ./src/project
 import ./src/report
+import ./src/settlement
 import ./src/statement
 import ./src/stoves
 
@@ -58,8 +58,8 @@ pub type Status = statement.Status
 pub type Promise = statement.Promise
 
 // The numbered settlements, and what each one changed.
-pub type Summary = archive.Summary
-pub type Settlement = archive.Settlement
+pub type Summary = settlement.Summary
+pub type Settlement = settlement.Settlement
 pub type Notice = notice.Notice
 pub type BuyerNotice = notice.BuyerNotice
 pub type SaleNotice = notice.SaleNotice
@@ -78,7 +78,7 @@ pub type StovesError = stoves.StovesError
 pub type FormulaError = formula.FormulaError
 pub type BadEntry = ledger_file.BadEntry
 pub type Refusal = ledger.Refusal
-pub type ArchiveError = archive.ArchiveError
+pub type ArchiveError = settlement.ArchiveError
 
 // Reads the contents of a ledger's file, whether the command saved it or `encode_ledger` did.
 pub fn decode_ledger(contents: [u8]) -> Ledger fails json.Error | BadEntry {
@@ -94,7 +94,7 @@ pub fn report_text(whole: Report) -> Text { printed.whole_report(whole) }
 pub fn statement_text(whole: Report, told: Statement) -> Text { printed.one_statement(whole, told) }
 
 // Each settlement's totals, oldest first.
-pub fn history(saved: Ledger) -> List<Summary> fails ArchiveError { archive.summaries(saved) }
+pub fn history(saved: Ledger) -> List<Summary> fails ArchiveError { settlement.summaries(saved) }
 
 pub fn history_text(summaries: [Summary]) -> Text { printed.history_table(summaries) }
 

@@ -4,13 +4,13 @@ import file_details
 import io
 import json { Json }
 import system
-import ./archive { ArchiveError, Settlement }
 import ./ledger { Ledger }
 import ./ledger_file
 import ./notice { BuyerNotice, Notice }
 import ./printed
 import ./project { Project, Revision }
 import ./report { Report }
+import ./settlement { ArchiveError, Settlement }
 import ./stoves { Survey }
 
 // Recalculates cookstove carbon credits after a survey, and covers the shortfall.
@@ -158,7 +158,7 @@ fn settle(project: Project, survey: Survey, options: Settle) -> Text {
 fn show_history(options: History) -> Text {
   claim never uses files except [files.read]
 
-  summaries = archive.summaries(read_ledger(options.ledger))
+  summaries = settlement.summaries(read_ledger(options.ledger))
   if options.json { as_json(summaries) } else { printed.history_table(summaries) }
 }
 

@@ -4,8 +4,8 @@ part proofs/notice
 import json { Json }
 import time { Year }
 import unicode
-import ./archive { ArchiveError, Settlement }
 import ./ledger { Account, Issue, Ledger, Lot, Money, Sale, canceled_in }
+import ./settlement { ArchiveError, Settlement }
 
 // Unless it's `settled`, its figures and serial numbers aren't saved, and may change. `canceled`
 // has a run for each year that lost stock, and `buyers` leaves out those with nothing to show.

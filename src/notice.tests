@@ -68,7 +68,7 @@ test "an amendment lists the years in order and once each, however the contract 
 }
 
 fn notices(books: Ledger) -> List<Notice> {
-  archive.summaries(books).map(summary => Notice.new(Settlement.recorded(books, summary.number)))
+  settlement.summaries(books).map(summary => Notice.new(Settlement.recorded(books, summary.number)))
 }
 
 fn serials(year: Int, first: Int, last: Int) -> List<(Int, Int)> {

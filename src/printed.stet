@@ -2,10 +2,10 @@
 import printf { replace_control_chars }
 import time { Year }
 import unicode { Align }
-import ./archive { Settlement, Summary }
 import ./ledger { Money }
 import ./notice { BuyerNotice, Notice, SaleNotice }
 import ./report { Cover, Report }
+import ./settlement { Settlement, Summary }
 import ./statement { SaleStatement, Statement }
 
 // The project's summary, and then every buyer's statement.

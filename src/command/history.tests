@@ -1,8 +1,8 @@
 // The history command.
 import json
 import server/scenarios { run_command }
-import ../archive { Summary }
 import ../main { output_of, with_ledger, with_year_two }
+import ../settlement { Summary }
 
 test "the history lists each settlement's totals" with scenarios {
   with_year_two(() => {

@@ -1,5 +1,5 @@
 // The numbered settlements that a ledger holds. All that's said of them comes from its journal.
-part proofs/archive
+part proofs/settlement
 
 import json { Json }
 import ./ledger { Entry, Ledger, Money }

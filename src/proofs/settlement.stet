@@ -1,5 +1,5 @@
 // Where the settlements are in a journal, and why later entries leave them there.
-part of archive
+part of settlement
 
 // Where each settlement starts and ends in a journal.
 spec fn bounds(journal: [Entry]) -> [(Int, Int)] {
