@@ -5,6 +5,10 @@ import ./fraction { Fraction }
 // A few characters, such as 9^9^9, could otherwise ask for more digits than memory holds.
 const max_power_bits = 65_536
 
+// Arithmetic is quick if either fraction is no longer than this, however long the other is, so a
+// Memo doesn't keep its result. The figure is rough, and no answer depends on it.
+const max_quick_bits = 1024
+
 const blank = ascii_set(" \t\r\n")
 const name_characters = ascii_set_where(c => c is 'a'..='z' | 'A'..='Z' | '0'..='9' | '_')
 const number_characters = ascii_set("0123456789.")
@@ -90,7 +94,7 @@ fn Memo.apply(
   take left: Fraction,
   take right: Fraction,
 ) -> Fraction {
-  is_slow = operator is :power or min(left.bit_length(), right.bit_length()) > 1024
+  is_slow = operator is :power or min(left.bit_length(), right.bit_length()) > max_quick_bits
   if not is_slow { return operator.apply(left, right) }
   @results.get_or_insert_by((operator, left, right), () => operator.apply(left, right))
 }

@@ -374,8 +374,8 @@ fn Vintage.assign(edit self, stock: Stock, credits: Count) -> (Count, Count) {
 
 pub fn Ledger.new() -> Ledger { Ledger {} }
 
-// Whether the two are the same in all but their currency.
-internal fn Ledger.has_same_credits(self, other: Ledger) -> Bool {
+// Whether the two have the same issues, sales, serial numbers and cover, whatever their currency.
+internal fn Ledger.has_same_credits_and_terms(self, other: Ledger) -> Bool {
   @vintages == other.vintages and @accounts == other.accounts and @lots == other.lots
 }
 

@@ -130,7 +130,7 @@ pub fn Project.revise(self, survey: Survey, earlier: Ledger) -> Revision
   spec repaid = ledger
   prove repaid.keeps_terms(amended)
   proof losses.spared_twice(earlier, issued, repaid)
-  check_names(earlier, @sales)
+  check_buyer_names(earlier, @sales)
   enter_sales(edit ledger, @sales)
   proof losses.spared_twice(earlier, repaid, ledger)
   for year in @future_years {
@@ -241,7 +241,7 @@ fn enter_issues(edit ledger: Ledger, issues: [Issue]) {
   if unmatched.keys().first() is some(year) { fail ProjectError.changed_issue(year) }
 }
 
-fn check_names(earlier: Ledger, sales: [Sale]) {
+fn check_buyer_names(earlier: Ledger, sales: [Sale]) {
   if names.first_bad_name(earlier.accounts, sales) is some((id, reason)) {
     fail ProjectError.bad_name(id, reason)
   }

@@ -41,12 +41,14 @@ test "a settlement that changes only the currency, or nothing, stores no names" 
   expect first_project().revise(higher, first_ledger()).ledger == first_ledger()
 }
 
-test "over a project's life, a settlement is numbered just when some credits change" (seed: u64) {
+test "over a project's life, a settlement is numbered just when credits or terms change" (
+  seed: u64,
+) {
   for step in history(seed) {
     after = step.revision.ledger
     added = after.journal[step.before.journal.size..]
     expect added.count(entry => entry is :settlement(..))
-      == if after.has_same_credits(step.before) { 0 } else { 1 }
+      == if after.has_same_credits_and_terms(step.before) { 0 } else { 1 }
   }
 }
 

@@ -89,7 +89,7 @@ pub fn Report.new(project: Project, survey: Survey, revision: Revision, saved: L
 
   ledger = revision.ledger
   currency = ledger.currency else panic("a revision records the currency")
-  settled = saved is some(books) and books.has_same_credits(ledger)
+  settled = saved is some(books) and books.has_same_credits_and_terms(ledger)
   years = revision.supported.map((year, supported) => issued_year(ledger, year, supported))
   Report {
     project: project.name,

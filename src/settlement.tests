@@ -3,7 +3,7 @@ import ./samples { issue, ledger_of }
 
 // The steps that got a number.
 fn numbered(steps: [Step]) -> List<Step> {
-  steps.filter(step => not step.revision.ledger.has_same_credits(step.before))
+  steps.filter(step => not step.revision.ledger.has_same_credits_and_terms(step.before))
 }
 
 fn totals(books: Ledger) -> List<Int> {
@@ -46,7 +46,7 @@ test "over a project's life, each settlement's ledger can be had again at any la
     for index, step in steps[..done + 1] {
       past = Settlement.recorded(later.revision.ledger, index + 1)
       expect past.after == step.revision.ledger
-      expect past.before.has_same_credits(step.before)
+      expect past.before.has_same_credits_and_terms(step.before)
     }
   }
 }

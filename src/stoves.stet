@@ -76,11 +76,11 @@ pub fn Stoves.earnings(self, survey: Survey, years: [Year]) -> Map<Year, Credits
   formula = Formula.parse(@formula) catch reason { fail StovesError.bad_formula(reason) }
   if not formula.mentions("usage") { fail StovesError.usage_ignored }
 
-  check_names(@parameters)
+  check_parameter_names(@parameters)
   var ids = Set<Text>()
   for batch in @batches {
     if not ids.add(batch.id) { fail StovesError.repeated_batch(batch.id) }
-    check_names(batch.parameters)
+    check_parameter_names(batch.parameters)
 
     // A misspelled name would leave the batch with the project's figure, and void credits for good.
     for name, _ in batch.parameters {
@@ -99,7 +99,7 @@ pub fn Stoves.earnings(self, survey: Survey, years: [Year]) -> Map<Year, Credits
   earned
 }
 
-fn check_names(parameters: Map<Text, Fraction>) {
+fn check_parameter_names(parameters: Map<Text, Fraction>) {
   for name, _ in parameters {
     if name is "usage" | "age" | "year" { fail StovesError.reserved_name(name) }
   }

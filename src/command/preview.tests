@@ -165,7 +165,7 @@ test "over a project's life, the previewed changes are what settling then record
       forms: List<Text> = ["", alone, "--json", "{alone} --json"]
       previews = forms.map(form => output_of("preview project survey --changes {form}"))
       _ = output_of("settle project survey")
-      if step.revision.ledger.has_same_credits(step.before) {
+      if step.revision.ledger.has_same_credits_and_terms(step.before) {
         expect previews[0] == "Settling would change nothing\n"
         continue
       }

@@ -50,7 +50,7 @@ test "over a project's life, a statement is what a preview printed straight afte
         Survey { ..step.survey, name: "Survey {index}" },
       )
       _ = output_of("settle project survey")
-      if step.revision.ledger.has_same_credits(step.before) { continue }
+      if step.revision.ledger.has_same_credits_and_terms(step.before) { continue }
 
       number += 1
       buyer = step.project.sales.last()?.buyer else continue
