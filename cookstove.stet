@@ -18,6 +18,7 @@ import ./src/report
 import ./src/settlement
 import ./src/statement
 import ./src/stoves
+import ./src/values
 
 // The input.
 pub type Project = project.Project
@@ -27,11 +28,11 @@ pub type Batch = stoves.Batch
 pub type Issue = ledger.Issue
 pub type Sale = ledger.Sale
 pub type Fallback = ledger.Fallback
-pub type Name = stoves.Name
-pub type Credits = stoves.Credits
-pub type Count = ledger.Count
-pub type Money = ledger.Money
-pub type Price = ledger.Price
+pub type Name = values.Name
+pub type Credits = values.Credits
+pub type Count = values.Count
+pub type Money = values.Money
+pub type Price = values.Price
 pub type Usage = stoves.Usage
 pub type Fraction = fraction.Fraction
 

@@ -1,7 +1,7 @@
 // How far buyers have to be covered, as terms for claims. None of them is built.
 import time { Year }
 import ./ledger { Ledger, Stock }
-import ./stoves { Credits }
+import ./values { Credits }
 
 // A year's credits that are neither assigned nor promised, in one stock or else in its forecast.
 pub spec fn free_in(

@@ -2,11 +2,12 @@
 // its future years. Every survey goes through `Project.revise`.
 import random
 import time { Year }
-import ./ledger { Ledger, Price, Sale }
+import ./ledger { Ledger, Sale }
 import ./model { unsold_after_debts }
 import ./project { Project, Revision }
 import ./samples { issue, project_of, sale, survey }
-import ./stoves { Name, Survey }
+import ./stoves { Survey }
+import ./values { Name, Price }
 
 pub const years: List<Year> = [2021, 2022, 2023, 2024, 2025]
 

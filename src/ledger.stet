@@ -3,11 +3,7 @@
 import json { Json }
 import time { Year }
 import unicode
-import ./stoves { Credits, Name }
-
-pub type Count = Int where 1 <= it
-pub type Money = Decimal(2)
-pub type Price = Money where 0 <= it
+import ./values { Count, Credits, Money, Name, Price }
 
 // The credits that were issued for one year. `reserve` of them were held back from sale.
 pub data Issue { year: Year, credits: Credits, reserve: Credits = 0 }

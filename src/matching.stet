@@ -5,8 +5,7 @@
 part stock_first, proofs/matching
 
 import time { Year }
-import ./ledger { Count }
-import ./stoves { Credits }
+import ./values { Count, Credits }
 
 // A future supply can only be promised. Any other is in stock.
 pub data Supply { year: Year, credits: Credits, is_future: Bool = false }

@@ -5,7 +5,7 @@ import ./printed
 import ./project { Project, Revision }
 import ./report { Report }
 import ./samples { issue, ledger_of, project_of, sale, survey }
-import ./stoves { Name }
+import ./values { Name }
 
 fn sales_to(buyers: [Text]) -> List<Sale> {
   List.filled_by(buyers.size, at => Sale { ..sale("S-{at}", 2021, 1), buyer: Name(buyers[at]) })

@@ -4,8 +4,9 @@ part proofs/notice
 import json { Json }
 import time { Year }
 import unicode
-import ./ledger { Account, Issue, Ledger, Lot, Money, Sale, canceled_in }
+import ./ledger { Account, Issue, Ledger, Lot, Sale, canceled_in }
 import ./settlement { ArchiveError, Settlement }
+import ./values { Money }
 
 // Unless it's `settled`, its figures and serial numbers aren't saved, and may change. `canceled`
 // has a run for each year that lost stock, and `buyers` leaves out those with nothing to show.

@@ -2,11 +2,11 @@
 import printf { replace_control_chars }
 import time { Year }
 import unicode { Align }
-import ./ledger { Money }
 import ./notice { BuyerNotice, Notice, SaleNotice }
 import ./report { Cover, Report }
 import ./settlement { Settlement, Summary }
 import ./statement { SaleStatement, Statement }
+import ./values { Money }
 
 // The project's summary, and then every buyer's statement.
 pub fn whole_report(report: Report) -> Text {

@@ -9,7 +9,8 @@ import ./ledger { Issue, Ledger, Refusal, Sale, replaces_as_accepted, says_the_s
 import ./losses { lost_fairly, spared }
 import ./names { BadName }
 import ./shortfall
-import ./stoves { Credits, Name, Stoves, StovesError, Survey }
+import ./stoves { Stoves, StovesError, Survey }
+import ./values { Credits, Name }
 
 // `sales` are in the order that they were made. `future_years` aren't issued yet, and their
 // credits may be promised as replacements.

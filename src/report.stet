@@ -1,10 +1,11 @@
 // The project's own view of a revision: what was overissued, and how all of it is covered.
 import json { Json }
 import time { Year }
-import ./ledger { Ledger, Money, Stock }
+import ./ledger { Ledger, Stock }
 import ./project { Project, Revision }
 import ./statement { Statement }
 import ./stoves { Survey }
+import ./values { Money }
 
 // Unless it's `settled`, its figures and serial numbers aren't saved, and may change.
 pub data Report {

@@ -3,7 +3,8 @@ import ./histories { history }
 import ./ledger { Fallback, Issue, Sale }
 import ./ledger_file
 import ./samples { issue, project_of, sale, survey }
-import ./stoves { Name, Stoves }
+import ./stoves { Stoves }
+import ./values { Name }
 
 test "a report shows how each overissued credit is covered" {
   project = project_of(

@@ -1,9 +1,10 @@
 // Builders that several modules' tests share.
 import time { Date, Year }
 import ./fraction { Fraction }
-import ./ledger { Count, Entry, Fallback, Issue, Ledger, Sale }
+import ./ledger { Entry, Fallback, Issue, Ledger, Sale }
 import ./project { Project }
-import ./stoves { Batch, Credits, Name, Stoves, Survey, Usage }
+import ./stoves { Batch, Stoves, Survey, Usage }
+import ./values { Count, Credits, Name }
 
 pub fn issue(year: Year, credits: Credits, reserve: Credits = 0) -> Issue {
   Issue { year, credits, reserve }

@@ -2,10 +2,11 @@
 part proofs/settlement
 
 import json { Json }
-import ./ledger { Entry, Ledger, Money }
+import ./ledger { Entry, Ledger }
 import ./project { Project, ProjectError }
 import ./statement { Statement }
 import ./stoves { StovesError, Survey }
+import ./values { Money }
 
 // What stands for both names of a settlement that was made before they were kept.
 const not_recorded = "not recorded"

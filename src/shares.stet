@@ -1,7 +1,7 @@
 // Splits whole credits among buyers, in proportion to what they hold.
 part proofs/shares
 
-import ./stoves { Credits }
+import ./values { Credits }
 
 // Credits of one buyer, who may have other holdings too.
 pub data Holding { buyer: Text, credits: Int }

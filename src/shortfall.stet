@@ -11,7 +11,7 @@ import ./losses {
 }
 import ./matching { Need, Supply }
 import ./shares { Holding, by_buyer }
-import ./stoves { Credits }
+import ./values { Credits }
 
 // Withdraws every credit that `supported` no longer backs, and covers the buyers as far as it can.
 // `forecast` has the credits that are expected from years that aren't issued yet.

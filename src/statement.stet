@@ -2,7 +2,8 @@
 import json { Json }
 import time { Year }
 import unicode
-import ./ledger { Account, Ledger, Lot, Money }
+import ./ledger { Account, Ledger, Lot }
+import ./values { Money }
 
 // Unless it's `settled`, its figures and serial numbers aren't saved, and may change.
 pub data Statement {

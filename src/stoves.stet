@@ -3,9 +3,8 @@ import json { Json }
 import time { Date, Year }
 import ./formula { Formula, FormulaError, Memo }
 import ./fraction { Fraction }
+import ./values { Credits, Name }
 
-pub type Credits = Int where 0 <= it
-pub type Name = Text where not it.is_blank(), "can't be blank"
 pub type Usage = Fraction where is_share(it), "must be from 0 to 1"
 
 // Stoves that were installed on one day. Its parameters override the project's.

@@ -2,7 +2,7 @@
 import json
 import time { Year }
 import server/scenarios { read_file, write_file }
-import ../ledger { Count, Issue, Sale }
+import ../ledger { Issue, Sale }
 import ../ledger_file
 import ../main {
   cover_lines, expect_refused, output_of, refused, run_on_books, settle_project, statement_lines,
@@ -10,6 +10,7 @@ import ../main {
 }
 import ../project { Project }
 import ../samples { issue, sale, small_project, small_sale }
+import ../values { Count }
 
 const elm_waits = Sale { ..sale("S-1", 2022, 100, [2023], :wait), buyer: "Elm", price: 5 }
 
