@@ -15,14 +15,6 @@ pub data Need { accepts: List<Year>, credits: Credits }
 // `need` and `supply` are positions in the lists that `allocate` was given.
 pub data Allocation { need: Size, supply: Size, credits: Count }
 
-pub spec fn given_by(allocations: [Allocation], supply: Int) -> Int {
-  allocations.sum(made => if made.supply == supply { made.credits } else { 0 })
-}
-
-pub spec fn given_to(allocations: [Allocation], need: Int) -> Int {
-  allocations.sum(made => if made.need == need { made.credits } else { 0 })
-}
-
 // Meets as much need as the supplies allow. Among the ways to do that, it uses up earlier supplies
 // first, and fills earlier needs first. The result is in order of need, and then of supply.
 pub fn allocate(supplies: [Supply], needs: [Need]) -> List<Allocation> {

@@ -1,4 +1,6 @@
 // The library's entry point: `Project.revise` applies a survey to a project and its ledger.
+part proofs/project
+
 import json { Json }
 import time { Year }
 import ./cover_rules {
@@ -153,11 +155,6 @@ pub fn Project.revise(self, survey: Survey, earlier: Ledger) -> Revision
 
   ledger.number_from(earlier.journal.size, @name, survey.name)
   Revision { ledger, supported, forecast }
-}
-
-// How many of an issue's credits count as a survey begins.
-spec fn before_survey(earlier: Ledger, issue: Issue) -> Int {
-  if earlier.vintages.has(issue.year) { earlier.standing(issue.year) } else { issue.credits }
 }
 
 fn enter_currency(edit ledger: Ledger, currency: Name) {

@@ -139,16 +139,6 @@ pub fn Settlement.preview(project: Project, survey: Survey, earlier: Ledger) -> 
   }
 }
 
-// A settlement is the same whatever is settled later, and so are its notice and its statements.
-pub proof fn settlements_last(earlier: Ledger, later: Ledger, number: Int) {
-  require later.extends(earlier) and later.begins_anew(earlier)
-  claim if Settlement.recorded(earlier, number) succeeds {
-    identical(Settlement.recorded(later, number), Settlement.recorded(earlier, number))
-  }
-
-  bounds_last(earlier.journal, later.journal)
-}
-
 fn replayed(take ledger: Ledger, entries: [Entry]) -> Ledger {
   claim result.extends(old ledger)
 

@@ -1,5 +1,13 @@
-// The terms that the proof of `allocate` uses.
+// The terms for claims about allocations, and about the plan that they come from.
 part of matching
+
+pub spec fn given_by(allocations: [Allocation], supply: Int) -> Int {
+  allocations.sum(made => if made.supply == supply { made.credits } else { 0 })
+}
+
+pub spec fn given_to(allocations: [Allocation], need: Int) -> Int {
+  allocations.sum(made => if made.need == need { made.credits } else { 0 })
+}
 
 // The supply that's short of credits once the first `swaps` swaps are made.
 spec fn Route.short_after(self, swaps: Int) -> Int { @swaps.get(swaps - 1)?.takes else @supply }

@@ -1,4 +1,4 @@
-// What it means for a notice to be true, as terms for claims. None of them is built.
+// What it means for a notice to be true, as terms for claims.
 part of notice
 
 spec fn times_listed(runs: [Run], year: Year, serial: Int) -> Int {

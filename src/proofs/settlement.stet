@@ -1,6 +1,16 @@
 // Where the settlements are in a journal, and why later entries leave them there.
 part of settlement
 
+// A settlement is the same whatever is settled later, and so are its notice and its statements.
+pub proof fn settlements_last(earlier: Ledger, later: Ledger, number: Int) {
+  require later.extends(earlier) and later.begins_anew(earlier)
+  claim if Settlement.recorded(earlier, number) succeeds {
+    identical(Settlement.recorded(later, number), Settlement.recorded(earlier, number))
+  }
+
+  bounds_last(earlier.journal, later.journal)
+}
+
 // Where each settlement starts and ends in a journal.
 spec fn bounds(journal: [Entry]) -> [(Int, Int)] {
   claim every pair in result { 0 <= pair.0 < pair.1 <= journal.size }
