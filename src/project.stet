@@ -3,14 +3,12 @@ part proofs/project
 
 import json { Json }
 import time { Year }
-import ./cover_rules {
-  covers_all_it_can, is_awaited, only_amends, owes_only_those_who_wait, promises_fit,
-  refunds_nothing, stock_is_not_awaited,
-}
 import ./ledger { Issue, Ledger, Refusal, Sale, replaces_as_accepted, says_the_same }
-import ./losses { lost_fairly, spared }
 import ./names { BadName }
-import ./shortfall
+import ./shortfall {
+  covers_all_it_can, is_awaited, lost_fairly, only_amends, owes_only_those_who_wait, promises_fit,
+  refunds_nothing, spared, stock_is_not_awaited,
+}
 import ./stoves { Stoves, StovesError, Survey }
 import ./values { Credits, Name }
 
@@ -128,14 +126,14 @@ pub fn Project.revise(self, survey: Survey, earlier: Ledger) -> Revision
   prove amended.lots == earlier.lots
   enter_issues(edit ledger, @issues)
   spec issued = ledger
-  proof losses.spared_twice(earlier, amended, issued)
+  proof shortfall.spared_twice(earlier, amended, issued)
   shortfall.replace_from_stock(edit ledger)
   spec repaid = ledger
   prove repaid.keeps_terms(amended)
-  proof losses.spared_twice(earlier, issued, repaid)
+  proof shortfall.spared_twice(earlier, issued, repaid)
   check_buyer_names(earlier, @sales)
   enter_sales(edit ledger, @sales)
-  proof losses.spared_twice(earlier, repaid, ledger)
+  proof shortfall.spared_twice(earlier, repaid, ledger)
   for year in @future_years {
     if ledger.vintages.has(year) { fail ProjectError.not_future(year) }
   }
@@ -147,7 +145,7 @@ pub fn Project.revise(self, survey: Survey, earlier: Ledger) -> Revision
   prove entered.has_just_issues(@issues)
   shortfall.apply_survey(edit ledger, supported, forecast)
   prove ledger.keeps_terms(amended)
-  proof losses.fairness_lasts(earlier, entered, ledger)
+  proof shortfall.fairness_lasts(earlier, entered, ledger)
   prove every issue in @issues {
     supported.get(issue.year) is some(credits)
       and ledger.standing(issue.year) == min(before_survey(earlier, issue), credits)
@@ -229,7 +227,7 @@ fn enter_issues(edit ledger: Ledger, issues: [Issue]) {
 
       // This comes before any new sale, which could otherwise take what was promised.
       shortfall.keep_promises(edit ledger, issue.year)
-      proof losses.spared_twice(old ledger, issued, ledger)
+      proof shortfall.spared_twice(old ledger, issued, ledger)
       prove every year: Year {
         ledger.vintages.get(year)?.issue == issued.vintages.get(year)?.issue
       }
@@ -287,7 +285,7 @@ fn enter_sales(edit ledger: Ledger, sales: [Sale]) {
       spec before = ledger
       ledger.record(:sell(sale)) catch reason { fail ProjectError.bad_sale(sale.id, reason) }
       prove says_the_same(ledger.accounts[before.accounts.size].sale, sale)
-      proof losses.spared_twice(old ledger, before, ledger)
+      proof shortfall.spared_twice(old ledger, before, ledger)
     }
   }
 

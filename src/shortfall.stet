@@ -1,16 +1,11 @@
 // Decides which credits to withdraw and how to cover them, and enters that in the ledger.
+part proofs/shortfall/cover, proofs/shortfall/losses, proofs/shortfall/loss_lemmas
+
 import time { Year }
-import ./cover_rules {
-  covers_all_it_can, free_in, only_amends, only_refunds, owes_only_those_who_wait, promises_fit,
-  refunds_nothing, stock_is_not_awaited,
-}
-import ./ledger { Entry, Ledger, Sale, Stock, change_in_standing }
-import ./losses {
-  lost_by_lot, lost_fairly, lost_in_proportion, lost_in_year, spared, stock_went_first,
-  voids_nothing, withdraws_nothing,
-}
+import unicode
+import ./ledger { Entry, Ledger, Lot, Sale, Stock, change_in_standing, valid_in_year }
 import ./matching { Need, Supply }
-import ./shares { Holding, by_buyer }
+import ./shares { Holding, by_buyer, is_fair_share, is_fair_split, total, total_for }
 import ./values { Credits }
 
 // Withdraws every credit that `supported` no longer backs, and covers the buyers as far as it can.
@@ -44,7 +39,7 @@ pub fn apply_survey(
   withdraw_all(edit ledger, supported)
   spec withdrawn = ledger
   cover_buyers(edit ledger, forecast)
-  proof losses.fairness_lasts(old ledger, withdrawn, ledger)
+  proof fairness_lasts(old ledger, withdrawn, ledger)
 }
 
 fn withdraw_all(edit ledger: Ledger, supported: Map<Year, Credits>) {
@@ -67,13 +62,8 @@ fn withdraw_all(edit ledger: Ledger, supported: Map<Year, Credits>) {
 
     spec before = ledger
     withdraw_excess(edit ledger, year, credits)
-    proof losses.fairness_lasts(old ledger, before, ledger)
+    proof fairness_lasts(old ledger, before, ledger)
   }
-}
-
-spec fn standing_after(ledger: Ledger, supported: Map<Year, Credits>, year: Year) -> Int {
-  standing = ledger.standing(year)
-  if supported.get(year) is some(credits) { min(standing, credits) } else { standing }
 }
 
 fn cover_buyers(edit ledger: Ledger, forecast: Map<Year, Credits>) {
@@ -174,8 +164,8 @@ fn withdraw_excess(edit ledger: Ledger, year: Year, supported: Credits) {
   if sold > 0 {
     prove canceled.is_sold_out(year)
     void_in_proportion(edit ledger, year, sold)
-    proof losses.proportion_starts_earlier(old ledger, canceled, ledger, year)
-    proof losses.spared_twice(old ledger, canceled, ledger)
+    proof proportion_starts_earlier(old ledger, canceled, ledger, year)
+    proof spared_twice(old ledger, canceled, ledger)
   }
 }
 
@@ -196,7 +186,7 @@ fn void_in_proportion(edit ledger: Ledger, year: Year, credits: Credits) {
 
   shares = by_buyer(credits, held)
   void_shares(edit ledger, year, shares.map(share => share.credits))
-  proof losses.fair_split_is_fair_loss(old ledger, ledger, year, held, shares)
+  proof fair_split_is_fair_loss(old ledger, ledger, year, held, shares)
 }
 
 // `shares` has what each lot loses.
@@ -227,7 +217,7 @@ fn void_shares(edit ledger: Ledger, year: Year, shares: [Int]) {
 
     spec before = ledger
     if share > 0 { post(edit ledger, :void(lot, share)) }
-    proof losses.spared_twice(old ledger, before, ledger)
+    proof spared_twice(old ledger, before, ledger)
   }
 }
 

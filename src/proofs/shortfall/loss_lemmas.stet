@@ -1,7 +1,53 @@
-// Lemmas that carry each buyer's total from a split to the ledger, and from one ledger to the next.
-part of losses
+// Lemmas that carry a fair loss from a split to the ledger, and from one ledger to the next.
+part of shortfall
 
-pub proof fn proportion_starts_earlier(first: Ledger, second: Ledger, third: Ledger, year: Year) {
+pub proof fn nothing_twice(first: Ledger, second: Ledger, third: Ledger) {
+  about withdraws_nothing(first, second), withdraws_nothing(second, third)
+  claim if withdraws_nothing(first, second) and withdraws_nothing(second, third) {
+    withdraws_nothing(first, third)
+  }
+}
+
+pub proof fn spared_twice(first: Ledger, second: Ledger, third: Ledger) {
+  require second.extends(first) and third.extends(second)
+  claim every year: Year {
+    if spared(first, second, year) and spared(second, third, year) { spared(first, third, year) }
+  }
+}
+
+// A fair loss is still fair with a step before or after it that spares its year.
+pub proof fn fairness_lasts(first: Ledger, second: Ledger, third: Ledger) {
+  require second.extends(first) and third.extends(second)
+  claim every year: Year {
+    if spared(first, second, year) and lost_fairly(second, third, year) {
+      lost_fairly(first, third, year)
+    }
+  }
+
+  claim every year: Year {
+    if lost_fairly(first, second, year) and spared(second, third, year) {
+      lost_fairly(first, third, year)
+    }
+  }
+
+  prove every year: Year {
+    if spared(first, second, year) and lost_in_proportion(second, third, year) {
+      lost_in_proportion(first, third, year)
+    }
+  } by {
+    proportion_starts_earlier(first, second, third, year)
+  }
+
+  prove every year: Year {
+    if lost_fairly(first, second, year) and spared(second, third, year) {
+      lost_in_proportion(first, third, year)
+    }
+  } by {
+    proportion_ends_later(first, second, third, year)
+  }
+}
+
+proof fn proportion_starts_earlier(first: Ledger, second: Ledger, third: Ledger, year: Year) {
   require second.extends(first) and third.extends(second)
   require voids_nothing(first, second, year) and lost_in_proportion(second, third, year)
   claim lost_in_proportion(first, third, year)
@@ -49,7 +95,7 @@ spec fn mirrors(was: Ledger, now: Ledger, year: Year, held: [Holding], shares: [
     }
 }
 
-pub proof fn fair_split_is_fair_loss(
+proof fn fair_split_is_fair_loss(
   was: Ledger,
   now: Ledger,
   year: Year,

@@ -1,18 +1,19 @@
 // Who bears an overissue, as terms for claims. They compare a ledger as it `was` with what it is
-// `now`, and none of them is built.
-part proofs/losses
+// `now`.
+part of shortfall
 
-import time { Year }
-import unicode
-import ./ledger { Ledger, Lot, valid_in_year }
-import ./shares { Holding, is_fair_share, is_fair_split, total, total_for }
+// How many of a year's credits still count once its excess is withdrawn.
+spec fn standing_after(ledger: Ledger, supported: Map<Year, Credits>, year: Year) -> Int {
+  standing = ledger.standing(year)
+  if supported.get(year) is some(credits) { min(standing, credits) } else { standing }
+}
 
 // What the year's buyers lost.
-pub spec fn lost_in_year(was: Ledger, now: Ledger, year: Year) -> Int {
+spec fn lost_in_year(was: Ledger, now: Ledger, year: Year) -> Int {
   (now.vintages.get(year)?.voided else 0) - (was.vintages.get(year)?.voided else 0)
 }
 
-pub spec fn lost_by_lot(was: Ledger, now: Ledger, lot: Int) -> Int {
+spec fn lost_by_lot(was: Ledger, now: Ledger, lot: Int) -> Int {
   (now.lots.get(lot)?.voided else 0) - (was.lots.get(lot)?.voided else 0)
 }
 
@@ -22,18 +23,18 @@ spec fn lost_by_reserve(was: Ledger, now: Ledger, year: Year) -> Int {
 }
 
 // The reserve lost nothing if any stock is unsold, and buyers lost nothing if any stock is left.
-pub spec fn stock_went_first(was: Ledger, now: Ledger, year: Year) -> Bool {
+spec fn stock_went_first(was: Ledger, now: Ledger, year: Year) -> Bool {
   (lost_by_reserve(was, now, year) == 0 or now.in_stock(year, :unsold) == 0)
     and (lost_in_year(was, now, year) == 0 or now.is_sold_out(year))
 }
 
 // Names that differ only in how they were typed are one buyer.
-pub spec fn buyer_of(ledger: Ledger, lot: Lot) -> Text? {
+spec fn buyer_of(ledger: Ledger, lot: Lot) -> Text? {
   unicode.name_key((try ledger.accounts.get(lot.account)).sale.buyer)
 }
 
 // How many of a year's credits one buyer has been given, void or not.
-pub spec fn given_to(ledger: Ledger, year: Year, buyer: Text?) -> Int {
+spec fn given_to(ledger: Ledger, year: Year, buyer: Text?) -> Int {
   ledger.lots.sum(lot => if lot.year == year and buyer_of(ledger, lot) == buyer {
     lot.last - lot.first + 1
   } else {
@@ -41,7 +42,7 @@ pub spec fn given_to(ledger: Ledger, year: Year, buyer: Text?) -> Int {
   })
 }
 
-pub spec fn voided_from(ledger: Ledger, year: Year, buyer: Text?) -> Int {
+spec fn voided_from(ledger: Ledger, year: Year, buyer: Text?) -> Int {
   ledger.lots.sum(lot => if lot.year == year and buyer_of(ledger, lot) == buyer {
     lot.voided
   } else {
@@ -51,7 +52,7 @@ pub spec fn voided_from(ledger: Ledger, year: Year, buyer: Text?) -> Int {
 
 // The lot's buyer lost their part of the year's loss, by what they held until then, and the lot
 // lost its part of the buyer's.
-pub spec fn lost_its_part(was: Ledger, now: Ledger, index: Int) -> Bool {
+spec fn lost_its_part(was: Ledger, now: Ledger, index: Int) -> Bool {
   opaque
   lot = now.lots.get(index) else return false
   buyer = buyer_of(now, lot)
@@ -64,7 +65,7 @@ pub spec fn lost_its_part(was: Ledger, now: Ledger, index: Int) -> Bool {
     and is_fair_share(lot_lost, buyer_lost, lot_held, buyer_held)
 }
 
-pub spec fn lost_in_proportion(was: Ledger, now: Ledger, year: Year) -> Bool {
+spec fn lost_in_proportion(was: Ledger, now: Ledger, year: Year) -> Bool {
   every index, lot in now.lots {
     if lot.year == year {
       if lost_in_year(was, now, year) == 0 {
@@ -77,7 +78,7 @@ pub spec fn lost_in_proportion(was: Ledger, now: Ledger, year: Year) -> Bool {
 }
 
 // None of the year's serial numbers were voided.
-pub spec fn voids_nothing(was: Ledger, now: Ledger, year: Year) -> Bool {
+spec fn voids_nothing(was: Ledger, now: Ledger, year: Year) -> Bool {
   lost_in_year(was, now, year) == 0 and every index, lot in now.lots {
     if lot.year == year { lost_by_lot(was, now, index) == 0 }
   }
@@ -104,51 +105,5 @@ pub spec fn withdraws_nothing(was: Ledger, now: Ledger) -> Bool {
   opaque
   now.only_settles(was) and every year: Year {
     now.standing(year) == was.standing(year) and spared(was, now, year)
-  }
-}
-
-pub proof fn nothing_twice(first: Ledger, second: Ledger, third: Ledger) {
-  about withdraws_nothing(first, second), withdraws_nothing(second, third)
-  claim if withdraws_nothing(first, second) and withdraws_nothing(second, third) {
-    withdraws_nothing(first, third)
-  }
-}
-
-pub proof fn spared_twice(first: Ledger, second: Ledger, third: Ledger) {
-  require second.extends(first) and third.extends(second)
-  claim every year: Year {
-    if spared(first, second, year) and spared(second, third, year) { spared(first, third, year) }
-  }
-}
-
-// A fair loss is still fair with a step before or after it that spares its year.
-pub proof fn fairness_lasts(first: Ledger, second: Ledger, third: Ledger) {
-  require second.extends(first) and third.extends(second)
-  claim every year: Year {
-    if spared(first, second, year) and lost_fairly(second, third, year) {
-      lost_fairly(first, third, year)
-    }
-  }
-
-  claim every year: Year {
-    if lost_fairly(first, second, year) and spared(second, third, year) {
-      lost_fairly(first, third, year)
-    }
-  }
-
-  prove every year: Year {
-    if spared(first, second, year) and lost_in_proportion(second, third, year) {
-      lost_in_proportion(first, third, year)
-    }
-  } by {
-    proportion_starts_earlier(first, second, third, year)
-  }
-
-  prove every year: Year {
-    if lost_fairly(first, second, year) and spared(second, third, year) {
-      lost_in_proportion(first, third, year)
-    }
-  } by {
-    proportion_ends_later(first, second, third, year)
   }
 }

@@ -1,15 +1,8 @@
-// How far buyers have to be covered, as terms for claims. None of them is built.
-import time { Year }
-import ./ledger { Ledger, Stock }
-import ./values { Credits }
+// How far buyers have to be covered, as terms for claims.
+part of shortfall
 
 // A year's credits that are neither assigned nor promised, in one stock or else in its forecast.
-pub spec fn free_in(
-  ledger: Ledger,
-  forecast: Map<Year, Credits>,
-  year: Year,
-  stock: Stock?,
-) -> Int {
+spec fn free_in(ledger: Ledger, forecast: Map<Year, Credits>, year: Year, stock: Stock?) -> Int {
   if stock is some(kept) {
     ledger.in_stock(year, kept)
   } else {
@@ -59,7 +52,7 @@ pub spec fn refunds_nothing(was: Ledger, now: Ledger) -> Bool {
 }
 
 // Debts became refunds, and no stock or promise changed.
-pub spec fn only_refunds(was: Ledger, now: Ledger) -> Bool {
+spec fn only_refunds(was: Ledger, now: Ledger) -> Bool {
   every account: Int {
     now.owed_to(account) + now.refunded_to(account)
       == was.owed_to(account) + was.refunded_to(account)
