@@ -197,8 +197,10 @@ pub Refusal is Shown {
   }
 }
 
-// This is the same for all of a buyer's sales, however the name was typed.
-pub fn Sale.buyer_key(self) -> Text { unicode.name_key(@buyer) }
+// Two names are one buyer's if they have the same key, however each was typed.
+pub fn buyer_key(name: Str) -> Text { unicode.name_key(name) }
+
+pub fn Sale.buyer_key(self) -> Text { buyer_key(@buyer) }
 
 // Whether the two accept the same years, in whatever order and however often they list them.
 internal fn Sale.accepts_same_years(self, other: Sale) -> Bool {

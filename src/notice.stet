@@ -3,8 +3,7 @@ part proofs/notice
 
 import json { Json }
 import time { Year }
-import unicode
-import ./ledger { Account, Issue, Ledger, Lot, Sale, canceled_in }
+import ./ledger { Account, Issue, Ledger, Lot, Sale, buyer_key, canceled_in, is_same_buyer }
 import ./settlement { ArchiveError, Settlement }
 import ./values { Money }
 
@@ -108,11 +107,11 @@ pub fn Notice.new(settlement: Settlement) -> Notice {
 // It has no sales if none of the buyer's changed.
 pub fn BuyerNotice.new(settlement: Settlement, buyer: Str) -> BuyerNotice fails ArchiveError {
   claim if succeeds {
-    result.is_true(settlement) and unicode.name_key(result.buyer) == unicode.name_key(buyer)
+    result.is_true(settlement) and is_same_buyer(result.buyer, buyer)
   }
 
-  key = unicode.name_key(buyer)
-  buyer_notices(settlement).first_where(told => unicode.name_key(told.buyer) == key)
+  key = buyer_key(buyer)
+  buyer_notices(settlement).first_where(told => buyer_key(told.buyer) == key)
     else fail ArchiveError.no_buyer(buyer, settlement.number)
 }
 
@@ -169,7 +168,7 @@ fn buyer_notices(settlement: Settlement) -> List<BuyerNotice> {
   sales = sale_notices(settlement)
   var by_buyer = Map<Text, BuyerNotice>()
   for index, sale in sales {
-    invariant every key, told in by_buyer { key == unicode.name_key(told.buyer) }
+    invariant every key, told in by_buyer { key == buyer_key(told.buyer) }
     invariant every _, told in by_buyer { told.is_true(settlement) }
     invariant every id: Text {
       times_told(by_buyer.values(), id)
@@ -180,7 +179,7 @@ fn buyer_notices(settlement: Settlement) -> List<BuyerNotice> {
       == sales[..index].sum(done => done.refund.units)
 
     buyer = settlement.after.accounts[index].sale.buyer
-    edit told = by_buyer.get_or_insert(unicode.name_key(buyer), BuyerNotice {
+    edit told = by_buyer.get_or_insert(buyer_key(buyer), BuyerNotice {
       number: settlement.number,
       project: settlement.project,
       survey: settlement.survey,

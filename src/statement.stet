@@ -3,8 +3,7 @@ part proofs/statement
 
 import json { Json }
 import time { Year }
-import unicode
-import ./ledger { Account, Ledger, Lot }
+import ./ledger { Account, Ledger, Lot, buyer_key, is_same_buyer }
 import ./values { Money }
 
 // Unless it's `settled`, its figures and serial numbers aren't saved, and may change.
@@ -73,10 +72,10 @@ pub fn statements(ledger: Ledger, currency: Str, settled: Bool) -> List<Statemen
       any _, kept in by_buyer { kept.lists(done.sale.id) }
     }
 
-    invariant every key, kept in by_buyer { key == unicode.name_key(kept.buyer) }
+    invariant every key, kept in by_buyer { key == buyer_key(kept.buyer) }
     invariant every key, kept in by_buyer {
       every other in ledger.accounts {
-        if kept.lists(other.sale.id) { key == unicode.name_key(other.sale.buyer) }
+        if kept.lists(other.sale.id) { key == buyer_key(other.sale.buyer) }
       }
     }
 
@@ -87,7 +86,7 @@ pub fn statements(ledger: Ledger, currency: Str, settled: Bool) -> List<Statemen
     invariant by_buyer.values().sum(kept => kept.sales.size) == index
 
     buyer = account.sale.buyer
-    edit statement = by_buyer.get_or_insert(unicode.name_key(buyer), Statement {
+    edit statement = by_buyer.get_or_insert(buyer_key(buyer), Statement {
       buyer,
       currency,
       settled,
@@ -105,7 +104,9 @@ pub fn statements(ledger: Ledger, currency: Str, settled: Bool) -> List<Statemen
 }
 
 pub fn Statement.is_for(self, buyer: Str) -> Bool {
-  unicode.name_key(@buyer) == unicode.name_key(buyer)
+  claim result == is_same_buyer(@buyer, buyer)
+
+  buyer_key(@buyer) == buyer_key(buyer)
 }
 
 fn describe_sale(account: Account, lots: [Lot]) -> SaleStatement {

@@ -53,6 +53,11 @@ pub spec fn says_the_same(one: Sale, other: Sale) -> Bool {
     and every year: Year { one.accepts.has(year) == other.accepts.has(year) }
 }
 
+// This is kept apart from `buyer_key`, which it checks.
+pub spec fn is_same_buyer(one: Str, other: Str) -> Bool {
+  unicode.name_key(one) == unicode.name_key(other)
+}
+
 pub spec fn valid_in_year(lots: [Lot], year: Int) -> Int {
   lots.sum(lot => if lot.year == year { lot.last - lot.first + 1 - lot.voided } else { 0 })
 }

@@ -110,8 +110,7 @@ spec fn BuyerNotice.is_true(self, settlement: Settlement) -> Bool {
     and every told in @sales {
       any index in 0..settlement.after.accounts.size {
         is_change_in(told, settlement, index)
-          and unicode.name_key(settlement.after.accounts[index].sale.buyer)
-            == unicode.name_key(@buyer)
+          and is_same_buyer(settlement.after.accounts[index].sale.buyer, @buyer)
       }
     }
 }
