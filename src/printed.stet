@@ -2,7 +2,8 @@
 import printf { replace_control_chars }
 import time { Year }
 import unicode { Align }
-import ./notice { BuyerNotice, Notice, SaleNotice }
+import ./ledger { Stock }
+import ./notice { BuyerNotice, Notice, Run, SaleNotice }
 import ./report { Cover, Report }
 import ./settlement { Settlement, Summary }
 import ./statement { SaleStatement, Statement }
@@ -138,22 +139,22 @@ fn statement_body(statement: Statement) -> Text {
   var text = line("Statement for {statement.buyer}")
   for sale in statement.sales {
     text.add(line("  Sale {sale.id}: {sale.bought.with_commas()} bought, of {sale.year}"))
-    text.add(unicode.format_table(sale_rows(sale, currency), [:left, :right]))
+    text.add(items_table("    ", sale_rows(sale, currency)))
   }
 
   text + line("  Refund to date: {money(statement.refund, currency)}")
 }
 
 fn sale_rows(sale: SaleStatement, currency: Str) -> List<List<Text>> {
-  var rows = List<List<Text>>()
-  for run in sale.serials {
-    credits = run.last - run.first + 1
-    range = serials(run.year, run.first, run.last)
-    match run.status {
-      :confirmed => rows.push(item("confirmed", credits, range))
-      :from_unsold => rows.push(item("replaced", credits, "{range}, from unsold stock"))
-      :from_reserve => rows.push(item("replaced", credits, "{range}, from the reserve"))
-      :void => {}
+  var rows = List<List<Text>>(), void_rows = List<List<Text>>()
+  for held in sale.serials {
+    run = Run { year: held.year, first: held.first, last: held.last }
+    match held.status {
+      :confirmed => rows.push(run_item("confirmed", run))
+      :from_unsold => rows.push(replacement_item(run, :unsold))
+      :from_reserve => rows.push(replacement_item(run, :reserve))
+      // These have no count, so that the column adds up to what was bought.
+      :void => void_rows.push(["now void", "", serials(run)])
     }
   }
 
@@ -161,17 +162,12 @@ fn sale_rows(sale: SaleStatement, currency: Str) -> List<List<Text>> {
     rows.push(item("promised", promise.credits, "from the issue for {promise.year}"))
   }
 
-  refund = money(sale.refund, currency)
-  if sale.refunded > 0 { rows.push(item("refunded", sale.refunded, refund)) }
-  if sale.owed > 0 { rows.push(item("still owed", sale.owed, "")) }
-
-  // These have no count, so that the column adds up to what was bought.
-  for run in sale.serials {
-    if run.status is :void {
-      rows.push(["    now void", "", serials(run.year, run.first, run.last)])
-    }
+  if sale.refunded > 0 {
+    rows.push(item("refunded", sale.refunded, money(sale.refund, currency)))
   }
 
+  if sale.owed > 0 { rows.push(item("still owed", sale.owed, "")) }
+  rows.append(void_rows)
   rows
 }
 
@@ -179,15 +175,11 @@ fn stock_table(notice: Notice) -> Text {
   var rows = List<List<Text>>()
   for issue in notice.issued {
     detail = "for {issue.year}, with {issue.reserve.with_commas()} in the reserve"
-    rows.push(["  issued", issue.credits.with_commas(), detail])
+    rows.push(item("issued", issue.credits, detail))
   }
 
-  for run in notice.canceled {
-    credits = run.last - run.first + 1
-    rows.push(["  canceled", credits.with_commas(), serials(run.year, run.first, run.last)])
-  }
-
-  if rows.is_empty() { "" } else { line("Stock") + unicode.format_table(rows, [:left, :right]) }
+  for run in notice.canceled { rows.push(run_item("canceled", run)) }
+  if rows.is_empty() { "" } else { line("Stock") + items_table("  ", rows) }
 }
 
 fn notice_body(told: BuyerNotice) -> Text {
@@ -195,7 +187,7 @@ fn notice_body(told: BuyerNotice) -> Text {
   if told.sales.is_empty() { text.add(line("  No change")) }
   for sale in told.sales {
     text.add(line("  Sale {sale.id}"))
-    text.add(unicode.format_table(change_rows(sale, told.currency), [:left, :right]))
+    text.add(items_table("    ", change_rows(sale, told.currency)))
   }
 
   text + line("  Refund to pay: {money(told.refund, told.currency)}")
@@ -206,26 +198,22 @@ fn change_rows(sale: SaleNotice, currency: Str) -> List<List<Text>> {
   if sale.amended is some(amended) {
     if amended.accepts is some(years) {
       detail = "accepts {year_list(years.after)} (was {year_list(years.before)})"
-      rows.push(["    amended", "", detail])
+      rows.push(["amended", "", detail])
     }
 
-    if amended.no_longer_waits { rows.push(["    amended", "", "no longer waits"]) }
+    if amended.no_longer_waits { rows.push(["amended", "", "no longer waits"]) }
   }
 
-  for run in sale.given {
-    credits = run.last - run.first + 1
-    range = serials(run.year, run.first, run.last)
-    rows.push(match run.how {
-      :bought => item("bought", credits, range)
-      :from_unsold => item("replaced", credits, "{range}, from unsold stock")
-      :from_reserve => item("replaced", credits, "{range}, from the reserve")
+  for given in sale.given {
+    run = Run { year: given.year, first: given.first, last: given.last }
+    rows.push(match given.how {
+      :bought => run_item("bought", run)
+      :from_unsold => replacement_item(run, :unsold)
+      :from_reserve => replacement_item(run, :reserve)
     })
   }
 
-  for run in sale.voided {
-    rows.push(item("now void", run.last - run.first + 1, serials(run.year, run.first, run.last)))
-  }
-
+  for run in sale.voided { rows.push(run_item("now void", run)) }
   for promise in sale.promises {
     detail = "from the issue for {promise.year}, was {promise.before.with_commas()}"
     rows.push(item("promised", promise.after, detail))
@@ -242,17 +230,34 @@ fn change_rows(sale: SaleNotice, currency: Str) -> List<List<Text>> {
   rows
 }
 
-fn item(label: Str, credits: Int, detail: Str) -> List<Text> {
-  ["    {label}", credits.with_commas(), detail]
+// A table whose rows each have a label, a count and a detail.
+fn items_table(indent: Str, take rows: List<List<Text>>) -> Text {
+  for edit cells in rows { cells[0].insert(0, indent) }
+  unicode.format_table(rows, [:left, :right])
+}
+
+fn item(label: Str, credits: Int, take detail: Text) -> List<Text> {
+  [label, credits.with_commas(), detail]
+}
+
+fn run_item(label: Str, run: Run, remark: Str = "") -> List<Text> {
+  item(label, run.last - run.first + 1, serials(run) + remark)
+}
+
+fn replacement_item(run: Run, stock: Stock) -> List<Text> {
+  run_item("replaced", run, match stock {
+    :unsold => ", from unsold stock"
+    :reserve => ", from the reserve"
+  })
 }
 
 fn year_list(years: [Year]) -> Text {
   if years.is_empty() { "none" } else { years.map(year => "{year}").join(", ") }
 }
 
-fn serials(year: Int, first: Int, last: Int) -> Text {
-  start = "{year}-{first.zero_pad(6)}"
-  if first == last { start } else { "{start} to {year}-{last.zero_pad(6)}" }
+fn serials(run: Run) -> Text {
+  start = "{run.year}-{run.first.zero_pad(6)}"
+  if run.first == run.last { start } else { "{start} to {run.year}-{run.last.zero_pad(6)}" }
 }
 
 fn money(amount: Money, currency: Str) -> Text { "{amount.text().with_commas()} {currency}" }
