@@ -62,7 +62,8 @@ type Plan {
   // The credits that each (need, supply) has so far.
   drawn: Map<(Size, Size), Credits> = Map(),
   // `waiting[a]` has the needs that accept supply a, earliest last. `movable[a][b]` has those that
-  // accept a and draw on b. An entry that's no longer true is dropped when it comes to the top.
+  // accept a and draw on b. An entry is dropped when it comes to the top, if it's no longer true or
+  // if no later search could use it.
   waiting: List<List<Size>>,
   movable: List<Map<Size, List<Size>>>,
 }
@@ -72,6 +73,10 @@ data Swap { need: Size, takes: Size, frees: Size }
 
 // After the swaps, there are credits to spare in `supply`, which `need` accepts.
 data Route { swaps: List<Swap>, supply: Size, need: Size }
+
+// `reached` has the supplies that a search came to, nearest first. `reached_by` has the swap that
+// frees credits of each but the first.
+data Search { reached: List<Size>, reached_by: Map<Size, Swap> = Map() }
 
 fn Plan.new(supplies: [Supply], needs: [Need]) -> Plan {
   claim result.is_for(supplies, needs) and result.drawn.is_empty()
@@ -107,48 +112,28 @@ fn Plan.new(supplies: [Supply], needs: [Need]) -> Plan {
 fn Plan.best_route(edit self, start: Size) -> Route? {
   claim @only_tidies(old self)
   claim if result is some(route) {
-    route.is_chain() and route.short_after(route.swaps.size) == start
+    is_chain(route.swaps, route.supply, start)
   } else {
     every need: Int { not (old self).is_waiting(need, start) }
   }
 
-  var reached: List<Size> = [start], reached_by = Map<Size, Swap>(), best: Route? = none
-  var next = 0
-  while next < reached.size {
-    invariant @only_tidies(old self) and reached.first() == start
-    invariant next == 0
+  search = @search(start, goals: [], may_swap: _ => true)
+  var best: Route? = none
+  for at, supply in search.reached {
+    invariant @only_tidies(old self)
+    invariant at == 0
       or best is not none
       or every need: Int { not (old self).is_waiting(need, start) }
-    invariant every one in reached { one == start or reached_by.has(one) }
-    invariant every one, step in reached_by { step.frees == one and reached.has(step.takes) }
-    invariant if best is some(route) { route.swaps.is_empty() and reached.has(route.supply) }
+    invariant if best is some(route) { search.reached.has(route.supply) }
 
-    supply = reached[next]
-    next += 1
     if @earliest_waiting(supply) is some(need)
         and (best is none or best is some(b) and need < b.need) {
       best = Route { swaps: [], supply, need }
     }
-
-    for other, edit movers in @movable[supply] {
-      if other == start or reached_by.has(other) { continue }
-      while movers.last() is some(need) and @drawn.get((need, other)) == 0 { _ = movers.pop() }
-      need = movers.last() else continue
-      reached_by[other] = Swap { need, takes: supply, frees: other }
-      reached.push(other)
-    }
   }
 
-  var route = try best
-  var supply = route.supply
-  while reached_by.get(supply) is some(step) {
-    invariant route.is_chain() and route.short_after(route.swaps.size) == supply
-
-    route.swaps.push(step)
-    supply = step.takes
-  }
-
-  route
+  route = try best
+  Route { ..route, swaps: search.swaps_to(route.supply) }
 }
 
 fn Plan.earliest_waiting(edit self, supply: Size) -> Size? {
@@ -162,14 +147,62 @@ fn Plan.earliest_waiting(edit self, supply: Size) -> Size? {
   queue.last()
 }
 
+// Finds the supplies whose credits could be freed by drawing on `start`, and stops at the first of
+// the `goals`. A swap that `may_swap` refuses is forgotten, so no later search may allow it.
+fn Plan.search(edit self, start: Size, goals: [Size], may_swap: fn(Swap) -> Bool) -> Search {
+  claim @only_tidies(old self) and result.is_from(start)
+
+  var search = Search { reached: [start] }, next = 0
+  while next < search.reached.size {
+    invariant @only_tidies(old self) and search.is_from(start)
+
+    takes = search.reached[next]
+    next += 1
+    for frees, edit movers in @movable[takes] {
+      if frees == start or search.reached_by.has(frees) { continue }
+      while movers.last() is some(need)
+          and (not may_swap(Swap { need, takes, frees }) or held(@drawn, need, frees) == 0) {
+        _ = movers.pop()
+      }
+
+      need = movers.last() else continue
+      search.reached_by[frees] = Swap { need, takes, frees }
+      search.reached.push(frees)
+      if goals.has(frees) { return search }
+    }
+  }
+
+  search
+}
+
+// The fewest swaps that free credits of a supply that was reached. The last draws on the start.
+fn Search.swaps_to(self, supply: Size) -> List<Swap> {
+  claim every start: Int {
+    if @is_from(start) and @reached.has(supply) { is_chain(result, supply, start) }
+  }
+
+  var swaps = List<Swap>(), short = supply
+  while @reached_by.get(short) is some(step) {
+    invariant every start: Int {
+      if @is_from(start) and @reached.has(supply) {
+        is_chain(swaps, supply, short) and @reached.has(short)
+      }
+    }
+
+    swaps.push(step)
+    short = step.takes
+  }
+
+  swaps
+}
+
 // Sends as many credits along the route as it can carry, up to `limit`, and returns how many.
 fn Plan.send(edit self, route: Route, limit: Credits) -> Int {
-  proved require route.is_chain()
+  proved require is_chain(route.swaps, route.supply, route.start())
   claim 0 <= result <= limit and @waiting == old @waiting
   claim every supply: Int {
     @drawn_from(supply)
-      == (old self).drawn_from(supply)
-        + if supply == route.short_after(route.swaps.size) { result } else { 0 }
+      == (old self).drawn_from(supply) + if supply == route.start() { result } else { 0 }
   }
 
   claim @unmet.size == old @unmet.size and every need, unmet in @unmet {
@@ -177,29 +210,37 @@ fn Plan.send(edit self, route: Route, limit: Credits) -> Int {
       and unmet + @drawn_for(need) == (old @unmet)[need] + (old self).drawn_for(need)
   }
 
-  var credits = min(limit, @unmet[route.need])
-  for step in route.swaps {
-    held = @drawn.get((step.need, step.frees)) else panic("a swap frees credits that were drawn")
-    credits = min(credits, held)
-  }
-
-  for at, step in route.swaps {
-    invariant every need: Int { @drawn_for(need) == (old self).drawn_for(need) }
-    invariant every supply: Int {
-      @drawn_from(supply) + (if supply == route.supply { credits } else { 0 })
-        == (old self).drawn_from(supply) + if supply == route.short_after(at) { credits } else { 0 }
-    }
-
-    @drawn.get_or_insert((step.need, step.frees), 0) -= credits
-    @draw(step.need, step.takes, credits)
-  }
-
+  credits = @make_swaps(route.swaps, min(limit, @unmet[route.need]))
   @draw(route.need, route.supply, credits)
   @unmet[route.need] -= credits
   credits
 }
 
-fn Plan.draw(edit self, need: Size, supply: Size, credits: Int) {
+// Makes each swap for as many credits as all of them can, up to `limit`, and returns how many.
+fn Plan.make_swaps(edit self, swaps: [Swap], limit: Credits) -> Int {
+  claim 0 <= result <= limit and @waiting == old @waiting and @unmet == old @unmet
+  claim every need: Int { @drawn_for(need) == (old self).drawn_for(need) }
+  claim if links_up(swaps) { @has_shifted(old self, swaps, result) }
+
+  var credits = Int(limit)
+  for step in swaps { credits = min(credits, held(@drawn, step.need, step.frees)) }
+  for at, step in swaps {
+    invariant every need: Int { @drawn_for(need) == (old self).drawn_for(need) }
+    invariant if links_up(swaps) { @has_shifted(old self, swaps[..at], credits) }
+
+    @drawn.get_or_insert((step.need, step.frees), 0) -= credits
+    @draw(step.need, step.takes, credits)
+  }
+
+  credits
+}
+
+// It takes just `Plan.drawn`, so that a search can call it while it edits `Plan.movable`.
+fn held(drawn: Map<(Size, Size), Credits>, need: Size, supply: Size) -> Credits {
+  drawn.get((need, supply)) else 0
+}
+
+fn Plan.draw(edit self, need: Size, supply: Size, credits: Credits) {
   claim every one: Int {
     @drawn_from(one) == (old self).drawn_from(one) + if one == supply { credits } else { 0 }
   }

@@ -61,8 +61,13 @@ fn stock_after_trades(supplies: [Supply], needs: [Need], cover: [Allocation]) ->
 type Trades {
   plan: Plan,
   is_future: List<Bool>,
-  // For a future supply, all that a search from it reached when it last failed. No trade opens a
-  // way to any other, so this saves repeating that search for need after need.
+  // For a future supply, the set that a search from it reached when it last failed. No later search
+  // from it can get outside that set, so a need that wants nothing inside is spared the search.
+  //
+  // When the search failed, no swap that it allowed led out of the set. A later need's ring is made
+  // only of such swaps, its own included, so it can't enter the set and come out again. Nor can
+  // another ring of the same need, which wants nothing inside. So every trade is wholly inside the
+  // set or wholly outside it, and neither kind makes a new way out.
   within_reach: Map<Size, Set<Size>> = Map(),
 }
 
@@ -88,14 +93,8 @@ fn Trades.serve(edit self, need: Size) -> Bool {
   wanted = accepted.filter(supply => not @is_future[supply])
   var has_traded = false
   for promised in accepted.filter(supply => @is_future[supply]) {
-    while @plan.held(need, promised) > 0 and @find(need, promised, wanted) is some(swaps) {
-      credits =
-        swaps.map(step => @plan.held(step.need, step.frees)).min() else panic("it has swaps")
-      for step in swaps {
-        @plan.draw(step.need, step.frees, -credits)
-        @plan.draw(step.need, step.takes, credits)
-      }
-
+    while held(@plan.drawn, need, promised) > 0 and @find(need, promised, wanted) is some(ring) {
+      _ = @plan.make_swaps(ring, held(@plan.drawn, need, promised))
       has_traded = true
     }
   }
@@ -109,33 +108,19 @@ fn Trades.find(edit self, need: Size, promised: Size, wanted: [Size]) -> List<Sw
     return none
   }
 
-  var reached: List<Size> = [promised], reached_by = Map<Size, Swap>(), next = 0
-  while next < reached.size {
-    supply = reached[next]
-    next += 1
-    for other, edit movers in @plan.movable[supply] {
-      if other == promised or reached_by.has(other) { continue }
+  // Anyone may move within the stock, or within the future, but only a later need between them.
+  // Needs are served in order, so one that's too early now is too early for every later search,
+  // which can safely forget that swap.
+  search = @plan.search(promised, goals: wanted, may_swap: step => {
+    step.need > need or @is_future[step.takes] == @is_future[step.frees]
+  })
 
-      // Anyone may move within the stock, or within the future, but only a later need between them.
-      earliest = if @is_future[supply] == @is_future[other] { 0 } else { need + 1 }
-      while movers.last() is some(mover)
-          and (mover < earliest or @plan.drawn.get((mover, other)) == 0) {
-        _ = movers.pop()
-      }
-
-      mover = movers.last() else continue
-      reached_by[other] = Swap { need: mover, takes: supply, frees: other }
-      reached.push(other)
-      if not wanted.has(other) { continue }
-
-      var swaps: List<Swap> = [Swap { need, takes: other, frees: promised }]
-      while reached_by.get(swaps[swaps.size - 1].takes) is some(step) { swaps.push(step) }
-      return swaps
-    }
+  if search.reached.last() is some(found) and wanted.has(found) {
+    var ring = search.swaps_to(found)
+    ring.insert(0, Swap { need, takes: found, frees: promised })
+    return ring
   }
 
-  @within_reach[promised] = Set.of(reached)
+  @within_reach[promised] = Set.of(search.reached)
   none
 }
-
-fn Plan.held(self, need: Size, supply: Size) -> Credits { @drawn.get((need, supply)) else 0 }

@@ -9,12 +9,37 @@ pub spec fn given_to(allocations: [Allocation], need: Int) -> Int {
   allocations.sum(made => if made.need == need { made.credits } else { 0 })
 }
 
-// The supply that's short of credits once the first `swaps` swaps are made.
-spec fn Route.short_after(self, swaps: Int) -> Int { @swaps.get(swaps - 1)?.takes else @supply }
-
 // Whether each swap makes up for the one before it.
-spec fn Route.is_chain(self) -> Bool {
-  every at, step in @swaps { step.frees == @short_after(at) }
+spec fn links_up(swaps: [Swap]) -> Bool {
+  every at in 1..swaps.size { swaps[at].frees == swaps[at - 1].takes }
+}
+
+// Whether the swaps free credits of one supply, and draw as many on another.
+spec fn is_chain(swaps: [Swap], freed: Int, drawn: Int) -> Bool {
+  links_up(swaps)
+    and (swaps.first()?.frees else freed) == freed
+    and (swaps.last()?.takes else freed) == drawn
+}
+
+// The supply whose credits the route uses up.
+spec fn Route.start(self) -> Int { @swaps.last()?.takes else @supply }
+
+// Whether every supply that it reached can be traced back to `start`.
+spec fn Search.is_from(self, start: Int) -> Bool {
+  @reached.size > 0
+    and @reached[0] == start
+    and every one in @reached { one == start or @reached_by.has(one) }
+    and every one, step in @reached_by { step.frees == one and @reached.has(step.takes) }
+}
+
+// Whether these credits have gone from the supply that the swaps free to the one that they draw on.
+spec fn Plan.has_shifted(self, was: Plan, swaps: [Swap], credits: Int) -> Bool {
+  every supply: Int {
+    @drawn_from(supply)
+        + (if swaps.first() is some(step) and step.frees == supply { credits } else { 0 })
+      == was.drawn_from(supply)
+        + if swaps.last() is some(step) and step.takes == supply { credits } else { 0 }
+  }
 }
 
 spec fn Plan.drawn_from(self, supply: Int) -> Int {
@@ -49,7 +74,7 @@ spec fn Plan.is_done_with(self, supplies: [Supply], needs: [Need], position: Int
     }
 }
 
-// Whether nothing has changed but entries that were no longer true.
+// Whether nothing has changed, but for entries that were dropped and won't be missed.
 spec fn Plan.only_tidies(self, was: Plan) -> Bool {
   @unmet == was.unmet and identical(@drawn, was.drawn) and every need: Int {
     every supply: Int {
