@@ -260,6 +260,8 @@ internal fn Ledger.has_same_credits_and_terms(self, other: Ledger) -> Bool {
   @vintages == other.vintages and @accounts == other.accounts and @lots == other.lots
 }
 
+internal fn Ledger.has_sale(self, id: Str) -> Bool { @sale_ids.has(id) }
+
 // How many of a year's credits still count, which is none before it's issued.
 pub fn Ledger.standing(self, year: Year) -> Int {
   claim if @vintages.get(year) is some(vintage) {
@@ -291,6 +293,9 @@ internal fn Ledger.record(edit self, entry: Entry) {
   // Only an amendment changes a sale, and it leaves every serial number as it was.
   claim entry is :amend(..) or @keeps_terms(old self)
   claim if entry is :amend(..) { @lots == old @lots }
+  claim if succeeds and entry is :amend(account, accepts, if_not_replaced) {
+    @has_amended(old self, account, accepts, if_not_replaced)
+  }
 
   claim if succeeds {
     every year: Year {

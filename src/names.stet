@@ -22,11 +22,9 @@ pub BadName is Shown {
   }
 }
 
-// Returns the id of the first sale that would add a buyer with a bad name, and what's wrong with
-// it.
-pub fn first_bad_name(entered: [Account], sales: [Sale]) -> (Text, BadName)? {
-  ids = Set.of(entered.map(account => account.sale.id[..]))
-  new_sales = sales.filter(sale => not ids.has(sale.id))
+// Returns the id of the first new sale that would add a buyer with a bad name, and what's wrong
+// with it.
+pub fn first_bad_name(entered: [Account], new_sales: [Sale]) -> (Text, BadName)? {
   if new_sales.is_empty() { return none }
 
   var buyers = Set<Text>(), first_sales = Map<Text, Text>()

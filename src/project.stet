@@ -3,6 +3,7 @@ part proofs/project
 
 import json { Json }
 import time { Year }
+import ./comparison { Comparison, are_apart }
 import ./ledger { Issue, Ledger, Refusal, Sale, replaces_as_accepted, says_the_same }
 import ./names { BadName }
 import ./shortfall {
@@ -119,9 +120,10 @@ pub fn Project.revise(self, survey: Survey, earlier: Ledger) -> Revision
   claim if succeeds { covers_all_it_can(earlier, result.ledger, result.forecast) }
   claim if succeeds { owes_only_those_who_wait(result.ledger) }
 
+  compared = Comparison.new(earlier, @sales)
   var ledger = copy earlier
   enter_currency(edit ledger, @currency)
-  enter_amendments(edit ledger, @sales)
+  enter_amendments(edit ledger, @sales, compared)
   spec amended = ledger
   prove amended.lots == earlier.lots
   enter_issues(edit ledger, @issues)
@@ -131,8 +133,8 @@ pub fn Project.revise(self, survey: Survey, earlier: Ledger) -> Revision
   spec repaid = ledger
   prove repaid.keeps_terms(amended)
   proof shortfall.spared_twice(earlier, issued, repaid)
-  check_buyer_names(earlier, @sales)
-  enter_sales(edit ledger, @sales)
+  check_buyer_names(earlier, @sales, compared)
+  enter_sales(edit ledger, @sales, compared)
   proof shortfall.spared_twice(earlier, repaid, ledger)
   for year in @future_years {
     if ledger.vintages.has(year) { fail ProjectError.not_future(year) }
@@ -170,19 +172,26 @@ fn enter_currency(edit ledger: Ledger, currency: Name) {
   }
 }
 
-// Any other change to a sale is left for `enter_sales` to refuse, and so is a repeated one.
-fn enter_amendments(edit ledger: Ledger, sales: [Sale]) {
+fn enter_amendments(edit ledger: Ledger, sales: [Sale], compared: Comparison) {
+  proved require compared.pairs_truly(ledger.accounts, sales) and are_apart(compared.pairings)
+
   // An amendment never takes back a serial number or a refund.
   claim only_amends(old ledger, ledger)
+  claim compared.is_amended_in(ledger.accounts, sales)
 
-  var unmatched = Map<Text, Size>()
-  for index, account in ledger.accounts { unmatched[account.sale.id] = index }
-  for sale in sales {
-    index = unmatched.swap_remove(sale.id) else continue
-    entered = ledger.accounts[index].sale
-    if entered.may_become(sale) and not entered.is_same_as(sale) {
-      shortfall.amend(edit ledger, index, sale)
+  for at, pairing in compared.pairings {
+    invariant only_amends(old ledger, ledger)
+    invariant every other, one in compared.pairings {
+      if one is :same(account) { says_the_same(ledger.accounts[account].sale, sales[other]) }
     }
+
+    invariant every done in 0..at {
+      if compared.pairings[done] is :amended(account) {
+        says_the_same(ledger.accounts[account].sale, sales[done])
+      }
+    }
+
+    if pairing is :amended(account) { shortfall.amend(edit ledger, account, sales[at]) }
   }
 }
 
@@ -237,14 +246,22 @@ fn enter_issues(edit ledger: Ledger, issues: [Issue]) {
   if unmatched.keys().first() is some(year) { fail ProjectError.changed_issue(year) }
 }
 
-fn check_buyer_names(earlier: Ledger, sales: [Sale]) {
-  if names.first_bad_name(earlier.accounts, sales) is some((id, reason)) {
+fn check_buyer_names(earlier: Ledger, sales: [Sale], compared: Comparison) {
+  var new_sales = List<Sale>()
+  for at, sale in sales {
+    if compared.pairings[at] is :new { new_sales.push(sale) }
+  }
+
+  if names.first_bad_name(earlier.accounts, new_sales) is some((id, reason)) {
     fail ProjectError.bad_name(id, reason)
   }
 }
 
-fn enter_sales(edit ledger: Ledger, sales: [Sale]) {
+// Enters the new sales, and refuses the first in the project's list that's wrong in any way.
+fn enter_sales(edit ledger: Ledger, sales: [Sale], compared: Comparison) {
   proved require stock_is_not_awaited(ledger)
+  proved require compared.is_amended_in(ledger.accounts, sales)
+  proved require compared.pairs_all(ledger.accounts.size)
 
   claim ledger.keeps_terms(old ledger) and refunds_nothing(old ledger, ledger)
   claim every year: Year { spared(old ledger, ledger, year) }
@@ -254,7 +271,6 @@ fn enter_sales(edit ledger: Ledger, sales: [Sale]) {
       and ledger.standing(year) == (old ledger).standing(year)
   }
 
-  var unmatched = Map<Text, Sale>.of(ledger.accounts, account => (account.sale.id, account.sale))
   for at, sale in sales {
     invariant stock_is_not_awaited(ledger)
     invariant ledger.keeps_terms(old ledger) and refunds_nothing(old ledger, ledger)
@@ -264,30 +280,27 @@ fn enter_sales(edit ledger: Ledger, sales: [Sale]) {
         and ledger.standing(year) == (old ledger).standing(year)
     }
 
-    invariant every id: Text {
-      if unmatched.get(id) is some(kept) {
-        (old ledger).accounts.any(account => account.sale == kept)
-      }
-    }
-
+    invariant every done in 0..at { compared.pairings[done] is not :changed }
     invariant every done in sales[..at] {
       ledger.accounts.any(account => says_the_same(account.sale, done))
     }
 
-    invariant every account in ledger.accounts {
-      unmatched.get(account.sale.id) == account.sale
-        or sales.any(one => says_the_same(account.sale, one))
+    invariant every added in (old ledger).accounts.size..ledger.accounts.size {
+      sales.any(one => says_the_same(ledger.accounts[added].sale, one))
     }
 
-    if unmatched.swap_remove(sale.id) is some(entered) {
-      if not entered.is_same_as(sale) { fail ProjectError.changed_sale(sale.id) }
-    } else {
-      spec before = ledger
-      ledger.record(:sell(sale)) catch reason { fail ProjectError.bad_sale(sale.id, reason) }
-      prove says_the_same(ledger.accounts[before.accounts.size].sale, sale)
-      proof shortfall.spared_twice(old ledger, before, ledger)
+    match compared.pairings[at] {
+      :same(_) | :amended(_) => {}
+      :changed => fail ProjectError.changed_sale(sale.id)
+      // The ledger itself refuses an id that it already has.
+      :new | :repeated => {
+        spec before = ledger
+        ledger.record(:sell(sale)) catch reason { fail ProjectError.bad_sale(sale.id, reason) }
+        prove says_the_same(ledger.accounts[before.accounts.size].sale, sale)
+        proof shortfall.spared_twice(old ledger, before, ledger)
+      }
     }
   }
 
-  if unmatched.keys().first() is some(id) { fail ProjectError.changed_sale(id) }
+  if compared.missing is some(id) { fail ProjectError.changed_sale(id) }
 }

@@ -81,9 +81,10 @@ fn cover_buyers(edit ledger: Ledger, forecast: Map<Year, Credits>) {
 // accepts is owed again.
 pub fn amend(edit ledger: Ledger, account: Size, edited: Sale) {
   claim only_amends(old ledger, ledger)
+  claim ledger.has_amended(old ledger, account, edited.accepts, edited.if_not_replaced)
 
   for year, credits in copy ledger.accounts[account].promised {
-    invariant only_amends(old ledger, ledger)
+    invariant only_amends(old ledger, ledger) and ledger.keeps_terms(old ledger)
 
     if credits > 0 and not edited.accepts.has(year) {
       post(edit ledger, :release(account, year, credits))
@@ -431,6 +432,10 @@ fn post(edit ledger: Ledger, entry: Entry) {
       and lost_in_year(old ledger, ledger, held.year) == credits
       and ledger.vintages.get(held.year)?.assigned == (old ledger).vintages.get(held.year)?.assigned
       and ledger.is_sold_out(held.year) == (old ledger).is_sold_out(held.year)
+  }
+
+  claim if entry is :amend(account, accepts, if_not_replaced) {
+    ledger.has_amended(old ledger, account, accepts, if_not_replaced)
   }
 
   claim if entry is :cancel(year, _, _) {

@@ -32,6 +32,21 @@ pub spec fn Ledger.begins_anew(self, earlier: Ledger) -> Bool {
     or every at in earlier.journal.size..@journal.size { @journal[at] is :currency(_) }
 }
 
+// Whether the account is on these terms, and no other sale has changed.
+pub spec fn Ledger.has_amended(
+  self,
+  was: Ledger,
+  account: Int,
+  accepts: [Year],
+  if_not_replaced: Fallback,
+) -> Bool {
+  0 <= account < @accounts.size
+    and @accounts.size == was.accounts.size
+    and @accounts[account].sale.accepts == accepts
+    and @accounts[account].sale.if_not_replaced == if_not_replaced
+    and every i in 0..@accounts.size { i == account or @accounts[i].sale == was.accounts[i].sale }
+}
+
 // Whether it has each of these issues, and no other.
 pub spec fn Ledger.has_just_issues(self, issues: [Issue]) -> Bool {
   every issue in issues { @vintages.get(issue.year)?.issue == issue } and every year: Year {
@@ -96,7 +111,7 @@ spec fn keeps_accounts(was: [Account], now: [Account]) -> Bool {
 }
 
 // Only the years that it accepts may differ, and it may have stopped waiting.
-spec fn keeps_contract(was: Sale, now: Sale) -> Bool {
+pub spec fn keeps_contract(was: Sale, now: Sale) -> Bool {
   now.id == was.id
     and now.buyer == was.buyer
     and now.year == was.year
