@@ -4,11 +4,11 @@ part proofs/project
 import json { Json }
 import time { Year }
 import ./comparison { Comparison, are_apart }
-import ./ledger { Issue, Ledger, Refusal, Sale, replaces_as_accepted, says_the_same }
+import ./ledger { Entry, Issue, Ledger, Refusal, Sale, replaces_as_accepted, says_the_same }
 import ./names { BadName }
 import ./shortfall {
-  covers_all_it_can, is_awaited, lost_fairly, only_amends, owes_only_those_who_wait, promises_fit,
-  refunds_nothing, spared, stock_is_not_awaited,
+  covers_all_it_can, is_awaited, loses_fairly, only_amends, owes_only_those_who_wait, promises_fit,
+  refunds_nothing, spares_all, stock_is_not_awaited,
 }
 import ./stoves { Stoves, StovesError, Survey }
 import ./values { Credits, Name }
@@ -53,39 +53,16 @@ pub ProjectError is Shown {
   }
 }
 
-// `earlier` is the ledger that the last revision left, or `Ledger.new()` for the first. Before the
-// survey is applied, sales are amended, new issues are entered, old debts are paid from stock, and
-// new sales are entered, in that order. If more than the currency has changed, the settlement gets
-// a number.
+// `earlier` is the ledger that the last revision left, or `Ledger.new()` for the first. What's new
+// in the project is entered, and then the survey is applied. If more than the currency has changed,
+// the settlement gets a number.
 pub fn Project.revise(self, survey: Survey, earlier: Ledger) -> Revision
     fails ProjectError | StovesError {
-  // The earlier ledger's serial numbers, refunds, issues and currency are all kept, and so are its
-  // contracts, except as they may be amended.
-  claim if succeeds { result.ledger.extends(earlier) }
-
-  // No entry is added to an earlier settlement.
-  claim if succeeds { result.ledger.begins_anew(earlier) }
-
-  // The ledger has the project's currency, so a project with another one is refused.
-  claim if succeeds { result.ledger.currency == @currency }
-  claim if earlier.currency is some(recorded) and recorded != @currency { fails }
-
-  // The ledger holds the project's issues and sales, and no others.
-  claim if succeeds { result.ledger.has_just_issues(@issues) }
-  claim if succeeds { result.ledger.has_just_sales(@sales) }
-
-  // Amendments come first, so nobody is given a year that they drop in the same settlement.
-  claim if succeeds {
-    replaces_as_accepted(earlier.lots, result.ledger.lots, result.ledger.accounts)
-  }
-
-  // No sale is entered from a year that a buyer who is owed credits at that moment accepts. Such a
-  // year has nothing unsold, so the ledger refuses the sale.
-  claim before Ledger.record(books, entry) {
-    if entry is :sell(sale) and is_awaited(books, sale.year) {
-      books.in_stock(sale.year, :unsold) == 0
-    }
-  }
+  // The terms of these claims are spelled out in proofs/project.stet.
+  claim if succeeds { result.keeps_the_past(earlier) }
+  claim if succeeds { holds_just(result.ledger, self) }
+  claim if succeeds { result.withdraws_the_excess(earlier, @issues) }
+  claim if succeeds { result.covers_the_buyers(earlier) }
 
   // The figures are what this survey gives these stoves, for the issued and the future years.
   claim if succeeds {
@@ -93,76 +70,39 @@ pub fn Project.revise(self, survey: Survey, earlier: Ledger) -> Revision
       and result.forecast == @stoves.earnings(survey, @future_years.sorted())
   }
 
-  // Each year loses exactly its excess.
+  claim if earlier.currency is some(recorded) and recorded != @currency { fails }
+  claim before Ledger.record(books, entry) { cannot_jump_ahead(entry, books) }
+
+  var ledger = @entered_in(earlier)
+  supported = @stoves.earnings(survey, ledger.vintages.keys().sorted())
+  forecast = @stoves.earnings(survey, @future_years.sorted())
+  shortfall.apply_survey(edit ledger, supported, forecast)
+  ledger.number_from(earlier.journal.size, @name, survey.name)
+  Revision { ledger, supported, forecast }
+}
+
+// Returns the ledger as it stands before the survey. The order of the steps decides who gets scarce
+// credits, and which of several mistakes is named.
+fn Project.entered_in(self, earlier: Ledger) -> Ledger {
   claim if succeeds {
-    every issue in @issues {
-      result.supported.get(issue.year) is some(credits)
-        and result.ledger.standing(issue.year) == min(before_survey(earlier, issue), credits)
-    }
+    holds_just(result, self) and is_ready_for_survey(result, earlier, self)
   }
-
-  // No year is left with more credits than the survey supports.
-  claim if succeeds {
-    every year: Year {
-      result.ledger.standing(year) <= (result.supported.get(year) else 0)
-    }
-  }
-
-  // The loss falls on unsold stock, then on the reserve, and only then on buyers, in proportion.
-  claim if succeeds {
-    every year: Year { lost_fairly(earlier, result.ledger, year) }
-  }
-
-  // No more is promised from a year than its forecast.
-  claim if succeeds { promises_fit(result.ledger, result.forecast) }
-
-  // Nobody is refunded or left waiting while credits that they accept are free.
-  claim if succeeds { covers_all_it_can(earlier, result.ledger, result.forecast) }
-  claim if succeeds { owes_only_those_who_wait(result.ledger) }
 
   compared = Comparison.new(earlier, @sales)
   var ledger = copy earlier
   enter_currency(edit ledger, @currency)
   enter_amendments(edit ledger, @sales, compared)
-  spec amended = ledger
-  prove amended.lots == earlier.lots
   enter_issues(edit ledger, @issues)
-  spec issued = ledger
-  proof shortfall.spared_twice(earlier, amended, issued)
   shortfall.replace_from_stock(edit ledger)
-  spec repaid = ledger
-  prove repaid.keeps_terms(amended)
-  proof shortfall.spared_twice(earlier, issued, repaid)
   check_buyer_names(earlier, @sales, compared)
   enter_sales(edit ledger, @sales, compared)
-  proof shortfall.spared_twice(earlier, repaid, ledger)
-  for year in @future_years {
-    if ledger.vintages.has(year) { fail ProjectError.not_future(year) }
-  }
-
-  supported = @stoves.earnings(survey, ledger.vintages.keys().sorted())
-  forecast = @stoves.earnings(survey, @future_years.sorted())
-  spec entered = ledger
-  prove entered.keeps_terms(amended)
-  prove entered.has_just_issues(@issues)
-  shortfall.apply_survey(edit ledger, supported, forecast)
-  prove ledger.keeps_terms(amended)
-  proof shortfall.fairness_lasts(earlier, entered, ledger)
-  prove every issue in @issues {
-    supported.get(issue.year) is some(credits)
-      and ledger.standing(issue.year) == min(before_survey(earlier, issue), credits)
-  }
-
-  ledger.number_from(earlier.journal.size, @name, survey.name)
-  Revision { ledger, supported, forecast }
+  check_future_years(ledger, @future_years)
+  ledger
 }
 
 fn enter_currency(edit ledger: Ledger, currency: Name) {
-  claim ledger.only_settles(old ledger) and refunds_nothing(old ledger, ledger)
-  claim every year: Year {
-    spared(old ledger, ledger, year) and ledger.standing(year) == (old ledger).standing(year)
-  }
-
+  claim ledger.only_settles(old ledger) and only_amends(old ledger, ledger)
+  claim ledger.has_same_years(old ledger) and spares_all(old ledger, ledger)
   claim if succeeds { ledger.currency == currency }
 
   if ledger.currency is some(recorded) {
@@ -176,7 +116,8 @@ fn enter_amendments(edit ledger: Ledger, sales: [Sale], compared: Comparison) {
   proved require compared.pairs_truly(ledger.accounts, sales) and are_apart(compared.pairings)
 
   // An amendment never takes back a serial number or a refund.
-  claim only_amends(old ledger, ledger)
+  claim only_amends(old ledger, ledger) and spares_all(old ledger, ledger)
+  claim ledger.has_same_years(old ledger)
   claim compared.is_amended_in(ledger.accounts, sales)
 
   for at, pairing in compared.pairings {
@@ -197,7 +138,8 @@ fn enter_amendments(edit ledger: Ledger, sales: [Sale], compared: Comparison) {
 
 fn enter_issues(edit ledger: Ledger, issues: [Issue]) {
   claim ledger.keeps_terms(old ledger) and refunds_nothing(old ledger, ledger)
-  claim every year: Year { spared(old ledger, ledger, year) }
+  claim spares_all(old ledger, ledger)
+  claim ledger.accounts.size == (old ledger).accounts.size
   claim if succeeds { ledger.has_just_issues(issues) }
   claim if succeeds {
     every issue in issues {
@@ -208,8 +150,9 @@ fn enter_issues(edit ledger: Ledger, issues: [Issue]) {
   var unmatched =
     Map<Year, Issue>.of(ledger.vintages.values(), kept => (kept.issue.year, kept.issue))
   for at, issue in issues {
+    invariant ledger.accounts.size == (old ledger).accounts.size
     invariant ledger.keeps_terms(old ledger) and refunds_nothing(old ledger, ledger)
-    invariant every year: Year { spared(old ledger, ledger, year) }
+    invariant spares_all(old ledger, ledger)
     invariant every year: Year {
       if unmatched.get(year) is some(kept) { (old ledger).vintages.get(year)?.issue == kept }
     }
@@ -230,13 +173,13 @@ fn enter_issues(edit ledger: Ledger, issues: [Issue]) {
     if unmatched.swap_remove(issue.year) is some(entered) {
       if entered != issue { fail ProjectError.changed_issue(issue.year) }
     } else {
+      spec before = ledger
       ledger.record(:issue(issue)) catch reason { fail ProjectError.bad_issue(issue.year, reason) }
       spec issued = ledger
-      prove every year: Year { spared(old ledger, issued, year) }
+      prove spares_all(before, issued)
 
       // This comes before any new sale, which could otherwise take what was promised.
       shortfall.keep_promises(edit ledger, issue.year)
-      proof shortfall.spared_twice(old ledger, issued, ledger)
       prove every year: Year {
         ledger.vintages.get(year)?.issue == issued.vintages.get(year)?.issue
       }
@@ -264,22 +207,15 @@ fn enter_sales(edit ledger: Ledger, sales: [Sale], compared: Comparison) {
   proved require compared.pairs_all(ledger.accounts.size)
 
   claim ledger.keeps_terms(old ledger) and refunds_nothing(old ledger, ledger)
-  claim every year: Year { spared(old ledger, ledger, year) }
+  claim spares_all(old ledger, ledger)
   claim if succeeds { ledger.has_just_sales(sales) }
-  claim every year: Year {
-    ledger.vintages.has(year) == (old ledger).vintages.has(year)
-      and ledger.standing(year) == (old ledger).standing(year)
-  }
+  claim ledger.has_same_years(old ledger)
 
   for at, sale in sales {
     invariant stock_is_not_awaited(ledger)
     invariant ledger.keeps_terms(old ledger) and refunds_nothing(old ledger, ledger)
-    invariant every year: Year { spared(old ledger, ledger, year) }
-    invariant every year: Year {
-      ledger.vintages.has(year) == (old ledger).vintages.has(year)
-        and ledger.standing(year) == (old ledger).standing(year)
-    }
-
+    invariant spares_all(old ledger, ledger)
+    invariant ledger.has_same_years(old ledger)
     invariant every done in 0..at { compared.pairings[done] is not :changed }
     invariant every done in sales[..at] {
       ledger.accounts.any(account => says_the_same(account.sale, done))
@@ -297,10 +233,18 @@ fn enter_sales(edit ledger: Ledger, sales: [Sale], compared: Comparison) {
         spec before = ledger
         ledger.record(:sell(sale)) catch reason { fail ProjectError.bad_sale(sale.id, reason) }
         prove says_the_same(ledger.accounts[before.accounts.size].sale, sale)
-        proof shortfall.spared_twice(old ledger, before, ledger)
+        prove spares_all(before, ledger)
       }
     }
   }
 
   if compared.missing is some(id) { fail ProjectError.changed_sale(id) }
+}
+
+fn check_future_years(ledger: Ledger, years: [Year]) {
+  claim fails == years.any(year => ledger.vintages.has(year))
+
+  for year in years {
+    if ledger.vintages.has(year) { fail ProjectError.not_future(year) }
+  }
 }

@@ -30,7 +30,7 @@ pub fn apply_survey(
   }
 
   // The loss falls on unsold stock, then on the reserve, and only then on buyers, in proportion.
-  claim every year: Year { lost_fairly(old ledger, ledger, year) }
+  claim loses_fairly(old ledger, ledger)
 
   claim promises_fit(ledger, forecast)
   claim covers_all_it_can(old ledger, ledger, forecast)
@@ -99,7 +99,7 @@ pub fn amend(edit ledger: Ledger, account: Size, edited: Sale) {
 pub fn keep_promises(edit ledger: Ledger, year: Year) {
   require ledger.vintages.has(year)
 
-  claim withdraws_nothing(old ledger, ledger)
+  claim withdraws_nothing(old ledger, ledger) and spares_all(old ledger, ledger)
   claim refunds_nothing(old ledger, ledger)
 
   promised = promises_from(ledger, year)
@@ -125,7 +125,8 @@ pub fn keep_promises(edit ledger: Ledger, year: Year) {
 
 // Replaces what's owed from unsold stock and then the reserve, as far as the contracts allow.
 pub fn replace_from_stock(edit ledger: Ledger) {
-  claim withdraws_nothing(old ledger, ledger)
+  claim withdraws_nothing(old ledger, ledger) and spares_all(old ledger, ledger)
+  claim ledger.only_settles(old ledger) and ledger.has_same_years(old ledger)
   claim refunds_nothing(old ledger, ledger)
   claim every year: Year {
     ledger.promised_from(year) == (old ledger).promised_from(year)

@@ -18,12 +18,26 @@ pub spec fn Ledger.keeps_terms(self, earlier: Ledger) -> Bool {
     and every i in 0..earlier.accounts.size { @accounts[i].sale == earlier.accounts[i].sale }
 }
 
-// The same again, and it has no issue or sale that `earlier` hadn't.
+// The prover uses this by itself, to carry `keeps_terms` from one step of a revision to the next.
+pub proof fn keeps_terms_twice(first: Ledger, second: Ledger, third: Ledger) {
+  about second.keeps_terms(first), third.keeps_terms(second)
+  claim if second.keeps_terms(first) and third.keeps_terms(second) { third.keeps_terms(first) }
+}
+
+// The same as `keeps_terms`, and it has no issue or sale that `earlier` hadn't.
 pub spec fn Ledger.only_settles(self, earlier: Ledger) -> Bool {
   @keeps_terms(earlier)
     and @accounts.size == earlier.accounts.size
     and @vintages.keys() == earlier.vintages.keys()
     and every year: Year { @vintages.has(year) == earlier.vintages.has(year) }
+}
+
+// Whether each year has the issue that it had, and as many credits that still count.
+pub spec fn Ledger.has_same_years(self, earlier: Ledger) -> Bool {
+  every year: Year {
+    @vintages.get(year)?.issue == earlier.vintages.get(year)?.issue
+      and @standing(year) == earlier.standing(year)
+  }
 }
 
 // Whether all that it adds to `earlier`'s journal is a currency, or else begins a new settlement.

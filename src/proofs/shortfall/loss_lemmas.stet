@@ -8,7 +8,7 @@ pub proof fn nothing_twice(first: Ledger, second: Ledger, third: Ledger) {
   }
 }
 
-pub proof fn spared_twice(first: Ledger, second: Ledger, third: Ledger) {
+proof fn spared_twice(first: Ledger, second: Ledger, third: Ledger) {
   require second.extends(first) and third.extends(second)
   claim every year: Year {
     if spared(first, second, year) and spared(second, third, year) { spared(first, third, year) }
@@ -16,7 +16,7 @@ pub proof fn spared_twice(first: Ledger, second: Ledger, third: Ledger) {
 }
 
 // A fair loss is still fair with a step before or after it that spares its year.
-pub proof fn fairness_lasts(first: Ledger, second: Ledger, third: Ledger) {
+proof fn fairness_lasts(first: Ledger, second: Ledger, third: Ledger) {
   require second.extends(first) and third.extends(second)
   claim every year: Year {
     if spared(first, second, year) and lost_fairly(second, third, year) {
@@ -44,6 +44,23 @@ pub proof fn fairness_lasts(first: Ledger, second: Ledger, third: Ledger) {
     }
   } by {
     proportion_ends_later(first, second, third, year)
+  }
+}
+
+// The prover uses these two by itself, so a revision needs no proof between its steps.
+pub proof fn spares_all_twice(first: Ledger, second: Ledger, third: Ledger) {
+  about spares_all(first, second), spares_all(second, third)
+  claim if spares_all(first, second) and spares_all(second, third) { spares_all(first, third) }
+
+  if spares_all(first, second) and spares_all(second, third) { spared_twice(first, second, third) }
+}
+
+pub proof fn spares_and_then_loses(first: Ledger, second: Ledger, third: Ledger) {
+  about spares_all(first, second), loses_fairly(second, third)
+  claim if spares_all(first, second) and loses_fairly(second, third) { loses_fairly(first, third) }
+
+  if spares_all(first, second) and loses_fairly(second, third) {
+    fairness_lasts(first, second, third)
   }
 }
 

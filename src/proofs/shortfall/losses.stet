@@ -85,7 +85,7 @@ spec fn voids_nothing(was: Ledger, now: Ledger, year: Year) -> Bool {
 }
 
 // Neither the year's reserve nor its buyers lost anything, and stock that had run out stayed so.
-pub spec fn spared(was: Ledger, now: Ledger, year: Year) -> Bool {
+spec fn spared(was: Ledger, now: Ledger, year: Year) -> Bool {
   lost_by_reserve(was, now, year) == 0
     and voids_nothing(was, now, year)
     and (was.vintages.get(year)?.unsold != 0 or now.in_stock(year, :unsold) == 0)
@@ -96,9 +96,21 @@ pub spec fn spared(was: Ledger, now: Ledger, year: Year) -> Bool {
     }
 }
 
-pub spec fn lost_fairly(was: Ledger, now: Ledger, year: Year) -> Bool {
+spec fn lost_fairly(was: Ledger, now: Ledger, year: Year) -> Bool {
   opaque
   stock_went_first(was, now, year) and lost_in_proportion(was, now, year)
+}
+
+// All that was recorded still stands, and every year is spared.
+pub spec fn spares_all(was: Ledger, now: Ledger) -> Bool {
+  opaque
+  now.extends(was) and every year: Year { spared(was, now, year) }
+}
+
+// All that was recorded still stands, and whatever a year lost, it lost fairly.
+pub spec fn loses_fairly(was: Ledger, now: Ledger) -> Bool {
+  opaque
+  now.extends(was) and every year: Year { lost_fairly(was, now, year) }
 }
 
 pub spec fn withdraws_nothing(was: Ledger, now: Ledger) -> Bool {
