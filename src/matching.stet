@@ -44,13 +44,7 @@ pub fn allocate(supplies: [Supply], needs: [Need]) -> List<Allocation> {
     }
   }
 
-  var allocations = List<Allocation>()
-  for (need, supply), credits in plan.drawn {
-    if credits > 0 { allocations.push(Allocation { need, supply, credits }) }
-  }
-
-  prove every supply: Int { given_by(allocations, supply) == plan.drawn_from(supply) }
-  prove every need: Int { given_to(allocations, need) == plan.drawn_for(need) }
+  var allocations = plan.allocations()
   allocations.sort_by(allocation => (allocation.need, allocation.supply))
   allocations
 }
@@ -255,4 +249,16 @@ fn Plan.draw(edit self, need: Size, supply: Size, credits: Credits) {
   }
 
   drawn += credits
+}
+
+fn Plan.allocations(self) -> List<Allocation> {
+  claim every supply: Int { given_by(result, supply) == @drawn_from(supply) }
+  claim every need: Int { given_to(result, need) == @drawn_for(need) }
+
+  var allocations = List<Allocation>()
+  for (need, supply), credits in @drawn {
+    if credits > 0 { allocations.push(Allocation { need, supply, credits }) }
+  }
+
+  allocations
 }

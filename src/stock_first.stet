@@ -52,10 +52,7 @@ fn stock_after_trades(supplies: [Supply], needs: [Need], cover: [Allocation]) ->
 
   if not has_traded { return none }
 
-  trades.plan.drawn.filter_map(((need, supply), credits) => {
-    if credits == 0 or supplies[supply].is_future { return none }
-    Allocation { need, supply, credits }
-  })
+  trades.plan.allocations().filter(made => not supplies[made.supply].is_future)
 }
 
 type Trades {
