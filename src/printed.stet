@@ -139,7 +139,7 @@ fn statement_body(statement: Statement) -> Text {
   var text = line("Statement for {statement.buyer}")
   for sale in statement.sales {
     text.add(line("  Sale {sale.id}: {sale.bought.with_commas()} bought, of {sale.year}"))
-    text.add(items_table("    ", sale_rows(sale, currency)))
+    text.add(items_table(sale_rows(sale, currency)))
   }
 
   text + line("  Refund to date: {money(statement.refund, currency)}")
@@ -150,23 +150,23 @@ fn sale_rows(sale: SaleStatement, currency: Str) -> List<List<Text>> {
   for held in sale.serials {
     run = Run { year: held.year, first: held.first, last: held.last }
     match held.status {
-      :confirmed => rows.push(run_item("confirmed", run))
+      :confirmed => rows.push(run_item("    confirmed", run))
       :from_unsold => rows.push(replacement_item(run, :unsold))
       :from_reserve => rows.push(replacement_item(run, :reserve))
       // These have no count, so that the column adds up to what was bought.
-      :void => void_rows.push(["now void", "", serials(run)])
+      :void => void_rows.push(["    now void", "", serials(run)])
     }
   }
 
   for promise in sale.promises {
-    rows.push(item("promised", promise.credits, "from the issue for {promise.year}"))
+    rows.push(item("    promised", promise.credits, "from the issue for {promise.year}"))
   }
 
   if sale.refunded > 0 {
-    rows.push(item("refunded", sale.refunded, money(sale.refund, currency)))
+    rows.push(item("    refunded", sale.refunded, money(sale.refund, currency)))
   }
 
-  if sale.owed > 0 { rows.push(item("still owed", sale.owed, "")) }
+  if sale.owed > 0 { rows.push(item("    still owed", sale.owed, "")) }
   rows.append(void_rows)
   rows
 }
@@ -175,11 +175,11 @@ fn stock_table(notice: Notice) -> Text {
   var rows = List<List<Text>>()
   for issue in notice.issued {
     detail = "for {issue.year}, with {issue.reserve.with_commas()} in the reserve"
-    rows.push(item("issued", issue.credits, detail))
+    rows.push(item("  issued", issue.credits, detail))
   }
 
-  for run in notice.canceled { rows.push(run_item("canceled", run)) }
-  if rows.is_empty() { "" } else { line("Stock") + items_table("  ", rows) }
+  for run in notice.canceled { rows.push(run_item("  canceled", run)) }
+  if rows.is_empty() { "" } else { line("Stock") + items_table(rows) }
 }
 
 fn notice_body(told: BuyerNotice) -> Text {
@@ -187,7 +187,7 @@ fn notice_body(told: BuyerNotice) -> Text {
   if told.sales.is_empty() { text.add(line("  No change")) }
   for sale in told.sales {
     text.add(line("  Sale {sale.id}"))
-    text.add(items_table("    ", change_rows(sale, told.currency)))
+    text.add(items_table(change_rows(sale, told.currency)))
   }
 
   text + line("  Refund to pay: {money(told.refund, told.currency)}")
@@ -198,58 +198,55 @@ fn change_rows(sale: SaleNotice, currency: Str) -> List<List<Text>> {
   if sale.amended is some(amended) {
     if amended.accepts is some(years) {
       detail = "accepts {year_list(years.after)} (was {year_list(years.before)})"
-      rows.push(["amended", "", detail])
+      rows.push(["    amended", "", detail])
     }
 
-    if amended.no_longer_waits { rows.push(["amended", "", "no longer waits"]) }
+    if amended.no_longer_waits { rows.push(["    amended", "", "no longer waits"]) }
   }
 
   for given in sale.given {
     run = Run { year: given.year, first: given.first, last: given.last }
     rows.push(match given.how {
-      :bought => run_item("bought", run)
+      :bought => run_item("    bought", run)
       :from_unsold => replacement_item(run, :unsold)
       :from_reserve => replacement_item(run, :reserve)
     })
   }
 
-  for run in sale.voided { rows.push(run_item("now void", run)) }
+  for run in sale.voided { rows.push(run_item("    now void", run)) }
   for promise in sale.promises {
     detail = "from the issue for {promise.year}, was {promise.before.with_commas()}"
-    rows.push(item("promised", promise.after, detail))
+    rows.push(item("    promised", promise.after, detail))
   }
 
   if sale.refunded > 0 {
-    rows.push(item("refunded", sale.refunded, money(sale.refund, currency)))
+    rows.push(item("    refunded", sale.refunded, money(sale.refund, currency)))
   }
 
   if sale.owed is some(debt) {
-    rows.push(item("still owed", debt.after, "was {debt.before.with_commas()}"))
+    rows.push(item("    still owed", debt.after, "was {debt.before.with_commas()}"))
   }
 
   rows
 }
 
-// A table whose rows each have a label, a count and a detail.
-fn items_table(indent: Str, take rows: List<List<Text>>) -> Text {
-  for edit cells in rows { cells[0].insert(0, indent) }
-  unicode.format_table(rows, [:left, :right])
-}
+// A table whose rows each have an indented label, a count and a detail.
+fn items_table(rows: [List<Text>]) -> Text { unicode.format_table(rows, [:left, :right]) }
 
 fn item(label: Str, credits: Int, take detail: Text) -> List<Text> {
   [label, credits.with_commas(), detail]
 }
 
-fn run_item(label: Str, run: Run, remark: Str = "") -> List<Text> {
-  item(label, run.last - run.first + 1, serials(run) + remark)
-}
+fn run_item(label: Str, run: Run) -> List<Text> { item(label, credits_in(run), serials(run)) }
 
 fn replacement_item(run: Run, stock: Stock) -> List<Text> {
-  run_item("replaced", run, match stock {
-    :unsold => ", from unsold stock"
-    :reserve => ", from the reserve"
+  item("    replaced", credits_in(run), match stock {
+    :unsold => "{serials(run)}, from unsold stock"
+    :reserve => "{serials(run)}, from the reserve"
   })
 }
+
+fn credits_in(run: Run) -> Int { run.last - run.first + 1 }
 
 fn year_list(years: [Year]) -> Text {
   if years.is_empty() { "none" } else { years.map(year => "{year}").join(", ") }
