@@ -27,63 +27,40 @@
 17. A refused settlement leaves the ledger as it was.
 
 ## Other rules
-- The contract decides between a refund and waiting: what can't be replaced is refunded, unless the
-  sale says to wait. A refund counts as cover.
-- A year's holders lose in proportion to what they hold, and a replacement or a kept promise loses
-  alike with later sales. Scarce cover goes to the earliest sale first.
-- A promise counts as cover, against its year's whole forecast, and has no serial numbers until that
-  year is issued. It isn't moved to another year, even if that would spare someone else a refund.
-- A surplus is only reported. Nothing is issued for it, no void credit comes back, and it pays off
-  nothing that's owed.
-- A settlement can't be undone, even if its survey was mistyped.
-- A sale is amended by changing the years that it accepts, or from `wait` to `refund`. The order of
-  its years and any repeats are no change. It keeps its place among the sales.
-- Amendments come first in a settlement. So a promise from a dropped year is owed again before that
-  year's issue is entered, and is an old debt, which stock pays before any new sale. It's covered on the
-  new terms, even if that ends in a refund.
-- An amendment leaves a sale's other promises standing, even if it stops waiting or adds a year that's
-  in stock. A buyer who stops waiting is refunded only what can't be replaced or promised.
-- A preview is unsettled if it's given no ledger, or if settling would change anything in the ledger
-  but its currency, even something that's only about another buyer. It then carries the preview mark.
-- In a report's JSON, each statement has the report's `settled` too, so one that's taken out keeps its mark.
-- The program numbers each year's credits from 1, as in 2023-000001. Sales and replacements take the
-  lowest free numbers, stock is canceled from the highest, and a buyer loses the last of each run.
-- A loss, or an issue that's too small for its promises, is split among the buyers, and then among
-  each one's runs of serial numbers or sales. Both are rounded by the largest remainder. In a tie the
-  odd credit, even if it's a loss, goes to the buyer who first bought anything, and to their earlier run.
-- Within unsold stock, the reserve or future issues, the earliest year is used first.
-- A replacement can itself be voided by a later survey, and is then covered again.
-- A promise from a year that's still accepted stands until that year's forecast falls short or it leaves
-  `future_years`. The buyers then lose in proportion, and are covered afresh. That's part of applying
-  the survey, so the same settlement's new sales come first.
-- A new issue keeps its promises from its unsold stock and then its reserve. If it's too small, the
-  buyers share it in proportion, and are owed the rest.
-- A sale is earlier if the ledger had it first, wherever it's put in the project's list.
-- Amendments aside, a project is refused if it changes or drops an issue or a sale that's in the
-  ledger. The ledger doesn't record the stoves or the formula, so those can be corrected.
-- Statements show totals to date. The refund to pay for one settlement is in its notice.
-- A settlement gets the next number, from 1, if it changes more than the ledger's currency, even if
-  it only amends a sale. Only then are the project's and the survey's names stored.
-- All that a ledger held before settlements were numbered is settlement 1, unless it held no issue. Both
-  its names are "not recorded", in JSON too. If it has no currency, `history`, `notice` and `statement` refuse it.
-- A notice lists issues, canceled stock and promises by year. Its buyers, their names, their sales and
-  their serial numbers are as in the statements, even if a buyer's first sale didn't change.
-- A serial number that's given and voided in one settlement is listed both ways. Promises and debts
-  show only the net change.
-- In a notice, an amended sale begins with its new and old years, each in order and once, and then with
-  whether it stopped waiting. In JSON that's `amended`, which other sales leave out.
-- In a notice's JSON, each buyer's part repeats the heading, so one that's taken out keeps its number and its mark.
-- A buyer who had bought nothing by a settlement is refused its notice and its statement. But if settling
-  would get no number, `preview --changes` says just that, with no preview mark, whoever the buyer is.
-- In a new buyer's name, the invisible characters are control characters, direction marks and those that
-  Unicode calls default-ignorable. Letters that only look alike, as Latin and Cyrillic A do, are different.
-- A new buyer's name is refused if it has U+FFFD itself. A bad name is reported before a lack of stock.
-- A ledger's first settlement records the currency, and an older ledger that has none takes the
-  currency of its next. A project is then refused unless it has exactly that, so `usd` isn't `USD`.
-- Prices have at most two decimal places.
-- A stove earns from the day that it's installed. One from 29 February turns older on the 28th.
-- A batch's parameter is refused unless the formula or the project's parameters have its name.
-- A batch's negative savings count against the others. A year whose total is negative earns nothing.
-- A survey has to give usage for every age that an issued or future year needs. Nothing is extrapolated.
-- A formula may nest 200 deep, and a power in it may have 65,536 bits and an exponent no larger than
-  that. The total of credits, and of cents paid, has to fit in 63 bits.
+These are the ones that neither SPEC.md nor README.md gives.
+
+- **Savings.** A stove earns from the day that it's installed, and one from 29 February turns older on the 28th.
+  A batch's negative savings count against the others, and a year whose total is negative earns nothing.
+- **Missing figures.** A survey has to give usage for every age that an issued or future year needs. A batch's
+  parameter is refused unless the formula or the project's parameters have its name.
+- **A surplus** is only reported. Nothing is issued for it, no void credit comes back, and it pays off nothing
+  that's owed.
+- **Serial numbers** run from 1 in each year. Sales and replacements take the lowest free numbers, stock is
+  canceled from the highest, and a buyer loses the last of each run.
+- **Order.** A sale is earlier if the ledger had it first, wherever it's put in the project's list. Within unsold
+  stock or the reserve, the earliest year is used first.
+- **Rounding.** A loss, or an issue that's too small for its promises, is split among the buyers, and then among
+  each one's runs of serial numbers or sales. Both are rounded by the largest remainder. In a tie the odd credit,
+  even if it's a loss, goes to the buyer who first bought anything, and to their earlier run.
+- **A replacement,** or a promise that was kept, loses alike with its year's sales, and is then covered again.
+- **A promise** may draw on its year's whole forecast. It stands until that forecast falls short or the year leaves
+  `future_years`. The buyers then lose in proportion, and are covered afresh. That's part of applying the survey,
+  so the same settlement's new sales come first. A new issue keeps its promises from its unsold stock and then its
+  reserve. If it's too small, the buyers share it in proportion, and are owed the rest.
+- **An amendment** leaves the promises from years that it keeps standing, even if the sale stops waiting or adds a
+  year that's in stock. A buyer who stops waiting is refunded only what can't be replaced or promised.
+- **Names.** The invisible characters are control characters, direction marks and those that Unicode calls
+  default-ignorable. Letters that only look alike, as Latin and Cyrillic A do, are different. A new buyer's name is
+  refused if it has U+FFFD itself. A bad name is reported before a lack of stock.
+- **The currency** has to match exactly, so `usd` isn't `USD`. An older ledger that has none takes that of its next
+  settlement, and until then `history`, `notice` and `statement` refuse it.
+- **Numbering.** The project's and the survey's names are stored only with a settlement that gets a number. An
+  older ledger that held no issue has no settlement 1, and "not recorded" is in JSON too.
+- **A notice** lists issues, canceled stock and promises by year, and an amended sale's years in order and once
+  each. Its buyers, their names, their sales and their serial numbers are as in the statements, even if a buyer's
+  first sale didn't change. A serial number that's given and voided in one settlement is listed both ways, while
+  promises and debts show only the net change.
+- **A buyer who had bought nothing** by a settlement is refused its notice and its statement. But if settling would
+  get no number, `preview --changes` says just that, with no preview mark, whoever the buyer is.
+- **In JSON,** each statement repeats its report's `settled`, and each buyer's part repeats its notice's heading, so
+  one that's taken out keeps its mark. A sale that wasn't amended has no `amended`.
