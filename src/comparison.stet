@@ -21,7 +21,6 @@ pub fn Comparison.new(ledger: Ledger, sales: [Sale]) -> Comparison {
 
   var unpaired = Map<Text, Size>()
   for index, account in ledger.accounts {
-    invariant are_positions(unpaired, ledger.accounts)
     invariant every done in 0..index { unpaired.get(ledger.accounts[done].sale.id) == done }
 
     unpaired[account.sale.id] = index

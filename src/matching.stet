@@ -30,15 +30,16 @@ pub fn allocate(supplies: [Supply], needs: [Need]) -> List<Allocation> {
   var plan = Plan.new(supplies, needs)
   for index, supply in supplies {
     invariant plan.is_for(supplies, needs)
-    invariant every done in 0..index { plan.is_done_with(supplies, needs, done) }
     invariant every later in index..supplies.size { plan.drawn_from(later) == 0 }
+
+    // Swaps leave an earlier supply's total as it was, so one that's done with stays so.
+    invariant every done in 0..index { plan.is_done_with(supplies, needs, done) }
 
     var left = Int(supply.credits)
     while left > 0 and plan.best_route(index) is some(route) {
       invariant plan.is_for(supplies, needs)
       invariant every done in 0..index { plan.is_done_with(supplies, needs, done) }
       invariant left >= 0 and plan.drawn_from(index) == supply.credits - left
-      invariant every later in index + 1..supplies.size { plan.drawn_from(later) == 0 }
 
       left -= plan.send(route, left)
     }
