@@ -226,7 +226,7 @@ fn main() {
 
 `stet prove` proves these for every input, and `stet prove --list-claims` gives their exact wording.
 
-**In every ledger,** even one that's read from a file:
+**Within any one ledger,** even one that's read from a file:
 
 - No serial number goes to two buyers, or comes back once it's void or canceled.
 - A replacement is from a year that the contract accepted at the time, and a promise from one that it still accepts.
@@ -251,7 +251,7 @@ fn main() {
 - A statement with no preview mark has only serial numbers that are in the saved ledger, under that sale.
 - A notice has just what differs between the ledgers before and after its settlement: each sale's serial numbers,
   promises, refund, debt and terms, and the canceled stock.
-- A sale's refund is its price times the credits refunded, and the totals of the buyers' refunds add up.
+- A sale's refund is its price times the credits refunded, and a buyer's is the total of their sales'.
 
 Two more rules are checked on every run: a report's figures for the cover add up, and the ledger accepts each entry
 that a settlement makes. If not, the run panics, and nothing is saved.
@@ -265,8 +265,8 @@ Most of these are tested over randomly drawn histories of issues, sales, amendme
   repeating a survey changes nothing.
 - Cover is shared out as steps 2, 3 and 7 say, and odd credits and promises follow NOTES.md. This is compared with
   a plain version in src/model.tests.
-- The text and the JSON show what the ledger holds, and so do the history and a report's figures for each year.
-  A buyer gets one statement, and a notice for one buyer leaves none of their sales out.
+- The text and the JSON show what the ledger holds, and so do the history, a report's figures for each year and
+  a notice's issues. A buyer gets one statement, and a notice for one buyer leaves none of their sales out.
 - The command and the notices use the ledgers that were really saved, the preview mark appears just when it
   should, and a preview shows what settling then records.
 - The right settlements get a number, and a sale's notices add up to its statement.
